@@ -29,8 +29,8 @@ pub const stretches: List<Stretch> = [
 pub table Obstacle | force: F64 {
   curb             | 0.8
   pothole          | 0.7
-  drain            | 0.45
-  cobble           | 0.33
+  drain            | 0.5
+  cobble           | 0.42
 }
 
 // Something that knocks the wheel on one side upward.

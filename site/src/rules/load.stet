@@ -10,8 +10,8 @@ pub const slack = 0.07
 const empty_bin_center = 0.42
 
 pub table Weight | kilograms: Int | grip: F64 {
-  heavy          | 8              | 0.16
-  light          | 1              | 0.08
+  heavy          | 8              | 0.28
+  light          | 1              | 0.1
 }
 
 // `offset` is how far the bag has slid to the left, and `speed` is how fast it's going that way.

@@ -1,0 +1,86 @@
+// The track that one wheel leaves, and the count of its landings.
+
+// A place on the ground, in millimeters.
+pub data Spot { along: Int, across: Int }
+
+// A track is drawn by joining each mark to the one before it, unless it starts a new dash.
+pub data Mark { spot: Spot, tick: Size, starts_dash: Bool }
+
+// Inside a dash, marks are kept about this far apart, in millimeters.
+const mark_spacing = 50
+
+// `history` has where the wheel touched the ground at each tick, or none if it was in the air. It
+// exists only for the proofs, and takes no memory.
+pub type Track {
+  pub readonly marks: List<Mark>,
+  pub readonly clacks: Size,
+  pub readonly is_down: Bool,
+  pub readonly history: ProofOnly<List<Spot?>>,
+  ticks: Size,
+}
+  claim @ticks == @history.size and @ticks > 0 and @marks.size > 0
+  claim @is_down == (@history[@ticks - 1] is not none)
+  claim if @is_down { @marks[@marks.size - 1].tick == @ticks - 1 }
+  // Every mark is where the wheel really touched the ground.
+  claim every mark in @marks { mark.tick < @ticks and @history[mark.tick] == mark.spot }
+  // Two marks are joined only if the wheel was down all the way from one to the other.
+  claim every i in 1..@marks.size {
+    @marks[i].starts_dash or stayed_down(@history, @marks[i - 1].tick, @marks[i].tick)
+  }
+  // There's exactly one clack for each landing, and a new dash for each clack.
+  claim @clacks == landings(@history)
+  claim @marks.count(mark => mark.starts_dash) == @clacks + 1
+
+spec fn stayed_down(history: [Spot?], from: Int, to: Int) -> Bool {
+  0 <= from < to < history.size and every tick in from..=to { history[tick] is not none }
+}
+
+// A landing is a tick on the ground that follows one in the air.
+pub spec fn landings(history: [Spot?]) -> Int {
+  last = history.size - 1
+  if last < 1 { return 0 }
+  is_landing = history[last - 1] is none and history[last] is not none
+  landings(history[..last]) + (if is_landing { 1 } else { 0 })
+}
+
+// A wheel starts on the ground, which isn't a landing.
+pub fn Track.new(start: Spot) -> Track {
+  claim result.history == [some(start)] and result.clacks == 0
+
+  Track {
+    marks: [Mark { spot: start, tick: 0, starts_dash: true }],
+    clacks: 0,
+    is_down: true,
+    history: proof_only([some(start)]),
+    ticks: 1,
+  }
+}
+
+// Records one tick. `contact` is where the wheel touches the ground, or none if it's in the air.
+pub fn Track.record(edit self, contact: Spot?) {
+  claim @history == old @history + [contact]
+  claim @is_down == (contact is not none)
+  claim @clacks == old @clacks + (if @is_down and not old @is_down { 1 } else { 0 })
+
+  // The track reaches right up to a wheel that's down, and one that's up leaves it as it was.
+  claim if contact is some(spot) { @marks[@marks.size - 1].spot == spot }
+  claim if contact is none { @marks == old @marks }
+
+  if contact is some(spot) {
+    is_landing = not @is_down
+    if is_landing { @clacks += 1 }
+    if not is_landing and ends_in_short_step(@marks) { _ = @marks.pop() }
+    @marks.push(Mark { spot, tick: @ticks, starts_dash: is_landing })
+  }
+
+  @is_down = contact is not none
+  @history = proof_only(@history + [contact])
+  @ticks += 1
+}
+
+// Whether the last mark is so close to the one before that the next can take its place. That keeps
+// a track small, however long the bin stands or creeps.
+fn ends_in_short_step(marks: [Mark]) -> Bool {
+  [.., before, last] = marks else return false
+  not last.starts_dash and last.spot.along - before.spot.along < mark_spacing
+}
