@@ -68,10 +68,16 @@ pub fn Bin.heading(self) -> F64 {
   @steer() * skid_tilt * (@tilt / skid_tilt).tanh() - @sway / trailing_distance
 }
 
+// Where a wheel is while it's on the ground, along the lane and across it.
+pub fn Bin.wheel_place(self, side: Side) -> (F64, F64) {
+  reach = side.sign * half_track
+  (@along - reach * @heading().sin(), @sway + reach * @heading().cos())
+}
+
 fn Bin.steer(self) -> F64 { steer_per_meter * (@handle - neutral_handle) }
 
 // Moves the bin on by one tick. If nobody is towing it, it's brought to a stop.
-pub fn Bin.advance(edit self, pull: Pull, is_towed: Bool) {
+pub fn Bin.advance(edit self, pull: Pull, is_towed: Bool = true) {
   from = @along
   @follow(pull, is_towed)
   for bump in lane.bumps_between(from, @along) { @knock(bump) }

@@ -51,7 +51,7 @@ test "a top-heavy bin is fed at a pace that lets a bottom-heavy one fade" {
 
 test "without a knock, no pull starts a waddle" (pull: Pull) {
   var bin = rolling(pull)
-  for _ in 0..240 { bin.advance(pull, true) }
+  for _ in 0..240 { bin.advance(pull) }
   expect bin.tilt == 0.0 and bin.sway == 0.0
   expect (bin.along - 100.0).is_near(F64(pull.pace) / 10.0 * 1000.0 / 3600.0, 1e-9)
 }
@@ -61,7 +61,7 @@ test "a knock lifts the wheel that it hits" {
   pull = Pull { pace: 60, handle: 90 }
   var bin = rolling(pull)
   bin.knock(Bump { obstacle: :curb, along: 0.0, side })
-  bin.advance(pull, true)
+  bin.advance(pull)
   expect bin.lifted() == side and not bin.touches(side)
 }
 
@@ -76,6 +76,6 @@ test "a wheel in the air misses its bump, and the other doesn't" {
 test "a bin that leans too far falls flat and stops, though it's still pulled" {
   pull = Pull { pace: 60, handle: 90 }
   var bin = Bin { ..rolling(pull), tilt: -0.9 }
-  for _ in 0..480 { bin.advance(pull, true) }
+  for _ in 0..480 { bin.advance(pull) }
   expect bin.is_flat() and bin.lifted() == :right
 }

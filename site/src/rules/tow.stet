@@ -1,0 +1,99 @@
+// One trip down the lane. It ties the tracks, the clacks and the gauge to the bin that they record.
+import ./bin { Bin, tick_seconds }
+import ./lane { Side }
+import ./load { Load, Weight }
+import ./pull { Pull }
+import ./track { Spot, Track }
+import ./waddle { Gauge, Lean }
+
+pub type Ending = arrived | toppled
+
+pub type Tow {
+  pub readonly bin: Bin,
+  pub readonly left: Track,
+  pub readonly right: Track,
+  pub readonly gauge: Gauge,
+
+  // The clock stops at the end of the lane, or as the bin falls.
+  timed_ticks: Size = 0,
+}
+  claim @left.is_down == @bin.touches(:left) and @right.is_down == @bin.touches(:right)
+  claim @gauge.rising?.side == @bin.lifted()
+  // Every clack ends one measured rock, and every rock ends in one clack.
+  claim @gauge.rocks.size == @left.clacks + @right.clacks
+
+// The bags are listed from the bottom up.
+pub fn Tow.new(bags: [Weight], pull: Pull) -> Tow {
+  claim result.clacks() == 0
+
+  parked = Bin { load: Load.of(bags), handle: pull.handle_meters() }
+  Tow {
+    left: Track(spot_under(parked, :left)),
+    right: Track(spot_under(parked, :right)),
+    gauge: Gauge(),
+    bin: parked,
+  }
+}
+
+pub fn Tow.track(self, side: Side) -> read Track {
+  if side == :left { @left } else { @right }
+}
+
+pub fn Tow.clacks(self) -> Int {
+  claim result == track.landings(@left.history) + track.landings(@right.history)
+
+  @left.clacks + @right.clacks
+}
+
+pub fn Tow.seconds(self) -> F64 { F64(@timed_ticks) * tick_seconds }
+
+pub fn Tow.ending(self) -> Ending? {
+  if @bin.is_flat() { return :toppled }
+  if @bin.along >= lane.length and @bin.is_at_rest() { :arrived } else { none }
+}
+
+// Moves the trip on by one tick. `is_held` says whether the player has hold of the handle.
+pub fn Tow.tick(edit self, pull: Pull, is_held: Bool) {
+  // Each track is told the truth about its own wheel, at every tick.
+  claim @left.history == old @left.history + [contact(@bin, :left)]
+  claim @right.history == old @right.history + [contact(@bin, :right)]
+
+  // Said without the tracks: the count goes up by one just when a wheel that was up is down.
+  spec was_up = old @bin.lifted()
+  claim @clacks()
+    == old @clacks() + (if was_up is some(side) and @bin.touches(side) { 1 } else { 0 })
+
+  // The gauge never reads less than the bin's tilt, and reads nothing but its tilt.
+  claim if @gauge.rising is some(peak) {
+    peak.tilt >= measured_tilt(@bin)
+      and (peak.tilt == measured_tilt(@bin) or peak == old @gauge.rising)
+  }
+
+  is_on_the_way = @bin.along < lane.length and not @bin.is_falling()
+  if is_on_the_way and (is_held or not @bin.is_at_rest()) { @timed_ticks += 1 }
+  @bin.advance(pull, is_towed: is_held and is_on_the_way)
+  @left.record(contact(@bin, :left))
+  @right.record(contact(@bin, :right))
+  @gauge.observe(lean_of(@bin))
+}
+
+fn contact(towed: Bin, side: Side) -> Spot? {
+  claim (result is none) == (side.sign * towed.tilt > 0.0)
+
+  if towed.touches(side) { spot_under(towed, side) } else { none }
+}
+
+fn spot_under(towed: Bin, side: Side) -> Spot {
+  (along, across) = towed.wheel_place(side)
+  Spot { along: millimeters(along), across: millimeters(across) }
+}
+
+fn lean_of(towed: Bin) -> Lean? {
+  Lean { side: try towed.lifted(), tilt: measured_tilt(towed), along: millimeters(towed.along) }
+}
+
+fn measured_tilt(towed: Bin) -> waddle.Tilt {
+  (towed.tilt.abs().to_degrees() * 10.0).round().to_int_clamped(0, 900)
+}
+
+fn millimeters(meters: F64) -> Int { (meters * 1000.0).round().to_int_clamped() }

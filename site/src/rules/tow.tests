@@ -1,0 +1,58 @@
+import ./load { Weight }
+import ./pull { Pull }
+
+pub const mixed: List<Weight> = [:heavy, :light, :heavy, :light]
+
+// A whole trip that's made with one pull.
+pub fn trip(bags: [Weight], pull: Pull) -> Tow {
+  var tow = Tow(bags, pull)
+  while tow.ending() is none { tow.tick(pull, true) }
+  tow
+}
+
+test "a stroll arrives, in the time that its pace gives" {
+  tow = trip(mixed, Pull { pace: 36, handle: 80 })
+
+  // That's 60 meters at a meter a second, and a quarter of a second that's lost in getting going.
+  expect tow.ending() == :arrived and tow.seconds().is_near(60.25, 0.01)
+}
+
+test "a dash with the handle up ends on its side, and the wheel that never lands doesn't clack" {
+  tow = trip(mixed, Pull { pace: 80, handle: 105 })
+  expect tow.ending() == :toppled and tow.gauge.rising?.tilt == 900
+  expect tow.gauge.steepest() < 400 and tow.clacks() == tow.gauge.rocks.size
+}
+
+test "a bin that's let go stops, settles and stops the clock" {
+  pull = Pull { pace: 70, handle: 105 }
+  var tow = Tow(mixed, pull)
+  while tow.bin.along < 8.0 { tow.tick(pull, true) }
+  expect tow.gauge.verdict() is :measured(_)
+  for _ in 0..2400 { tow.tick(pull, false) }
+  expect tow.bin.is_at_rest() and tow.gauge.verdict() == :level and tow.ending() is none
+  expect tow.seconds() < 10.0
+}
+
+// This watches the bin's tilt from outside, and shares no code with the tracks or the gauge.
+test "however it's towed, the trip ends, and the records agree with an onlooker's" (
+  bags: List<Weight>,
+  first: Pull,
+  second: Pull,
+) {
+  set_time_limit(120s)
+  var tow = Tow(bags[..min(bags.size, load.max_bags)], first), peaks = List<F64>(), peak = 0.0
+  var ticks = 0
+  while tow.ending() is none {
+    before = copy tow.bin.tilt
+    tow.tick(if ticks % 1000 < 500 { first } else { second }, true)
+    peak = max(peak, before.abs())
+    if before != 0.0 and before * tow.bin.tilt <= 0.0 { peaks.push(replace(edit peak, 0.0)) }
+    ticks += 1
+    expect ticks < 240 * 90 and tow.bin.sway.abs() < 0.5
+  }
+
+  expect tow.clacks() == peaks.size
+  for i, rock in tow.gauge.rocks {
+    expect (F64(rock.peak.tilt) / 10.0).is_near(peaks[i].to_degrees(), 0.051)
+  }
+}
