@@ -13,7 +13,7 @@ pub table Side | sign: F64 {
   right        | -1.0
 }
 
-pub type Surface = paving | asphalt | cobbles
+pub type Surface = paving | cobbles
 pub data Stretch { surface: Surface, from: F64, to: F64 }
 
 // Paving stands a curb's height above the rest. Asphalt fills the gaps between these stretches.
