@@ -4,13 +4,22 @@ import ../rules/lane
 import ../rules/tow { Tow }
 import ./brush { Brush }
 import ./camera { Camera }
+import ./pose { Pose }
+import ./shadow
 import ./sky
 import ./street
+import ./trails
+import ./wheelie
 
 pub fn paint(pen: CanvasRenderingContext2D, width: F64, height: F64, trip: Tow) {
   brush = Brush { pen, camera: Camera.following(trip.bin.along, width, height) }
   morning = min(trip.bin.along / lane.length, 1.0)
   sky.paint(brush, morning)
   street.paint(brush)
+  for side in lane.Side.all { trails.paint(brush, trip.track(side), side) }
   sky.paint_glare(brush, morning)
+
+  towed = Pose.of(trip.bin)
+  shadow.paint(brush, wheelie.outlines(towed), lane.height_at(trip.bin.along, 0.0))
+  wheelie.paint(brush, towed)
 }

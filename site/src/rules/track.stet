@@ -78,6 +78,17 @@ pub fn Track.record(edit self, contact: Spot?) {
   @ticks += 1
 }
 
+// The lines to draw. Each runs from a landing, or the start, to where the wheel next lifted.
+pub fn Track.dashes(self) -> List<List<Spot>> {
+  var dashes = List<List<Spot>>()
+  for mark in @marks {
+    if mark.starts_dash { dashes.push([]) }
+    dashes[dashes.size - 1].push(mark.spot)
+  }
+
+  dashes
+}
+
 // Whether the last mark is so close to the one before that the next can take its place. That keeps
 // a track small, however long the bin stands or creeps.
 fn ends_in_short_step(marks: [Mark]) -> Bool {

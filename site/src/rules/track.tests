@@ -10,13 +10,7 @@ fn rolled(touches: [Bool], step: Int = 100) -> Track {
 
 // Where each dash starts and ends.
 fn dashes(track: Track) -> List<(Int, Int)> {
-  var found = List<(Int, Int)>()
-  for mark in track.marks {
-    if mark.starts_dash { found.push((mark.spot.along, mark.spot.along)) }
-    found[found.size - 1].1 = mark.spot.along
-  }
-
-  found
+  track.dashes().map(dash => (dash[0].along, dash[dash.size - 1].along))
 }
 
 test "the track breaks while the wheel is up, and each landing is one clack" {
