@@ -16,9 +16,9 @@ pub fn Point.cross(self, other: Point) -> Point {
 pub fn Point.length(self) -> F64 { @dot(self).sqrt() }
 pub fn Point.toward(self, other: Point, share: F64) -> Point { self + (other - self) * share }
 
-// The camera looks back up the lane, turned about 27 degrees toward the houses.
-const forward = Point { x: -0.89, y: 0.456 }
-const rightward = Point { x: 0.456, y: 0.89 }
+// The camera looks back up the lane, turned about 26 degrees toward the houses.
+const forward = Point { x: -0.9, y: 0.436 }
+pub const rightward = Point { x: 0.436, y: 0.9 }
 const distance = 5.4
 const eye_height = 1.85
 
@@ -29,13 +29,13 @@ const nearest = 0.8
 pub data Camera { eye: Point, width: F64, height: F64, center: F64, horizon: F64, focus: F64 }
 
 pub fn Camera.following(along: F64, width: F64, height: F64) -> Camera {
-  focus = min(1.42 * height, 1.9 * width)
+  focus = min(1.35 * height, 1.6 * width)
   Camera {
     eye: at(along, 0.0, eye_height) - forward * distance,
     width,
     height,
-    center: 0.45 * width,
-    horizon: 0.95 * height - 0.44 * focus,
+    center: 0.5 * width,
+    horizon: 0.95 * height - 0.45 * focus,
     focus,
   }
 }

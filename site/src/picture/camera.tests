@@ -3,7 +3,7 @@ test "the bin stays at one place on the canvas, and the lane recedes to the left
   camera = Camera.following(along, 1000.0, 500.0)
   (x, y) = camera.project(at(along, 0.0))
   (far_x, far_y) = camera.project(at(along - 20.0, 0.0))
-  expect x.is_near(450.0, 0.01) and 380.0 < y < 420.0
+  expect x.is_near(500.0, 0.01) and 380.0 < y < 420.0
   expect far_x < x and camera.horizon < far_y < y
 }
 

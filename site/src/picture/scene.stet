@@ -9,6 +9,7 @@ import ./shadow
 import ./sky
 import ./street
 import ./trails
+import ./walker { Walker }
 import ./wheelie
 
 pub fn paint(pen: CanvasRenderingContext2D, width: F64, height: F64, trip: Tow) {
@@ -20,6 +21,12 @@ pub fn paint(pen: CanvasRenderingContext2D, width: F64, height: F64, trip: Tow) 
   sky.paint_glare(brush, morning)
 
   towed = Pose.of(trip.bin)
-  shadow.paint(brush, wheelie.outlines(towed), lane.height_at(trip.bin.along, 0.0))
+  walker = Walker.towing(trip.bin)
+  shadow.paint(
+    brush,
+    wheelie.outlines(towed) + walker.outlines(),
+    lane.height_at(trip.bin.along, 0.0),
+  )
   wheelie.paint(brush, towed)
+  walker.paint(brush)
 }

@@ -21,7 +21,7 @@ pub fn paint(brush: Brush, morning: F64) {
 }
 
 fn sun(brush: Brush, morning: F64) -> camera.Point {
-  brush.camera.eye + at(-1000.0, -10.0, 38.0 + 52.0 * morning)
+  brush.camera.eye + at(-1000.0, 75.0, 42.0 + 52.0 * morning)
 }
 
 fn paint_clouds(brush: Brush) {
