@@ -4,6 +4,7 @@ import ../rules/lane
 import ../rules/tow { Tow }
 import ./brush { Brush }
 import ./camera { Camera }
+import ./houses
 import ./pose { Pose }
 import ./shadow
 import ./sky
@@ -18,6 +19,7 @@ pub fn paint(pen: CanvasRenderingContext2D, width: F64, height: F64, trip: Tow) 
   sky.paint(brush, morning)
   street.paint(brush)
   for side in lane.Side.all { trails.paint(brush, trip.track(side), side) }
+  houses.paint(brush, trip.gauge.rocks)
   sky.paint_glare(brush, morning)
 
   towed = Pose.of(trip.bin)

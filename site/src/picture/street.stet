@@ -16,7 +16,11 @@ const detail_distance = 22.0
 
 pub fn paint(brush: Brush) {
   (pen, view) = (brush.pen, brush.camera)
-  pen.fill_style = "#3b4a52"
+  field = pen.create_linear_gradient(0, view.horizon, 0, view.height)
+  field.add_color_stop(0, "#8a6583")
+  field.add_color_stop(0.25, "#3f4f58")
+  field.add_color_stop(1, "#2f4049")
+  pen.fill_style = field
   pen.fill_rect(0, view.horizon, view.width, view.height - view.horizon)
   brush.polygon(strip(-2000.0, 100.0, verge, house_line), "#46405e")
   paint_grit(brush)

@@ -67,9 +67,9 @@ fn Walker.paint_leg(self, brush: Brush, side: F64, color: Str) {
 fn Walker.paint_robe(self, brush: Brush) {
   waist = @hip.toward(@neck, 0.25)
   hem = @hip + at(-0.04, 0.04 * @swing, -0.26)
+  brush.stick(waist + at(0.0, 0.0, 0.08), @neck - at(0.0, 0.0, 0.15), 0.35, robe)
   brush.polygon(puddle(hem, 0.24), robe_shade)
   brush.polygon(taper(hem, 0.24, waist, 0.17), robe_shade)
-  brush.stick(waist + at(0.0, 0.0, 0.08), @neck - at(0.0, 0.0, 0.15), 0.35, robe)
   brush.polygon(taper(waist - at(0.0, 0.0, 0.06), 0.185, waist, 0.18), "#f6e3d4")
 
   chest = @neck.toward(waist, 0.55) + at(0.15, 0.0)

@@ -1,0 +1,11 @@
+import ./waddle { Lean }
+
+fn rock(tilt: Tilt, along: Int) -> Rock {
+  Rock { peak: Lean { side: :left, tilt, along }, place: 1 }
+}
+
+test "a loud clack wakes the house beside it, once" {
+  rocks = [rock(69, 1000), rock(70, 6000), rock(200, 11_999), rock(90, 59_000), rock(90, 60_500)]
+  expect not is_awake(0, rocks) and is_awake(1, rocks) and not is_awake(2, rocks)
+  expect count_awake(rocks) == 2 and count_awake([]) == 0
+}
