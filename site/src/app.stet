@@ -15,6 +15,14 @@ view Page() {
         aria-label="The lane"
         on.mount={await easel.keep_painted(element, :scene)}
       ></canvas>
+      <figure class="cutaway">
+        <canvas
+          role="img"
+          aria-label="A cutaway of the bin, in which the bags slide"
+          on.mount={await easel.keep_painted(element, :cutaway)}
+        ></canvas>
+        <figcaption>"Inside"</figcaption>
+      </figure>
     </div>
     <div class="controls">
       <button

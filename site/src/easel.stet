@@ -1,10 +1,11 @@
 // Keeps a canvas painted, at whatever size the page gives it.
 import browser
 import ./game
+import ./picture/bags
 import ./picture/brush
 import ./picture/scene
 
-pub type Picture = scene
+pub type Picture = scene | cutaway
 
 pub fn keep_painted(canvas: HTMLCanvasElement, picture: Picture) {
   var painted: (Int, F64, F64)? = none
@@ -15,6 +16,7 @@ pub fn keep_painted(canvas: HTMLCanvasElement, picture: Picture) {
       if brush.fresh_pen(canvas, width, height) is some(pen) {
         match picture {
           :scene => scene.paint(pen, width, height, game.trip)
+          :cutaway => bags.paint_cutaway(pen, width, height, game.trip.bin)
         }
       }
     }

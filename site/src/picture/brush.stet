@@ -17,6 +17,7 @@ pub fn fresh_pen(canvas: HTMLCanvasElement, width: F64, height: F64) -> CanvasRe
   pen = try canvas.get_context("2d")
   pen.set_transform(F64(columns) / width, 0, 0, F64(rows) / height, 0, 0)
   pen.clear_rect(0, 0, width, height)
+  pen.global_alpha = 1
   pen.line_cap = :round
   pen.line_join = :round
   pen

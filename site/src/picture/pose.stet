@@ -32,6 +32,13 @@ pub fn Pose.standing(foot: Point) -> Pose {
 
 pub fn Pose.place(self, part: Point) -> Point { @origin + @x * part.x + @y * part.y + @z * part.z }
 
+// The pose of a lid that has swung up by an angle, about a hinge that runs across the bin.
+pub fn Pose.hinged(self, hinge: Point, angle: F64) -> Pose {
+  x = @x * angle.cos() - @z * angle.sin()
+  z = @z * angle.cos() + @x * angle.sin()
+  Pose { origin: @place(hinge) - x * hinge.x - z * hinge.z, x, y: @y, z }
+}
+
 fn placed(towed: Bin, part: Point) -> Point {
   // The bin leans forward until its handle is at the height of the hand.
   pitch = ((towed.handle - wheel_radius) / handle.length()).acos() - handle.x.atan2(handle.z)

@@ -21,3 +21,10 @@ test "the wheel that's drawn in the air is the one that isn't touching" {
     expect gap_under(towed, side).is_near(gap, 1e-9)
   }
 }
+
+test "a lid's far edge rises as it opens, and its hinge stays put" {
+  (shut, hinge) = (Pose.of(leaning(0.2, 1.0)), at(0.0, 0.0, 1.0))
+  open = shut.hinged(hinge, 0.5)
+  expect (open.place(hinge) - shut.place(hinge)).length() < 1e-9
+  expect open.place(at(-0.5, 0.0, 1.0)).z > shut.place(at(-0.5, 0.0, 1.0)).z + 0.1
+}

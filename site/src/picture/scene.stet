@@ -1,7 +1,9 @@
 // The whole picture of the lane, from the back to the front.
 import browser
+import ../rules/bin { Bin }
 import ../rules/lane
 import ../rules/tow { Tow }
+import ./bags
 import ./brush { Brush }
 import ./camera { Camera }
 import ./houses
@@ -21,14 +23,18 @@ pub fn paint(pen: CanvasRenderingContext2D, width: F64, height: F64, trip: Tow) 
   for side in lane.Side.all { trails.paint(brush, trip.track(side), side) }
   houses.paint(brush, trip.gauge.rocks)
   sky.paint_glare(brush, morning)
+  paint_towing(brush, trip.bin)
+}
 
-  towed = Pose.of(trip.bin)
-  walker = Walker.towing(trip.bin)
-  shadow.paint(
-    brush,
-    wheelie.outlines(towed) + walker.outlines(),
-    lane.height_at(trip.bin.along, 0.0),
-  )
-  wheelie.paint(brush, towed)
+fn paint_towing(brush: Brush, towed: Bin) {
+  (posed, walker) = (Pose.of(towed), Walker.towing(towed))
+  ground = lane.height_at(towed.along, 0.0)
+  shadow.paint(brush, wheelie.outlines(posed) + walker.outlines(), ground)
+
+  // Bags that spill away from the camera land behind the bin.
+  spill = towed.fallenness()
+  if towed.tilt < 0.0 { bags.paint_spilled(brush, towed, spill) }
+  wheelie.paint(brush, posed, opening: max(towed.lid.angle, 2.2 * spill))
+  if towed.tilt > 0.0 { bags.paint_spilled(brush, towed, spill) }
   walker.paint(brush)
 }

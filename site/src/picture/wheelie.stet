@@ -12,6 +12,7 @@ const base = Slice { height: -0.08, back: 0.0, front: -0.4, half_width: 0.2 }
 const shoulder = Slice { height: 0.88, back: 0.02, front: -0.53, half_width: 0.255 }
 const collar = Slice { height: 0.88, back: 0.03, front: -0.55, half_width: 0.275 }
 const mouth = Slice { ..collar, height: 0.98 }
+const hollow = Slice { ..shoulder, height: 0.98, back: 0.0 }
 const lid_top = Slice { height: 1.04, back: 0.0, front: -0.52, half_width: 0.245 }
 
 // The light comes from the sky behind the bin.
@@ -20,6 +21,7 @@ const light = Point { x: -0.3, y: -0.45, z: 0.84 }
 pub data Paintwork { hue: F64, saturation: F64, lightness: F64 }
 
 pub const green = Paintwork { hue: 152.0, saturation: 48.0, lightness: 38.0 }
+const gloom = Paintwork { hue: 170.0, saturation: 40.0, lightness: 9.0 }
 const yellow = Paintwork { hue: 42.0, saturation: 88.0, lightness: 57.0 }
 
 // The corners go counterclockwise, as seen from above.
@@ -29,13 +31,16 @@ fn Slice.corners(self, pose: Pose) -> List<Point> {
   )
 }
 
-pub fn paint(brush: Brush, pose: Pose, paintwork: Paintwork = green) {
+// `opening` is the lid's angle, in radians.
+pub fn paint(brush: Brush, pose: Pose, opening: F64 = 0.0, paintwork: Paintwork = green) {
   near = if (brush.camera.eye - pose.origin).dot(pose.y) > 0.0 { 1.0 } else { -1.0 }
   paint_wheel(brush, pose, -near)
   paint_block(brush, base.corners(pose), shoulder.corners(pose), paintwork)
   paint_block(brush, collar.corners(pose), mouth.corners(pose), paintwork)
   brush.stick(pose.place(at(0.0, -0.2)), pose.place(at(0.0, 0.2)), 0.025, "#22303a")
-  paint_block(brush, mouth.corners(pose), lid_top.corners(pose), yellow)
+  paint_face(brush, hollow.corners(pose), gloom)
+  lid = pose.hinged(at(mouth.back, 0.0, mouth.height), opening)
+  paint_block(brush, mouth.corners(lid), lid_top.corners(lid), yellow)
   paint_wheel(brush, pose, near)
   paint_handle(brush, pose)
 }

@@ -6,6 +6,7 @@
 // time with the rocking and feeds it. With a low one it's against the rocking, and calms it.
 import math { pi }
 import ./lane { Bump, Side }
+import ./lid { Lid }
 import ./load { Load }
 import ./pull { Pull }
 
@@ -36,6 +37,7 @@ const trailing_distance = 0.9
 pub data Bin {
   load: Load,
   handle: F64,
+  lid: Lid = Lid {},
   along: F64 = 0.0,
   speed: F64 = 0.0,
 
@@ -59,9 +61,17 @@ pub fn Bin.touches(self, side: Side) -> Bool {
   @lifted() != side
 }
 
-pub fn Bin.is_at_rest(self) -> Bool { @speed == 0.0 and @tilt == 0.0 and @spin == 0.0 }
+pub fn Bin.is_at_rest(self) -> Bool {
+  @speed == 0.0 and @tilt == 0.0 and @spin == 0.0 and @lid.is_shut()
+}
+
 pub fn Bin.is_falling(self) -> Bool { @tilt.abs() > past_saving }
 pub fn Bin.is_flat(self) -> Bool { @tilt.abs() >= lying_flat and @speed == 0.0 }
+
+// This runs from 0, for a bin that may yet come back, to 1 for one that's on its side.
+pub fn Bin.fallenness(self) -> F64 {
+  ((@tilt.abs() - past_saving) / (lying_flat - past_saving)).clamp(0.0, 1.0)
+}
 
 // Which way the wheels point, to the left of straight ahead.
 pub fn Bin.heading(self) -> F64 {
@@ -85,6 +95,7 @@ pub fn Bin.advance(edit self, pull: Pull, is_towed: Bool = true) {
   swerve = @swerve()
   @sway += @speed * @heading() * tick_seconds
   @load.slide(-@tilt.sin() - swerve / gravity, tick_seconds)
+  @lid.swing(@handle - wheel_radius, tick_seconds)
   @rock(swerve)
 }
 
@@ -126,6 +137,7 @@ fn Bin.rock(edit self, swerve: F64) {
     // Both wheels are down for one tick, however fast the bin is rocking.
     @tilt = 0.0
     @spin *= spin_kept
+    @lid.jolt(@spin.abs())
   } else if @tilt.abs() >= lying_flat {
     @tilt = lean * lying_flat
     @spin = 0.0
