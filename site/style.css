@@ -9,6 +9,8 @@
   --panel: #262240;
   --glass: rgb(27 24 48 / 0.8);
   --soft: #c3bbdc;
+  --growing: #ff8f7d;
+  --fading: #8fe8b4;
   --line: #3d375c;
 }
 
@@ -34,22 +36,18 @@ main {
 
 main > header { grid-area: header }
 h1 { font-size: 1.65rem; line-height: 1.1; color: #ffdcb0 }
+header p { margin: 6px 0 0; color: var(--soft) }
 
-.stage { grid-area: stage; position: relative; overflow: hidden; border-radius: 14px }
-#scene { position: absolute; inset: 0; width: 100%; height: 100% }
-
-.cutaway {
-  position: absolute;
-  left: 12px;
-  bottom: 12px;
-  margin: 0;
-  padding: 4px 4px 6px;
-  border-radius: 12px;
-  background: var(--glass);
-  text-align: center;
-  pointer-events: none;
+@media (max-width: 900px) {
+  main {
+    grid-template:
+      "header" auto
+      "stage" min(26rem, 75dvh)
+      "controls" auto
+      "record" auto
+      "side" auto
+      / minmax(0, 1fr);
+    height: auto;
+    padding: 12px;
+  }
 }
-.cutaway canvas { display: block; width: 8.5rem; height: 7.5rem }
-.cutaway figcaption { margin: 0; font-size: 0.75rem; color: var(--soft) }
-
-.controls { grid-area: controls; display: flex; align-items: center; gap: 12px 20px }

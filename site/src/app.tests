@@ -1,16 +1,72 @@
-import test_tabs { css, open_tab, wait }
+import test_tabs { BrowserTab, becomes_true, wait }
+import ./helpers { open_page, set_pull, text_of }
 
 with test_tabs
 
-test "the bin moves only while the handle is held" {
-  tab = open_tab("/")
+fn verdict(tab: BrowserTab) -> Text { text_of(tab, ".verdict strong") }
+
+// The two tilts that are shown under the verdict.
+fn tilts(tab: BrowserTab) -> (F64, F64) {
+  (earlier, later) = text_of(tab, ".verdict span").replace("°", "").cut_text(", then ")
+  (earlier.to_float() else panic("no first tilt"), later?.to_float() else panic("no second tilt"))
+}
+
+test "the bin moves only while the handle is held, at the pace that's shown" {
+  tab = open_page()
+  set_pull(tab, 36, 80)
   wait(1s)
-  expect tab.texts(css(".distance")) == ["0 m"]
+  expect text_of(tab, "#pace, #height") == "3.6 km/h | 80 cm"
+  expect text_of(tab, ".tally dd") == "0 | 0 of 10 | 0.0 s" and verdict(tab) == "No waddle"
+
+  // That's a meter a second, so the bin stops a little short of 3 meters.
   tab.click("Take the handle")
-  wait(2s)
+  wait(3s)
   tab.click("Let go")
+  wait(1s)
+  stopped_at = text_of(tab, "#time")
   wait(2s)
-  expect tab.texts(css(".distance")) == ["3 m"]
+  expect text_of(tab, ".ahead") == "Curb in 2 m" and text_of(tab, "#time") == stopped_at
+}
+
+test "the first pull grows a waddle, and lowering the handle fades it, as the header says" {
+  tab = open_page()
+  tab.click("Take the handle")
+  expect becomes_true(4s, () => verdict(tab) == "Knocked")
+  wait(3s)
+  expect verdict(tab) == "Growing" and tilts(tab).0 < tilts(tab).1
+
+  tab.type("Handle height", "60")
+  wait(1500ms)
+  expect verdict(tab) == "Fading" and tilts(tab).0 > tilts(tab).1
+  expect becomes_true(3s, () => verdict(tab) == "No waddle")
+}
+
+test "slowing down fades it too" {
+  tab = open_page()
+  tab.click("Take the handle")
+  wait(5s)
+  expect verdict(tab) == "Growing"
+  tab.type("Pace", "30")
+  wait(1500ms)
+  expect verdict(tab) == "Fading"
+}
+
+test "slow motion runs at a quarter of the speed" {
+  tab = open_page()
+  tab.click("Slow motion")
+  tab.click("Take the handle")
+  wait(4100ms)
+  expect text_of(tab, "#time") == "1.0 s"
+}
+
+test "starting over in the middle of a waddle clears everything but the pull" {
+  tab = open_page()
+  set_pull(tab, 80, 100)
+  tab.click("Take the handle")
+  wait(4s)
+  expect text_of(tab, "#clacks") != "0"
   tab.click("Start over")
-  expect tab.texts(css(".distance")) == ["0 m"]
+  wait(1s)
+  expect text_of(tab, ".tally dd") == "0 | 0 of 10 | 0.0 s" and verdict(tab) == "No waddle"
+  expect text_of(tab, "#pace, #height") == "8.0 km/h | 100 cm" and tab.is_visible("Take the handle")
 }

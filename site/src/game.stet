@@ -11,6 +11,7 @@ const first_bags: List<Weight> = [:heavy, :light, :heavy, :light]
 pub var pull = first_pull
 pub var trip = Tow(first_bags, first_pull)
 pub var is_held = false
+pub var is_slow = false
 
 // This goes up whenever the pictures need to be painted again.
 pub var revision = 0
@@ -18,8 +19,24 @@ pub var revision = 0
 pub live ending = @trip.ending()
 live is_moving = @ending is none and (@is_held or not @trip.bin.is_at_rest())
 
-pub fn take_handle() { @is_held = @ending is none }
+pub fn take_handle() {
+  if @ending is not none { start_over() }
+  @is_held = true
+}
+
 pub fn let_go() { @is_held = false }
+
+pub fn take_or_let_go() {
+  if @is_held { let_go() } else { take_handle() }
+}
+
+pub fn toggle_slow_motion() { @is_slow = not @is_slow }
+
+pub fn set_pull(chosen: Pull) {
+  @pull = chosen
+  @trip.rest_handle(chosen)
+  @revision += 1
+}
 
 pub fn start_over() {
   @trip = Tow(first_bags, @pull)
@@ -35,7 +52,7 @@ task play {
     now = await Window.next_frame()
 
     // A hidden tab gets no frames, so a long gap counts as a short one.
-    owed_seconds += min(now - last_frame, 100.0) / 1000.0
+    owed_seconds += min(now - last_frame, 100.0) / (if @is_slow { 4000.0 } else { 1000.0 })
     last_frame = now
     while owed_seconds >= tick_seconds {
       @trip.tick(@pull, @is_held)
@@ -43,5 +60,6 @@ task play {
     }
 
     @revision += 1
+    if @ending is not none { @is_held = false }
   }
 }

@@ -52,6 +52,12 @@ pub fn Tow.ending(self) -> Ending? {
   if @bin.along >= lane.length and @bin.is_at_rest() { :arrived } else { none }
 }
 
+// No ticks pass while the bin stands still, so its handle goes straight to the height that's
+// chosen.
+pub fn Tow.rest_handle(edit self, pull: Pull) {
+  if @bin.is_at_rest() { @bin.handle = pull.handle_meters() }
+}
+
 // Moves the trip on by one tick. `is_held` says whether the player has hold of the handle.
 pub fn Tow.tick(edit self, pull: Pull, is_held: Bool) {
   // Each track is told the truth about its own wheel, at every tick.

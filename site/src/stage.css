@@ -1,0 +1,47 @@
+.stage {
+  grid-area: stage;
+  position: relative;
+  overflow: hidden;
+  border-radius: 14px;
+  font-variant-numeric: tabular-nums;
+  user-select: none;
+}
+
+#scene { position: absolute; inset: 0; width: 100%; height: 100% }
+
+.verdict, .tally, .cutaway, .ahead {
+  position: absolute;
+  margin: 0;
+  padding: 8px 14px;
+  border-radius: 12px;
+  background: var(--glass);
+  pointer-events: none;
+}
+
+.verdict { top: 12px; left: 12px; display: grid; min-width: 11rem; color: var(--soft) }
+.verdict strong { font: 700 1.5rem / 1.2 var(--font-heading); color: white }
+.verdict .growing { color: var(--growing) }
+.verdict .fading { color: var(--fading) }
+
+.tally { top: 12px; right: 12px; display: flex; gap: 22px; text-align: right }
+.tally div { min-width: 3.6rem }
+.tally dt { font-size: 0.75rem; color: var(--soft) }
+.tally dd { margin: 0; font-size: 1.25rem; font-weight: 600 }
+
+.ahead { right: 12px; bottom: 12px; min-width: 8rem; text-align: center }
+
+.cutaway { left: 12px; bottom: 12px; padding: 4px 4px 6px; text-align: center }
+.cutaway canvas { display: block; width: 8.5rem; height: 7.5rem }
+.cutaway figcaption { margin: 0; font-size: 0.75rem; color: var(--soft) }
+
+@media (max-width: 600px) {
+  .verdict, .tally, .ahead { padding: 6px 10px; font-size: 0.8rem }
+  .verdict { top: 8px; left: 8px; min-width: 7rem }
+  .verdict strong { font-size: 1.15rem }
+  .tally { top: 8px; right: 8px; flex-direction: column; gap: 0 }
+  .tally div { display: flex; justify-content: space-between; align-items: baseline; gap: 8px }
+  .tally dd { font-size: 0.85rem }
+  .ahead { right: 8px; bottom: 8px; min-width: 0 }
+  .cutaway { left: 8px; bottom: 8px }
+  .cutaway canvas { width: 4.5rem; height: 4.2rem }
+}

@@ -1,0 +1,69 @@
+// The picture of the lane, and the readings that float over it.
+import browser
+import ./easel
+import ./game
+import ./rules/neighbors
+import ./words
+
+pub view Stage() {
+  <div class="stage">
+    <canvas
+      id="scene"
+      role="img"
+      aria-label="Someone in a bathrobe tows a bin along a lane at dawn"
+      on.mount={await easel.keep_painted(element, :scene)}
+    ></canvas>
+    <Verdict/>
+    <Tally/>
+    if game.ending is none {
+      <Cutaway/>
+      <p class="ahead">{words.ahead(game.trip.bin.along)}</p>
+    }
+  </div>
+}
+
+view Verdict() {
+  <div class="verdict">
+    if game.trip.bin.is_falling() {
+      <strong class="growing">"Over it goes"</strong>
+      <span>"It leaned too far"</span>
+    } else {
+      match game.trip.gauge.verdict() {
+        :level => {
+          <strong>"No waddle"</strong>
+          <span>"Both wheels are down"</span>
+        }
+        :starting => {
+          <strong>"Knocked"</strong>
+          <span>"Measuring two rocks…"</span>
+        }
+        :measured(rocks) => {
+          <strong class={rocks.trend.name}>{words.trend(rocks.trend)}</strong>
+          <span>"{words.degrees(rocks.earlier)}, then {words.degrees(rocks.later)}"</span>
+        }
+      }
+    }
+  </div>
+}
+
+view Tally() {
+  <dl class="tally">
+    <div><dt>"Clacks"</dt><dd id="clacks">"{game.trip.clacks()}"</dd></div>
+    <div>
+      <dt>"Houses woken"</dt>
+      <dd id="woken">"{neighbors.count_awake(game.trip.gauge.rocks)} of {neighbors.houses}"</dd>
+    </div>
+    <div><dt>"Time"</dt><dd id="time">"{game.trip.seconds().to_fixed(1)} s"</dd></div>
+  </dl>
+}
+
+view Cutaway() {
+  <figure class="cutaway">
+    <canvas
+      role="img"
+      aria-label="A cutaway of the bin, in which the bags slide"
+      on.mount={await easel.keep_painted(element, :cutaway)}
+    ></canvas>
+    <figcaption>"Inside"</figcaption>
+  </figure>
+}
