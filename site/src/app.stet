@@ -1,5 +1,6 @@
 // Dragging the Bins Out: tow a bin down a bumpy lane at dawn, and see it waddle.
 import ./controls { Controls }
+import ./packing { Packing }
 import ./stage { Stage }
 
 view Page() {
@@ -13,5 +14,8 @@ view Page() {
     </header>
     <Stage/>
     <Controls/>
+    <aside>
+      <Packing/>
+    </aside>
   </main>
 }

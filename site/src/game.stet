@@ -1,4 +1,5 @@
 // The page's state, and the loop that moves it on.
+import extra/sortable
 import ./rules/bin { tick_seconds }
 import ./rules/load { Weight }
 import ./rules/pull { Pull }
@@ -6,10 +7,21 @@ import ./rules/tow { Tow }
 
 // The first pull is brisk and high enough that the first curb starts a waddle that grows.
 const first_pull = Pull { pace: 65, handle: 105 }
-const first_bags: List<Weight> = [:heavy, :light, :heavy, :light]
+
+pub data PackedBag { key id: Int, weight: Weight }
+
+// The bags are listed from the top down, as the page shows them.
+const first_bags: List<PackedBag> = [
+  PackedBag { id: 3, weight: :light },
+  PackedBag { id: 2, weight: :heavy },
+  PackedBag { id: 1, weight: :light },
+  PackedBag { id: 0, weight: :heavy },
+]
 
 pub var pull = first_pull
-pub var trip = Tow(first_bags, first_pull)
+pub var bags = first_bags
+var next_bag_id = first_bags.size
+pub var trip = new_trip(first_bags, first_pull)
 pub var is_held = false
 pub var is_slow = false
 
@@ -18,6 +30,31 @@ pub var revision = 0
 
 pub live ending = @trip.ending()
 live is_moving = @ending is none and (@is_held or not @trip.bin.is_at_rest())
+pub live can_pack = @ending is not none or (@trip.bin.along == 0.0 and not @is_held)
+pub live can_add_bag = @can_pack and @bags.size < load.max_bags
+
+fn new_trip(packed: [PackedBag], chosen: Pull) -> Tow {
+  Tow(packed.reversed().map(bag => bag.weight), chosen)
+}
+
+pub fn add_bag(weight: Weight) {
+  if not @can_add_bag { return }
+  @bags.insert(0, PackedBag { id: @next_bag_id, weight })
+  @next_bag_id += 1
+  start_over()
+}
+
+pub fn remove_bag(id: Int) {
+  if not @can_pack { return }
+  @bags.retain(bag => bag.id != id)
+  start_over()
+}
+
+pub fn move_bag(move: sortable.Move<Int>) {
+  if not @can_pack { return }
+  move.apply(edit @bags, bag => bag.id)
+  start_over()
+}
 
 pub fn take_handle() {
   if @ending is not none { start_over() }
@@ -39,7 +76,7 @@ pub fn set_pull(chosen: Pull) {
 }
 
 pub fn start_over() {
-  @trip = Tow(first_bags, @pull)
+  @trip = new_trip(@bags, @pull)
   @is_held = false
   @revision += 1
 }
