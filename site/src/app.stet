@@ -1,6 +1,7 @@
 // Dragging the Bins Out: tow a bin down a bumpy lane at dawn, and see it waddle.
 import ./controls { Controls }
 import ./packing { Packing }
+import ./record { Record }
 import ./stage { Stage }
 
 view Page() {
@@ -14,6 +15,7 @@ view Page() {
     </header>
     <Stage/>
     <Controls/>
+    <Record/>
     <aside>
       <Packing/>
     </aside>

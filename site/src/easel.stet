@@ -3,9 +3,10 @@ import browser
 import ./game
 import ./picture/bags
 import ./picture/brush
+import ./picture/chart
 import ./picture/scene
 
-pub type Picture = scene | cutaway
+pub type Picture = scene | cutaway | chart
 
 pub fn keep_painted(canvas: HTMLCanvasElement, picture: Picture) {
   var painted: (Int, F64, F64)? = none
@@ -17,6 +18,7 @@ pub fn keep_painted(canvas: HTMLCanvasElement, picture: Picture) {
         match picture {
           :scene => scene.paint(pen, width, height, game.trip)
           :cutaway => bags.paint_cutaway(pen, width, height, game.trip.bin)
+          :chart => chart.paint(pen, width, height, game.trip)
         }
       }
     }

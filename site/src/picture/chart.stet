@@ -1,0 +1,107 @@
+// The record of a trip: the lane from above, with both tracks, and a bar for each rock's tilt.
+import browser
+import math { tau }
+import ../rules/bin { half_track }
+import ../rules/lane { Side }
+import ../rules/tow { Tow }
+import ../rules/waddle { Gauge, Trend }
+import ./trails
+
+// The chart begins a little before the gate, and leaves room to stop after the finish.
+const first_meter = -1.0
+const meters = 64.0
+
+// These are in pixels. Widths across the lane are stretched, so that the two tracks stand apart.
+const row_height = 104.0
+const lane_edge = 15.0
+const pixels_across = 28.0
+const pixels_a_degree = 1.1
+
+// A rock that has none before it to compare with is drawn like a steady one.
+table bar_color(trend: Trend?) -> Str {
+  some(:growing) => "#ff8f7d"
+  some(:fading)  => "#8fe8b4"
+  else           => "#c3bbdc"
+}
+
+// On a tall, narrow canvas, the lane wraps into several rows, like a line of music.
+pub fn paint(pen: CanvasRenderingContext2D, width: F64, height: F64, trip: Tow) {
+  rows = (height / row_height).round().to_int_clamped(1, 4)
+  chart = Chart { pen, scale: width * F64(rows) / meters }
+  for row in 0..rows {
+    pen.save()
+    pen.translate(-width * F64(row), height * (F64(row) + 0.5) / F64(rows))
+    chart.paint_lane()
+    for side in Side.all { chart.paint_track(trip, side) }
+    chart.paint_bars(trip.gauge)
+    chart.paint_dot(trip.bin.along, 0.0, 4.0, "#ffffff")
+    pen.restore()
+  }
+}
+
+// The pen's y is 0 down the middle of the lane. `scale` is in pixels to a meter along it.
+data Chart { pen: CanvasRenderingContext2D, scale: F64 }
+
+fn Chart.x(self, along: F64) -> F64 { (along - first_meter) * @scale }
+
+fn Chart.paint_band(self, from: F64, to: F64, color: Str) {
+  @pen.fill_style = color
+  @pen.fill_rect(@x(from), -lane_edge, (to - from) * @scale, 2.0 * lane_edge)
+}
+
+fn Chart.paint_dot(self, along: F64, across: F64, radius: F64, color: Str) {
+  @pen.begin_path()
+  @pen.arc(@x(along), -across * pixels_across, radius, 0, tau)
+  @pen.fill_style = color
+  @pen.fill()
+}
+
+fn Chart.paint_label(self, along: F64, label: Str) {
+  @pen.font = "11px system-ui, sans-serif"
+  @pen.text_align = :center
+  @pen.fill_style = "#a59cc6"
+  @pen.fill_text(label, @x(along), row_height / 2.0 - 6.0)
+}
+
+fn Chart.paint_lane(self) {
+  @paint_band(first_meter, first_meter + meters, "#171429")
+  for stretch in lane.stretches {
+    from = max(stretch.from, first_meter)
+    @paint_band(from, stretch.to, if stretch.surface == :paving { "#4d4468" } else { "#363050" })
+    @paint_label((from + stretch.to) / 2.0, stretch.surface.name)
+  }
+
+  for bump in lane.bumps {
+    @paint_dot(bump.along, bump.side.sign * half_track, 1.0 + 3.0 * bump.obstacle.force, "#7d739f")
+    if bump.obstacle is :drain | :pothole { @paint_label(bump.along, bump.obstacle.name) }
+  }
+
+  @paint_band(lane.length, lane.length + 0.2, "#d9c8c4")
+  @paint_label(lane.length, "finish")
+}
+
+fn Chart.paint_track(self, trip: Tow, side: Side) {
+  @pen.begin_path()
+  for dash in trip.track(side).dashes() {
+    for i, spot in dash {
+      (x, y) = (@x(F64(spot.along) / 1000.0), -F64(spot.across) / 1000.0 * pixels_across)
+      if i == 0 { @pen.move_to(x, y) } else { @pen.line_to(x, y) }
+    }
+  }
+
+  // A round end would reach into the gap, where the wheel was in the air.
+  @pen.line_cap = :butt
+  @pen.line_width = 3
+  @pen.stroke_style = trails.ink(side)
+  @pen.stroke()
+}
+
+// Each bar stands beside the gap in the track of the wheel that was up.
+fn Chart.paint_bars(self, gauge: Gauge) {
+  for index, rock in gauge.rocks {
+    length = 1.0 + pixels_a_degree * F64(rock.peak.tilt) / 10.0
+    top = if rock.peak.side == :left { -lane_edge - 1.0 - length } else { lane_edge + 1.0 }
+    @pen.fill_style = bar_color(gauge.compare(index)?.trend)
+    @pen.fill_rect(@x(F64(rock.peak.along) / 1000.0) - 1.5, top, 3, length)
+  }
+}

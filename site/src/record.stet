@@ -1,0 +1,23 @@
+// The chart of the trip, and its key.
+import browser
+import ./easel
+
+pub view Record() {
+  <figure class="record">
+    <figcaption>
+      <span><b>"Tracks"</b><i class="left">"left wheel"</i><i class="right">"right wheel"</i></span>
+      <span>
+        <b>"Tilt of each rock"</b>
+        <i class="bar growing">"growing"</i>
+        <i class="bar fading">"fading"</i>
+        <i class="bar">"first or steady"</i>
+      </span>
+    </figcaption>
+    <canvas
+      id="chart"
+      role="img"
+      aria-label="The lane from above, with the wheels' tracks and a bar for each rock"
+      on.mount={await easel.keep_painted(element, :chart)}
+    ></canvas>
+  </figure>
+}

@@ -1,0 +1,87 @@
+// These read the canvases' pixels, and compare them with a bin that's watched from outside.
+import test_tabs { BrowserTab, TestColor, becomes_true, css, wait }
+import ./helpers { open_page, set_pull, text_of }
+import ./picture/camera { Camera, at }
+import ./rules/bin { Bin }
+import ./rules/lane { Side }
+import ./rules/load { Load }
+import ./rules/pull { Pull }
+
+with test_tabs
+
+// The bin at the top of each rock that it comes back from, on a trip that ends with a fall. Then
+// the bin as it lies.
+fn watch_trip() -> (List<Bin>, Bin) {
+  var towed = Bin { load: Load.of([:heavy, :light, :heavy, :light]), handle: 1.05 }
+  var peaks = List<Bin>(), peak = copy towed
+  while not towed.is_flat() {
+    towed.advance(Pull { pace: 70, handle: 105 })
+    if towed.tilt.abs() > peak.tilt.abs() { peak = copy towed }
+    if towed.tilt == 0.0 and peak.tilt != 0.0 { peaks.push(replace(edit peak, copy towed)) }
+  }
+
+  (peaks, towed)
+}
+
+fn make_trip() -> BrowserTab {
+  tab = open_page()
+  set_pull(tab, 70, 105)
+  tab.click("Take the handle")
+  expect becomes_true(20s, () => tab.is_visible("Tow again"))
+  wait(2s)
+  tab
+}
+
+fn is_ink(color: TestColor, side: Side) -> Bool {
+  if side == :left { color.b > 180 and color.g > 180 } else { color.r > 220 and color.g > 170 }
+}
+
+fn is_down(peak: Bin, side: Side) -> Bool { (peak.tilt > 0.0) == (side == :right) }
+
+test "the chart has a gap and a bar for each rock, and the tally a clack" {
+  tab = make_trip()
+  (peaks, _) = watch_trip()
+  expect peaks.size > 5 and text_of(tab, "#clacks") == "{peaks.size}"
+
+  scale = tab.bounding_box(css("#chart")).width / 64.0
+  for i, peak in peaks {
+    x = (peak.along + 1.0) * scale
+    for side in Side.all {
+      y = 52.0 - 28.0 * peak.wheel_place(side).1
+      expect is_ink(tab.color_at(css("#chart"), x, y), side) == is_down(peak, side)
+    }
+
+    // The bar is on the lifted wheel's side, and is as long as the tilt.
+    tip = 17.0 + 1.1 * peak.tilt.abs().to_degrees()
+    inside = tab.color_at(css("#chart"), x, 52.0 - peak.tilt.sign() * (tip - 2.0))
+    outside = tab.color_at(css("#chart"), x, 52.0 - peak.tilt.sign() * (tip + 2.0))
+    expect inside.a == 255 and outside.a == 0
+    is_growing = i > 0 and peak.tilt.abs() > peaks[i - 1].tilt.abs()
+    expect (inside == TestColor { r: 255, g: 143, b: 125, a: 255 }) == is_growing
+  }
+}
+
+test "in the scene, only the wheel that was down has left a track" {
+  tab = make_trip()
+  (peaks, fallen) = watch_trip()
+  box = tab.bounding_box(css("#scene"))
+  camera = Camera.following(fallen.along, box.width, box.height)
+
+  // Nearer than this the fallen bin is in the way, and further off a track is a pixel wide.
+  in_view = peaks.filter(peak => 2.5 < fallen.along - peak.along < 6.0)
+  expect in_view.size >= 3
+  for peak in in_view {
+    for side in Side.all {
+      (along, across) = peak.wheel_place(side)
+      (x, y) = camera.project(at(along, across))
+      expect is_ink(tab.color_at(css("#scene"), x, y), side) == is_down(peak, side)
+    }
+  }
+}
+
+test "the houses that are woken are those where a rock reached seven degrees" {
+  tab = make_trip()
+  loud = watch_trip().0.filter(peak => peak.tilt.abs().to_degrees() >= 6.95)
+  houses = Set.of(loud.map(peak => (peak.along / 6.0).to_int_clamped()))
+  expect houses.size > 0 and text_of(tab, "#woken") == "{houses.size} of 10"
+}
