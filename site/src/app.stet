@@ -1,11 +1,12 @@
 // Dragging the Bins Out: tow a bin down a bumpy lane at dawn, and see it waddle.
 import ./controls { Controls }
+import ./keys
 import ./packing { Packing }
 import ./record { Record }
 import ./stage { Stage }
 
 view Page() {
-  <main class="dark">
+  <main class="dark" on.keydown={keys.press(event)}>
     <header>
       <h1>"Dragging the Bins Out"</h1>
       <p>
@@ -16,7 +17,7 @@ view Page() {
     <Stage/>
     <Controls/>
     <Record/>
-    <aside>
+    <aside on.keydown={event.stop_propagation()}>
       <Packing/>
     </aside>
   </main>

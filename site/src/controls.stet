@@ -1,6 +1,7 @@
 // The buttons and sliders for towing.
 import icons { Icon }
 import ./game
+import ./keys
 import ./rules/pull
 import ./words
 
@@ -9,7 +10,11 @@ pub view Controls() {
   height = "{game.pull.handle} cm"
 
   <div class="controls">
-    <button class="primary take" on.click={game.take_or_let_go()}>
+    <button
+      class="primary take"
+      on.keydown={keys.keep_for_button(event)}
+      on.click={game.take_or_let_go()}
+    >
       if game.ending is not none {
         "Tow again"
       } else if game.is_held {
@@ -18,7 +23,7 @@ pub view Controls() {
         "Take the handle"
       }
     </button>
-    <label>
+    <label on.keydown={keys.keep_for_slider(event)}>
       <span>"Pace" <b id="pace">{pace}</b></span>
       <input
         type="range"
@@ -30,7 +35,7 @@ pub view Controls() {
         on.input={game.set_pull(pull.Pull { ..game.pull, pace: value })}
       />
     </label>
-    <label>
+    <label on.keydown={keys.keep_for_slider(event)}>
       <span>"Handle height" <b id="height">{height}</b></span>
       <input
         type="range"
@@ -42,7 +47,7 @@ pub view Controls() {
         on.input={game.set_pull(pull.Pull { ..game.pull, handle: value })}
       />
     </label>
-    <div class="tools">
+    <div class="tools" on.keydown={keys.keep_for_button(event)}>
       <button
         class="icon"
         aria-label="Slow motion"

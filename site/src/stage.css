@@ -7,9 +7,10 @@
   user-select: none;
 }
 
-#scene { position: absolute; inset: 0; width: 100%; height: 100% }
+#scene { position: absolute; inset: 0; width: 100%; height: 100%; cursor: grab; touch-action: none }
+#scene.gripped { cursor: grabbing }
 
-.verdict, .tally, .cutaway, .ahead {
+.verdict, .tally, .cutaway, .ahead, .invitation {
   position: absolute;
   margin: 0;
   padding: 8px 14px;
@@ -30,6 +31,10 @@
 
 .ahead { right: 12px; bottom: 12px; min-width: 8rem; text-align: center }
 
+.invitation { right: 12px; bottom: 12px; font-size: 0.85rem; color: var(--soft) }
+.invitation > * { display: block }
+.invitation strong { font-size: 1.15em; color: #ffdcb0 }
+
 .cutaway { left: 12px; bottom: 12px; padding: 4px 4px 6px; text-align: center }
 .cutaway canvas { display: block; width: 8.5rem; height: 7.5rem }
 .cutaway figcaption { margin: 0; font-size: 0.75rem; color: var(--soft) }
@@ -42,6 +47,8 @@
   .tally div { display: flex; justify-content: space-between; align-items: baseline; gap: 8px }
   .tally dd { font-size: 0.85rem }
   .ahead { right: 8px; bottom: 8px; min-width: 0 }
+  .invitation { right: 8px; bottom: 8px; left: 6.2rem; padding: 6px 10px; font-size: 0.75rem }
+  .invitation .wide-only { display: none }
   .cutaway { left: 8px; bottom: 8px }
   .cutaway canvas { width: 4.5rem; height: 4.2rem }
 }

@@ -2,6 +2,7 @@
 import browser
 import ./easel
 import ./game
+import ./hand
 import ./rules/neighbors
 import ./words
 
@@ -11,15 +12,32 @@ pub view Stage() {
       id="scene"
       role="img"
       aria-label="Someone in a bathrobe tows a bin along a lane at dawn"
+      class.gripped={hand.is_dragging}
       on.mount={await easel.keep_painted(element, :scene)}
+      on.pointerdown={hand.press(event)}
+      on.pointermove={hand.move(event)}
+      on.pointerup={hand.release(event)}
+      on.pointercancel={hand.release(event)}
     ></canvas>
     <Verdict/>
     <Tally/>
     if game.ending is none {
       <Cutaway/>
-      <p class="ahead">{words.ahead(game.trip.bin.along)}</p>
+      if game.can_pack {
+        <Invitation/>
+      } else {
+        <p class="ahead">{words.ahead(game.trip.bin.along)}</p>
+      }
     }
   </div>
+}
+
+view Invitation() {
+  <p class="invitation">
+    <strong>"Press and hold the picture to tow"</strong>
+    <span>"Drag right to hurry, and down to lower the handle."</span>
+    <span class="wide-only">"Space and the arrow keys work too."</span>
+  </p>
 }
 
 view Verdict() {

@@ -1,0 +1,50 @@
+// Towing with a mouse or a finger. A press takes the handle, and a drag changes the pull.
+import ./game
+
+// The pointer moves this many pixels for each step of the pace or of the handle's height.
+const pixels_a_step = 4.0
+
+// `x` and `y` are where the pointer was at its last whole step. `took_handle` is false if the bin
+// was already being towed, in which case it carries on after the drag.
+data Drag { pointer: Int, x: F64, y: F64, took_handle: Bool }
+
+var drag: Drag? = none
+
+pub live is_dragging = @drag is not none
+
+pub fn press(event: PointerEvent) {
+  if event.button != 0 or @drag is not none { return }
+  @drag = Drag { pointer: event.id, x: event.x, y: event.y, took_handle: not game.is_held }
+  game.take_handle()
+}
+
+pub fn move(event: PointerEvent) {
+  from = @drag else return
+  if from.pointer != event.id { return }
+  right = ((event.x - from.x) / pixels_a_step).to_int_clamped(-999, 999)
+  up = ((from.y - event.y) / pixels_a_step).to_int_clamped(-999, 999)
+  @drag = Drag {
+    ..from,
+    x: from.x + F64(right) * pixels_a_step,
+    y: from.y - F64(up) * pixels_a_step,
+  }
+
+  game.set_pull(game.pull.changed(pace: right, handle: up))
+}
+
+pub fn release(event: PointerEvent) {
+  if @drag?.pointer == event.id { end_drag() }
+}
+
+fn end_drag() {
+  if @drag?.took_handle == true { game.let_go() }
+  @drag = none
+}
+
+// A button that's released while another window has the focus may never be reported.
+task end_drag_on_blur {
+  loop {
+    await Window.wait_for(["blur"])
+    end_drag()
+  }
+}
