@@ -70,3 +70,15 @@ test "starting over in the middle of a waddle clears everything but the pull" {
   expect text_of(tab, ".tally dd") == "0 | 0 of 10 | 0.0 s" and verdict(tab) == "No waddle"
   expect text_of(tab, "#pace, #height") == "8.0 km/h | 100 cm" and tab.is_visible("Take the handle")
 }
+
+test "the sound can be turned off and on while the bin clacks" {
+  tab = open_page()
+  tab.click("Take the handle")
+  wait(4s)
+  tab.click("Sound")
+  wait(1s)
+  expect tab.attribute("Sound", "aria-pressed") == "false"
+  tab.click("Sound")
+  wait(1s)
+  expect tab.attribute("Sound", "aria-pressed") == "true" and verdict(tab) == "Growing"
+}

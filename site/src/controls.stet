@@ -3,6 +3,7 @@ import icons { Icon }
 import ./game
 import ./keys
 import ./rules/pull
+import ./sound
 import ./words
 
 pub view Controls() {
@@ -56,6 +57,15 @@ pub view Controls() {
         on.click={game.toggle_slow_motion()}
       >
         <Icon name={icons.snail}/>
+      </button>
+      <button
+        class="icon"
+        aria-label="Sound"
+        title="Sound"
+        aria-pressed={sound.is_on}
+        on.click={sound.toggle()}
+      >
+        <Icon name={if sound.is_on { icons.volume_2 } else { icons.volume_x }}/>
       </button>
       <button class="icon" aria-label="Start over" title="Start over" on.click={game.start_over()}>
         <Icon name={icons.rotate_ccw}/>

@@ -16,7 +16,7 @@ pub fn keep_painted(canvas: HTMLCanvasElement, picture: Picture) {
       painted = (game.revision, width, height)
       if brush.fresh_pen(canvas, width, height) is some(pen) {
         match picture {
-          :scene => scene.paint(pen, width, height, game.trip)
+          :scene => scene.paint(pen, width, height, game.trip, game.echoes)
           :cutaway => bags.paint_cutaway(pen, width, height, game.trip.bin)
           :chart => chart.paint(pen, width, height, game.trip)
         }

@@ -1,9 +1,11 @@
 // The page's state, and the loop that moves it on.
 import extra/sortable
+import ./picture/echoes { Echo, lifetime }
 import ./rules/bin { tick_seconds }
 import ./rules/load { Weight }
 import ./rules/pull { Pull }
 import ./rules/tow { Tow }
+import ./sound
 
 // The first pull is brisk and high enough that the first curb starts a waddle that grows.
 const first_pull = Pull { pace: 65, handle: 105 }
@@ -24,6 +26,7 @@ var next_bag_id = first_bags.size
 pub var trip = new_trip(first_bags, first_pull)
 pub var is_held = false
 pub var is_slow = false
+pub var echoes: List<Echo> = []
 
 // This goes up whenever the pictures need to be painted again.
 pub var revision = 0
@@ -58,6 +61,7 @@ pub fn move_bag(move: sortable.Move<Int>) {
 
 pub fn take_handle() {
   if @ending is not none { start_over() }
+  sound.wake()
   @is_held = true
 }
 
@@ -78,25 +82,48 @@ pub fn set_pull(chosen: Pull) {
 pub fn start_over() {
   @trip = new_trip(@bags, @pull)
   @is_held = false
+  @echoes = []
   @revision += 1
 }
 
 task play {
-  run while @is_moving
+  run while @is_moving or not @echoes.is_empty()
 
   var last_frame = await Window.next_frame(), owed_seconds = 0.0
   loop {
     now = await Window.next_frame()
 
     // A hidden tab gets no frames, so a long gap counts as a short one.
-    owed_seconds += min(now - last_frame, 100.0) / (if @is_slow { 4000.0 } else { 1000.0 })
+    seconds = min(now - last_frame, 100.0) / (if @is_slow { 4000.0 } else { 1000.0 })
     last_frame = now
-    while owed_seconds >= tick_seconds {
-      @trip.tick(@pull, @is_held)
-      owed_seconds -= tick_seconds
+    for edit echo in @echoes { echo.age += seconds }
+    @echoes.retain(echo => echo.age < lifetime)
+
+    // The bin moves in ticks of one length, so it dances the same way at any frame rate.
+    owed_seconds += seconds
+    ticks = (owed_seconds / tick_seconds).to_int_clamped()
+    owed_seconds -= F64(ticks) * tick_seconds
+    for i in 0..ticks {
+      if @is_moving { tick(F64(i) * tick_seconds) }
     }
 
     @revision += 1
-    if @ending is not none { @is_held = false }
   }
+}
+
+// A frame's ticks are all run at once, so their sounds are spread out again by a delay.
+fn tick(delay: F64) {
+  clacks = @trip.clacks()
+  claps = copy @trip.bin.lid.claps
+  was_on_its_side = @trip.bin.fallenness() == 1.0
+  @trip.tick(@pull, @is_held)
+
+  if @trip.clacks() > clacks and @trip.gauge.rocks.last() is some(rock) {
+    sound.clack(rock.peak, delay)
+    @echoes.push(Echo.of(rock.peak, @trip.bin))
+  }
+
+  if @trip.bin.lid.claps > claps { sound.clap(delay) }
+  if @trip.bin.fallenness() == 1.0 and not was_on_its_side { sound.crash(delay) }
+  if @ending is not none { @is_held = false }
 }

@@ -6,6 +6,7 @@ import ../rules/tow { Tow }
 import ./bags
 import ./brush { Brush }
 import ./camera { Camera }
+import ./echoes { Echo }
 import ./houses
 import ./pose { Pose }
 import ./shadow
@@ -15,7 +16,7 @@ import ./trails
 import ./walker { Walker }
 import ./wheelie
 
-pub fn paint(pen: CanvasRenderingContext2D, width: F64, height: F64, trip: Tow) {
+pub fn paint(pen: CanvasRenderingContext2D, width: F64, height: F64, trip: Tow, echoes: [Echo]) {
   brush = Brush { pen, camera: Camera.following(trip.bin.along, width, height) }
   morning = min(trip.bin.along / lane.length, 1.0)
   sky.paint(brush, morning)
@@ -23,6 +24,7 @@ pub fn paint(pen: CanvasRenderingContext2D, width: F64, height: F64, trip: Tow) 
   for side in lane.Side.all { trails.paint(brush, trip.track(side), side) }
   houses.paint(brush, trip.gauge.rocks)
   sky.paint_glare(brush, morning)
+  for echo in echoes { echo.paint(brush) }
   paint_towing(brush, trip.bin)
 }
 

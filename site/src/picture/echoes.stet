@@ -1,0 +1,43 @@
+// The ripple, and the word, that show each clack for a moment.
+import browser
+import ../rules/bin { Bin }
+import ../rules/waddle { Lean }
+import ./brush { Brush, puddle }
+import ./camera { Point, at }
+import ./pose { on_ground }
+import ./trails
+
+pub const lifetime = 0.7
+
+// `age` is in seconds.
+pub data Echo { place: Point, peak: Lean, age: F64 = 0.0 }
+
+// The echo of a wheel that has just landed from this peak.
+pub fn Echo.of(peak: Lean, landed: Bin) -> Echo {
+  (along, across) = landed.wheel_place(peak.side)
+  Echo { place: on_ground(along, across), peak }
+}
+
+pub fn Echo.paint(self, brush: Brush) {
+  (pen, spent) = (brush.pen, @age / lifetime)
+  loudness = min(F64(@peak.tilt) / 150.0, 1.0)
+  pen.global_alpha = 1.0 - spent * spent
+  pen.begin_path()
+  brush.outline(puddle(@place, 0.05 + (0.08 + 0.25 * loudness) * spent.sqrt()))
+  pen.close_path()
+  pen.line_width = 1.5
+  pen.stroke_style = trails.ink(@peak.side)
+  pen.stroke()
+
+  // The smallest rocks come too quickly for a word each.
+  if @peak.tilt >= 20 {
+    word = @place + at(0.0, @peak.side.sign * (0.35 + 0.2 * spent), 0.1 + 0.25 * spent)
+    (x, y) = brush.camera.project(word)
+    pen.font = "italic bold {(0.1 + 0.1 * loudness) * brush.camera.scale(word)}px Georgia, serif"
+    pen.text_align = :center
+    pen.fill_style = trails.ink(@peak.side)
+    pen.fill_text("clack", x, y)
+  }
+
+  pen.global_alpha = 1
+}
