@@ -3,7 +3,10 @@ import ./controls { Controls }
 import ./keys
 import ./packing { Packing }
 import ./record { Record }
+import ./sound { Speaker, WebAudio }
 import ./stage { Stage }
+
+with Speaker = WebAudio {}
 
 view Page() {
   <main class="dark" on.keydown={keys.press(event)}>

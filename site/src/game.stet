@@ -119,11 +119,11 @@ fn tick(delay: F64) {
   @trip.tick(@pull, @is_held)
 
   if @trip.clacks() > clacks and @trip.gauge.rocks.last() is some(rock) {
-    sound.clack(rock.peak, delay)
+    sound.play(:clack(rock.peak), delay)
     @echoes.push(Echo.of(rock.peak, @trip.bin))
   }
 
-  if @trip.bin.lid.claps > claps { sound.clap(delay) }
-  if @trip.bin.fallenness() == 1.0 and not was_on_its_side { sound.crash(delay) }
+  if @trip.bin.lid.claps > claps { sound.play(:clap, delay) }
+  if @trip.bin.fallenness() == 1.0 and not was_on_its_side { sound.play(:crash, delay) }
   if @ending is not none { @is_held = false }
 }

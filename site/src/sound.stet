@@ -1,7 +1,13 @@
 // The clack of a wheel and the clap of the lid, which are made on the spot.
 import browser
-import ./rules/lane { Side }
 import ./rules/waddle { Lean }
+
+pub type Noise = clack(Lean) | clap | crash
+
+// `delay` is in seconds. A test puts a fake in this port's place, to count what would be heard.
+pub port Speaker {
+  play(noise: Noise, delay: F64)
+}
 
 pub var is_on = true
 var audio: AudioContext? = none
@@ -10,44 +16,69 @@ pub fn toggle() { @is_on = not @is_on }
 
 // A browser allows sound only after a click or a key press, so call this from one.
 pub fn wake() {
+  if @audio is some(context) and context.state == :suspended { resume(context) }
   if @audio is none and window.supports("AudioContext") { @audio = AudioContext() }
 }
 
+action resume(context: AudioContext) {
+  overlap if running
+
+  // If the browser refuses, the page stays silent until the handle is next taken.
+  await context.resume() catch _ { return }
+}
+
+pub fn play(noise: Noise, delay: F64) {
+  if @is_on { Speaker.play(noise, delay) }
+}
+
+pub data WebAudio {}
+
+pub WebAudio is Speaker {
+  fn play(self, noise: Noise, delay: F64) {
+    context = sound.audio else return
+
+    // Tones would pile up while the browser holds the sound back, and then all play at once.
+    if context.state != :running { return }
+    for tone in tones(noise) { tone.play(context, context.current_time + delay) }
+  }
+}
+
 // `pitch` is in hertz, `length` in seconds, and `volume` from 0 to 1.
-data Knock { wave: OscillatorType, pitch: F64, length: F64, volume: F64 }
+data Tone { wave: OscillatorType, pitch: F64, length: F64, volume: F64 }
 
-// The two wheels are tuned a little apart, so that a waddle goes clip-clop. A wheel that falls
-// further is louder.
-pub fn clack(peak: Lean, delay: F64) {
-  volume = min(0.06 + F64(peak.tilt) / 400.0, 0.5)
-  tuning = if peak.side == Side.left { 1.12 } else { 1.0 }
-  play(Knock { wave: :triangle, pitch: 150.0 * tuning, length: 0.13, volume }, delay)
-  play(Knock { wave: :square, pitch: 820.0 * tuning, length: 0.035, volume: 0.3 * volume }, delay)
+fn tones(noise: Noise) -> List<Tone> {
+  match noise {
+    // The two wheels are tuned a little apart, so that a waddle goes clip-clop.
+    :clack(peak) => {
+      volume = min(0.06 + F64(peak.tilt) / 400.0, 0.5)
+      tuning = 1.0 + 0.06 * peak.side.sign
+      [
+        Tone { wave: :triangle, pitch: 160.0 * tuning, length: 0.13, volume },
+        Tone { wave: :square, pitch: 860.0 * tuning, length: 0.035, volume: 0.3 * volume },
+      ]
+    }
+    :clap => [
+      Tone { wave: :sawtooth, pitch: 330.0, length: 0.06, volume: 0.08 },
+      Tone { wave: :sine, pitch: 95.0, length: 0.16, volume: 0.16 },
+    ]
+    :crash => [
+      Tone { wave: :sawtooth, pitch: 85.0, length: 0.5, volume: 0.3 },
+      Tone { wave: :triangle, pitch: 130.0, length: 0.35, volume: 0.4 },
+    ]
+  }
 }
 
-pub fn clap(delay: F64) {
-  play(Knock { wave: :sawtooth, pitch: 330.0, length: 0.06, volume: 0.08 }, delay)
-  play(Knock { wave: :sine, pitch: 95.0, length: 0.16, volume: 0.16 }, delay)
-}
-
-pub fn crash(delay: F64) {
-  play(Knock { wave: :sawtooth, pitch: 85.0, length: 0.5, volume: 0.3 }, delay)
-  play(Knock { wave: :triangle, pitch: 130.0, length: 0.35, volume: 0.4 }, delay)
-}
-
-fn play(knock: Knock, delay: F64) {
-  context = @audio else return
-  if not @is_on { return }
-  start = context.current_time + delay
-  end = start + knock.length
-  tone = OscillatorNode(context, type: knock.wave)
-  tone.frequency.set_value_at_time(knock.pitch, start)
-  tone.frequency.exponential_ramp_to_value_at_time(0.55 * knock.pitch, end)
+// A tone that drops in pitch as it dies away sounds like a knock on hollow plastic.
+fn Tone.play(self, context: AudioContext, start: F64) {
+  end = start + @length
+  source = OscillatorNode(context, type: @wave)
+  source.frequency.set_value_at_time(@pitch, start)
+  source.frequency.exponential_ramp_to_value_at_time(0.55 * @pitch, end)
   envelope = GainNode(context)
-  envelope.gain.set_value_at_time(knock.volume, start)
+  envelope.gain.set_value_at_time(@volume, start)
   envelope.gain.exponential_ramp_to_value_at_time(0.001, end)
-  tone.connect(envelope)
+  source.connect(envelope)
   envelope.connect(context.destination)
-  tone.start(start)
-  tone.stop(end)
+  source.start(start)
+  source.stop(end)
 }

@@ -18,26 +18,35 @@ pub fn Echo.of(peak: Lean, landed: Bin) -> Echo {
   Echo { place: on_ground(along, across), peak }
 }
 
-pub fn Echo.paint(self, brush: Brush) {
-  (pen, spent) = (brush.pen, @age / lifetime)
-  loudness = min(F64(@peak.tilt) / 150.0, 1.0)
-  pen.global_alpha = 1.0 - spent * spent
+// How much of its life the echo has used up, from 0 to 1.
+fn Echo.spent(self) -> F64 { @age / lifetime }
+
+fn Echo.loudness(self) -> F64 { min(F64(@peak.tilt) / 150.0, 1.0) }
+
+pub fn Echo.paint_ripple(self, brush: Brush) {
+  pen = brush.pen
+  pen.global_alpha = 1.0 - @spent()
   pen.begin_path()
-  brush.outline(puddle(@place, 0.05 + (0.08 + 0.25 * loudness) * spent.sqrt()))
+  brush.outline(puddle(@place, 0.05 + (0.08 + 0.25 * @loudness()) * @spent().sqrt()))
   pen.close_path()
   pen.line_width = 1.5
   pen.stroke_style = trails.ink(@peak.side)
   pen.stroke()
+  pen.global_alpha = 1
+}
 
+pub fn Echo.paint_word(self, brush: Brush) {
   // The smallest rocks come too quickly for a word each.
-  if @peak.tilt >= 20 {
-    word = @place + at(0.0, @peak.side.sign * (0.35 + 0.2 * spent), 0.1 + 0.25 * spent)
-    (x, y) = brush.camera.project(word)
-    pen.font = "italic bold {(0.1 + 0.1 * loudness) * brush.camera.scale(word)}px Georgia, serif"
-    pen.text_align = :center
-    pen.fill_style = trails.ink(@peak.side)
-    pen.fill_text("clack", x, y)
-  }
+  if @peak.tilt < 20 { return }
 
+  place = @place + at(0.0, @peak.side.sign * 0.36, 0.05 + 0.2 * @spent())
+  if not brush.camera.sees(place) { return }
+  (x, y) = brush.camera.project(place)
+  pen = brush.pen
+  pen.global_alpha = 1.0 - @spent() * @spent()
+  pen.font = "italic bold {(0.1 + 0.08 * @loudness()) * brush.camera.scale(place)}px Georgia, serif"
+  pen.text_align = :center
+  pen.fill_style = trails.ink(@peak.side)
+  pen.fill_text("clack", x, y)
   pen.global_alpha = 1
 }

@@ -24,8 +24,9 @@ pub fn paint(pen: CanvasRenderingContext2D, width: F64, height: F64, trip: Tow, 
   for side in lane.Side.all { trails.paint(brush, trip.track(side), side) }
   houses.paint(brush, trip.gauge.rocks)
   sky.paint_glare(brush, morning)
-  for echo in echoes { echo.paint(brush) }
+  for echo in echoes { echo.paint_ripple(brush) }
   paint_towing(brush, trip.bin)
+  for echo in echoes { echo.paint_word(brush) }
 }
 
 fn paint_towing(brush: Brush, towed: Bin) {

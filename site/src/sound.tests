@@ -1,0 +1,26 @@
+import test_tabs { wait }
+import ./helpers { open_page, text_of }
+
+data Silence {}
+
+Silence is Speaker {
+  fn play(self, _noise: Noise, _delay: F64) {}
+}
+
+test "each clack that's counted is heard once, and a fall is one crash"
+    with test_tabs, Speaker = Silence {} {
+  tab = open_page()
+  tab.click("Take the handle")
+  wait(16s)
+  heard = Speaker.play.calls.map(call => call.args.noise)
+  expect text_of(tab, "#clacks") == "{heard.count(noise => noise is :clack(_))}"
+  expect heard.has(:clap) and heard.count(noise => noise == :crash) == 1
+}
+
+test "nothing is heard with the sound off" with test_tabs, Speaker = Silence {} {
+  tab = open_page()
+  tab.click("Sound")
+  tab.click("Take the handle")
+  wait(5s)
+  expect text_of(tab, "#clacks") != "0" and Speaker.play.calls.is_empty()
+}
