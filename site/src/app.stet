@@ -3,6 +3,7 @@ import ./controls { Controls }
 import ./keys
 import ./packing { Packing }
 import ./record { Record }
+import ./results { Dares }
 import ./sound { Speaker, WebAudio }
 import ./stage { Stage }
 
@@ -22,6 +23,7 @@ view Page() {
     <Record/>
     <aside on.keydown={event.stop_propagation()}>
       <Packing/>
+      <Dares/>
     </aside>
   </main>
 }

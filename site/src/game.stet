@@ -1,6 +1,7 @@
 // The page's state, and the loop that moves it on.
 import extra/sortable
 import ./picture/echoes { Echo, lifetime }
+import ./results
 import ./rules/bin { tick_seconds }
 import ./rules/load { Weight }
 import ./rules/pull { Pull }
@@ -125,5 +126,8 @@ fn tick(delay: F64) {
 
   if @trip.bin.lid.claps > claps { sound.play(:clap, delay) }
   if @trip.bin.fallenness() == 1.0 and not was_on_its_side { sound.play(:crash, delay) }
-  if @ending is not none { @is_held = false }
+  if @ending is not none {
+    @is_held = false
+    results.remember(@trip)
+  }
 }

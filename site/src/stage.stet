@@ -3,6 +3,7 @@ import browser
 import ./easel
 import ./game
 import ./hand
+import ./results { Summary }
 import ./rules/neighbors
 import ./words
 
@@ -21,6 +22,9 @@ pub view Stage() {
     ></canvas>
     <Verdict/>
     <Tally/>
+    <div role="status">
+      if game.ending is some(ending) { <Summary trip={game.trip} ending={ending}/> }
+    </div>
     if game.ending is none {
       <Cutaway/>
       if game.can_pack {
@@ -71,7 +75,7 @@ view Tally() {
       <dt>"Houses woken"</dt>
       <dd id="woken">"{neighbors.count_awake(game.trip.gauge.rocks)} of {neighbors.houses}"</dd>
     </div>
-    <div><dt>"Time"</dt><dd id="time">"{game.trip.seconds().to_fixed(1)} s"</dd></div>
+    <div><dt>"Time"</dt><dd id="time">"{words.tenths(game.trip.tenths_of_a_second())} s"</dd></div>
   </dl>
 }
 

@@ -5,7 +5,7 @@ import ../rules/lane
 import ../rules/tow { Tow }
 import ./bags
 import ./brush { Brush }
-import ./camera { Camera }
+import ./camera { Camera, at }
 import ./echoes { Echo }
 import ./houses
 import ./pose { Pose }
@@ -23,6 +23,7 @@ pub fn paint(pen: CanvasRenderingContext2D, width: F64, height: F64, trip: Tow, 
   street.paint(brush)
   for side in lane.Side.all { trails.paint(brush, trip.track(side), side) }
   houses.paint(brush, trip.gauge.rocks)
+  paint_neighbors_bins(brush)
   sky.paint_glare(brush, morning)
   for echo in echoes { echo.paint_ripple(brush) }
   paint_towing(brush, trip.bin)
@@ -40,4 +41,18 @@ fn paint_towing(brush: Brush, towed: Bin) {
   wheelie.paint(brush, posed, opening: max(towed.lid.angle, 2.2 * spill))
   if towed.tilt > 0.0 { bags.paint_spilled(brush, towed, spill) }
   walker.paint(brush)
+}
+
+// The neighbors put theirs out last night, by the finish.
+fn paint_neighbors_bins(brush: Brush) {
+  if brush.camera.eye.x < lane.length - 2.0 { return }
+  for i, hue in [215.0, 20.0, 250.0] {
+    parked = Pose.standing(at(lane.length - 1.6 + 0.8 * F64(i), 2.75))
+    shadow.paint(brush, wheelie.outlines(parked), 0.0)
+    wheelie.paint(brush, parked, paintwork: wheelie.Paintwork {
+      hue,
+      saturation: 28.0,
+      lightness: 40.0,
+    })
+  }
 }

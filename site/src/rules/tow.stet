@@ -45,7 +45,10 @@ pub fn Tow.clacks(self) -> Int {
   @left.clacks + @right.clacks
 }
 
-pub fn Tow.seconds(self) -> F64 { F64(@timed_ticks) * tick_seconds }
+// The page shows the time, and judges the dares, to the nearest tenth.
+pub fn Tow.tenths_of_a_second(self) -> Size {
+  (F64(@timed_ticks) * tick_seconds * 10.0).round().to_int_clamped(0, 1_000_000_000)
+}
 
 pub fn Tow.ending(self) -> Ending? {
   if @bin.is_flat() { return :toppled }

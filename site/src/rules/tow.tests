@@ -14,7 +14,8 @@ test "a stroll arrives, in the time that its pace gives" {
   tow = trip(mixed, Pull { pace: 36, handle: 80 })
 
   // That's 60 meters at a meter a second, and a quarter of a second that's lost in getting going.
-  expect tow.ending() == :arrived and tow.seconds().is_near(60.25, 0.01)
+  // There are 240 ticks to a second.
+  expect tow.ending() == :arrived and tow.timed_ticks == 14_460
 }
 
 test "a dash with the handle up ends on its side, and the wheel that never lands doesn't clack" {
@@ -30,7 +31,7 @@ test "a bin that's let go stops, settles and stops the clock" {
   expect tow.gauge.verdict() is :measured(_)
   for _ in 0..2400 { tow.tick(pull, false) }
   expect tow.bin.is_at_rest() and tow.gauge.verdict() == :level and tow.ending() is none
-  expect tow.seconds() < 10.0
+  expect tow.tenths_of_a_second() < 100
 }
 
 // This watches the bin's tilt from outside, and shares no code with the tracks or the gauge.
