@@ -17,7 +17,7 @@ pub const wheel_radius = 0.12
 const gravity = 9.81
 const lying_flat = pi / 2.0
 
-// No pull can save a bin that leans this far.
+// Nothing can save a bin that leans this far.
 const past_saving = 0.85
 
 // A landing leaves this share of the spin, unless that's too little to lift the other wheel.
@@ -132,6 +132,7 @@ fn Bin.rock(edit self, swerve: F64) {
 
   lean = if @tilt == 0.0 { @spin.sign() } else { @tilt.sign() }
   @spin += @spin_gain(lean, swerve) * tick_seconds
+  if @is_falling() { @spin = lean * max(lean * @spin, least_spin) }
   @tilt += @spin * tick_seconds
   if @tilt * lean <= 0.0 {
     // Both wheels are down for one tick, however fast the bin is rocking.

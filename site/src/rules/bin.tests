@@ -79,3 +79,15 @@ test "a bin that leans too far falls flat and stops, though it's still pulled" {
   for _ in 0..480 { bin.advance(pull) }
   expect bin.is_flat() and bin.lifted() == :right
 }
+
+test "a lucky knock doesn't bring back a bin that the page has called fallen" {
+  pull = Pull { pace: 120, handle: 105 }
+  var bin = Bin { ..rolling(pull, [:heavy]), tilt: 0.86 }
+  bin.knock(Bump { obstacle: :curb, along: 0.0, side: :right })
+  for _ in 0..480 {
+    bin.advance(pull)
+    expect bin.is_falling()
+  }
+
+  expect bin.is_flat()
+}
