@@ -37,7 +37,7 @@ main {
 main > header { grid-area: header }
 h1 { font-size: 1.65rem; line-height: 1.1; color: #ffdcb0 }
 header p { margin: 6px 0 0; color: var(--soft) }
-h2 { margin: 0; font-size: 1.1rem; color: #ffdcb0 }
+h2 { margin: 0; font-family: var(--font-heading); font-size: 1.25rem; color: #ffdcb0 }
 
 aside { grid-area: side; display: grid; align-content: start; gap: 16px; overflow-y: auto }
 

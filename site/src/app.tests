@@ -1,4 +1,4 @@
-import test_tabs { BrowserTab, becomes_true, wait }
+import test_tabs { BrowserTab, becomes_true, css, wait }
 import ./helpers { open_page, set_pull, text_of }
 
 with test_tabs
@@ -81,4 +81,19 @@ test "the sound can be turned off and on while the bin clacks" {
   tab.click("Sound")
   wait(1s)
   expect tab.attribute("Sound", "aria-pressed") == "true" and verdict(tab) == "Growing"
+}
+
+test "on a phone nothing overflows, and the readings don't cover each other" {
+  tab = open_page()
+  tab.resize(340, 700)
+  tab.click("Take the handle")
+  wait(6s)
+  expect not tab.overflows_horizontally(css("html"))
+  expect not tab.bounding_box(css(".verdict")).overlaps(tab.bounding_box(css(".tally")))
+  expect not tab.bounding_box(css(".cutaway")).overlaps(tab.bounding_box(css(".ahead")))
+}
+
+test "random clicks and keys don't break the page" {
+  set_time_limit(120s)
+  open_page().run_random_steps(60)
 }

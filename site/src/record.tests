@@ -43,7 +43,7 @@ test "the chart has a gap and a bar for each rock, and the tally a clack" {
   (peaks, _) = watch_trip()
   expect peaks.size > 5 and text_of(tab, "#clacks") == "{peaks.size}"
 
-  scale = tab.bounding_box(css("#chart")).width / 64.0
+  scale = tab.bounding_box(css("#chart")).width / 66.0
   for i, peak in peaks {
     x = (peak.along + 1.0) * scale
     for side in Side.all {
@@ -52,7 +52,7 @@ test "the chart has a gap and a bar for each rock, and the tally a clack" {
     }
 
     // The bar is on the lifted wheel's side, and is as long as the tilt.
-    tip = 17.0 + 1.1 * peak.tilt.abs().to_degrees()
+    tip = 17.0 + 0.9 * peak.tilt.abs().to_degrees()
     inside = tab.color_at(css("#chart"), x, 52.0 - peak.tilt.sign() * (tip - 2.0))
     outside = tab.color_at(css("#chart"), x, 52.0 - peak.tilt.sign() * (tip + 2.0))
     expect inside.a == 255 and outside.a == 0

@@ -29,13 +29,13 @@ const nearest = 0.8
 pub data Camera { eye: Point, width: F64, height: F64, center: F64, horizon: F64, focus: F64 }
 
 pub fn Camera.following(along: F64, width: F64, height: F64) -> Camera {
-  focus = min(1.35 * height, 1.6 * width)
+  focus = min(1.35 * height, 1.15 * width)
   Camera {
     eye: at(along, 0.0, eye_height) - forward * distance,
     width,
     height,
     center: 0.5 * width,
-    horizon: 0.95 * height - 0.45 * focus,
+    horizon: min(0.95 * height - 0.45 * focus, 0.37 * height),
     focus,
   }
 }

@@ -9,13 +9,13 @@ import ./trails
 
 // The chart begins a little before the gate, and leaves room to stop after the finish.
 const first_meter = -1.0
-const meters = 64.0
+const meters = 66.0
 
 // These are in pixels. Widths across the lane are stretched, so that the two tracks stand apart.
 const row_height = 104.0
 const lane_edge = 15.0
 const pixels_across = 28.0
-const pixels_a_degree = 1.1
+const pixels_a_degree = 0.9
 
 // A rock that has none before it to compare with is drawn like a steady one.
 table bar_color(trend: Trend?) -> Str {

@@ -16,6 +16,7 @@ data Cottage { number: Int, from: F64, to: F64, eaves: F64, hue: F64, is_awake: 
 
 // A few more cottages stand beyond each end of the lane, and nothing wakes those.
 pub fn paint(brush: Brush, rocks: [Rock]) {
+  paint_trees(brush)
   for number in -4..neighbors.houses + 2 {
     from = F64(number) * frontage
     if from > brush.camera.eye.x { return }
@@ -28,7 +29,6 @@ pub fn paint(brush: Brush, rocks: [Rock]) {
       is_awake: 0 <= number < neighbors.houses and neighbors.is_awake(number, rocks),
     }
 
-    cottage.paint_tree(brush)
     cottage.paint_walls(brush)
     cottage.paint_door(brush)
     for along in [cottage.from + 0.55, cottage.to - 1.55] { cottage.paint_window(brush, along) }
@@ -42,12 +42,14 @@ fn panel(from: F64, width: F64, bottom: F64, top: F64) -> List<Point> {
   )
 }
 
-fn Cottage.paint_tree(self, brush: Brush) {
-  if @number.floor_mod(3) != 0 { return }
-  for clump in 0..6 {
-    seed = @number * 6 + clump
-    center = at(@from - 0.4, house_line + 2.0 + 2.0 * scatter(seed), 3.4 + 1.8 * scatter(seed + 90))
-    brush.ball(center, 0.95, "#4a4468")
+// The trees stand in the back gardens, so only their crowns show over the roofs.
+fn paint_trees(brush: Brush) {
+  for tree in -1..5 {
+    for clump in 0..7 {
+      seed = tree * 7 + clump
+      crown = at(14.0 * F64(tree), house_line + depth + 1.0, 4.6)
+      brush.ball(crown + at(0.0, 2.6 * scatter(seed), 2.2 * scatter(seed + 90)), 1.2, "#484068")
+    }
   }
 }
 
