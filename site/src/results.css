@@ -11,6 +11,7 @@
   background: rgb(27 24 48 / 0.92);
   pointer-events: none;
 }
+.summary.left { right: auto; left: 12px }
 .summary h2 { font-size: 1.4rem }
 .summary dl, .summary dd, .summary p { margin: 0 }
 .summary dl { display: block }
@@ -29,7 +30,7 @@ li span { display: flex; font-size: 1.2rem; color: #7d739f }
 li.won span, li.won b { color: var(--fading) }
 
 @media (max-width: 600px) {
-  .summary { right: 8px; bottom: 8px; left: 8px; gap: 2px; width: auto; padding: 8px 12px; font-size: 0.85rem }
+  .summary, .summary.left { right: 8px; bottom: 8px; left: 8px; gap: 2px; width: auto; padding: 8px 12px; font-size: 0.85rem }
   .summary h2 { font-size: 1.1rem }
   .summary dl { display: flex; justify-content: space-between }
   .summary dl div { gap: 6px }

@@ -22,7 +22,8 @@ pub fn remember(trip: Tow) {
 pub view Summary(trip: Tow, ending: Ending) {
   won = dares.won_by(trip)
 
-  <div class="summary">
+  // The card keeps to the side that the bin hasn't fallen on.
+  <div class="summary" class.left={trip.bin.tilt < 0.0}>
     match ending {
       :arrived => <h2>"The bin is out"</h2>
       :toppled => <h2>"Spilled at {trip.bin.along.to_fixed(0)} m"</h2>

@@ -44,7 +44,10 @@ pub fn Echo.paint_word(self, brush: Brush) {
   (x, y) = brush.camera.project(place)
   pen = brush.pen
   pen.global_alpha = 1.0 - @spent() * @spent()
-  pen.font = "italic bold {(0.1 + 0.08 * @loudness()) * brush.camera.scale(place)}px Georgia, serif"
+
+  // A browser sets type far faster at a size that it has seen before.
+  size = ((0.1 + 0.08 * @loudness()) * brush.camera.scale(place)).round()
+  pen.font = "italic bold {size}px Georgia, serif"
   pen.text_align = :center
   pen.fill_style = trails.ink(@peak.side)
   pen.fill_text("clack", x, y)

@@ -102,6 +102,7 @@ fn Cottage.paint_window(self, brush: Brush, from: F64) {
 }
 
 fn paint_onlooker(brush: Brush, along: F64) {
-  brush.polygon(panel(along - 0.28, 0.56, 0.95, 1.22), "#7a4a4e")
-  brush.polygon(ring(at(along, house_line, 1.38), at(0.2, 0.0), at(0.0, 0.0, 0.15)), "#7a4a4e")
+  shoulders = ring(at(along, house_line, 0.95), at(0.33, 0.0), at(0.0, 0.0, 0.3), corners: 24)
+  brush.polygon(shoulders[..13], "#7a4a4e")
+  brush.polygon(ring(at(along, house_line, 1.38), at(0.16, 0.0), at(0.0, 0.0, 0.15)), "#7a4a4e")
 }

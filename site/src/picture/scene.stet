@@ -21,13 +21,22 @@ pub fn paint(pen: CanvasRenderingContext2D, width: F64, height: F64, trip: Tow, 
   morning = min(trip.bin.along / lane.length, 1.0)
   sky.paint(brush, morning)
   street.paint(brush)
-  for side in lane.Side.all { trails.paint(brush, trip.track(side), side) }
+  paint_paving_and_tracks(brush, trip)
   houses.paint(brush, trip.gauge.rocks)
   paint_neighbors_bins(brush)
   sky.paint_glare(brush, morning)
   for echo in echoes { echo.paint_ripple(brush) }
   paint_towing(brush, trip.bin)
   for echo in echoes { echo.paint_word(brush) }
+}
+
+// Paving hides a little of the tracks that lead up to it, and carries those that follow.
+fn paint_paving_and_tracks(brush: Brush, trip: Tow) {
+  for stretch in lane.stretches {
+    if stretch.surface != :paving { continue }
+    street.paint_paving(brush, stretch)
+    for side in lane.Side.all { trails.paint(brush, trip.track(side), side, stretch.from) }
+  }
 }
 
 fn paint_towing(brush: Brush, towed: Bin) {

@@ -14,6 +14,7 @@ const cobble_size = 0.25
 // Details that are further behind the camera's eye than this are too small to see.
 const detail_distance = 22.0
 
+// Paints all but the paving, which stands higher, and so goes over the tracks behind it.
 pub fn paint(brush: Brush) {
   (pen, view) = (brush.pen, brush.camera)
   field = pen.create_linear_gradient(0, view.horizon, 0, view.height)
@@ -25,10 +26,7 @@ pub fn paint(brush: Brush) {
   brush.polygon(strip(-2000.0, 100.0, verge, house_line), "#46405e")
   paint_grit(brush)
   for stretch in lane.stretches {
-    match stretch.surface {
-      :cobbles => paint_cobbles(brush, stretch)
-      :paving => paint_paving(brush, stretch)
-    }
+    if stretch.surface == :cobbles { paint_cobbles(brush, stretch) }
   }
 
   for bump in lane.bumps { paint_bump(brush, bump) }
@@ -91,7 +89,7 @@ fn slab(from: F64, to: F64, right: F64, left: F64) -> List<Point> {
   [slanted(from, right), slanted(to, right), slanted(to, left), slanted(from, left)]
 }
 
-fn paint_paving(brush: Brush, stretch: Stretch) {
+pub fn paint_paving(brush: Brush, stretch: Stretch) {
   (from, to) = (stretch.from, stretch.to)
   brush.polygon(
     [

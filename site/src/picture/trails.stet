@@ -16,11 +16,12 @@ pub fn place_of(spot: Spot) -> Point {
 }
 
 // Each dash is a ribbon as wide as a tire, whose ends are cut square at its first and last marks.
-pub fn paint(brush: Brush, wheel: Track, side: Side) {
+// `from` is the curb at which to begin.
+pub fn paint(brush: Brush, wheel: Track, side: Side, from: F64) {
   edge = at(0.0, 0.028)
   brush.pen.begin_path()
   for dash in wheel.dashes() {
-    middle = dash.map(place_of)
+    middle = dash.map(place_of).filter(it => it.x - it.y * lane.curb_slant >= from)
     brush.outline(middle.map(it => it + edge) + middle.reversed().map(it => it - edge))
   }
 
