@@ -18,7 +18,7 @@ pub type Track {
   pub readonly history: ProofOnly<List<Spot?>>,
   ticks: Size,
 }
-  claim @ticks == @history.size and @ticks > 0 and @marks.size > 0
+  claim @ticks == @history.size and @ticks > 0 and @marks.size > 0 and @marks[0].starts_dash
   claim @is_down == (@history[@ticks - 1] is not none)
   claim if @is_down { @marks[@marks.size - 1].tick == @ticks - 1 }
   // Every mark is where the wheel really touched the ground.
@@ -80,13 +80,32 @@ pub fn Track.record(edit self, contact: Spot?) {
 
 // The lines to draw. Each runs from a landing, or the start, to where the wheel next lifted.
 pub fn Track.dashes(self) -> List<List<Spot>> {
+  claim result.size == @clacks + 1
+
+  // A line is only ever drawn between two marks that are next to each other, and joined.
+  claim every dash in result {
+    every k in 1..dash.size { are_joined(@marks, dash[k - 1], dash[k]) }
+  }
+
   var dashes = List<List<Spot>>()
-  for mark in @marks {
+  for at, mark in @marks {
+    invariant dashes.size == @marks[..at].count(it => it.starts_dash)
+    invariant at == 0 or (dashes.size > 0 and dashes[dashes.size - 1].last() == @marks[at - 1].spot)
+    invariant every dash in dashes {
+      every k in 1..dash.size { are_joined(@marks, dash[k - 1], dash[k]) }
+    }
+
     if mark.starts_dash { dashes.push([]) }
     dashes[dashes.size - 1].push(mark.spot)
   }
 
   dashes
+}
+
+spec fn are_joined(marks: [Mark], from: Spot, to: Spot) -> Bool {
+  any i in 1..marks.size {
+    not marks[i].starts_dash and marks[i - 1].spot == from and marks[i].spot == to
+  }
 }
 
 // Whether the last mark is so close to the one before that the next can take its place. That keeps
