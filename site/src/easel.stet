@@ -8,21 +8,22 @@ import ./picture/scene
 
 pub type Picture = scene | cutaway | chart
 
+// Nothing is painted while the bin stands still, so an idle page costs nothing.
 pub fn keep_painted(canvas: HTMLCanvasElement, picture: Picture) {
-  var painted: (Int, F64, F64)? = none
+  ResizeObserver(_ => paint(canvas, picture)).observe(canvas)
   loop {
-    (width, height) = (F64(canvas.client_width), F64(canvas.client_height))
-    if painted != (game.revision, width, height) {
-      painted = (game.revision, width, height)
-      if brush.fresh_pen(canvas, width, height) is some(pen) {
-        match picture {
-          :scene => scene.paint(pen, width, height, game.trip, game.echoes)
-          :cutaway => bags.paint_cutaway(pen, width, height, game.trip.bin)
-          :chart => chart.paint(pen, width, height, game.trip)
-        }
-      }
-    }
+    painted = copy game.revision
+    paint(canvas, picture)
+    await until game.revision != painted
+  }
+}
 
-    _ = await Window.next_frame()
+fn paint(canvas: HTMLCanvasElement, picture: Picture) {
+  (width, height) = (F64(canvas.client_width), F64(canvas.client_height))
+  pen = brush.fresh_pen(canvas, width, height) else return
+  match picture {
+    :scene => scene.paint(pen, width, height, game.trip, game.echoes)
+    :cutaway => bags.paint_cutaway(pen, width, height, game.trip.bin)
+    :chart => chart.paint(pen, width, height, game.trip)
   }
 }

@@ -6,6 +6,7 @@ import ./rules/bin { Bin }
 import ./rules/lane { Side }
 import ./rules/load { Load }
 import ./rules/pull { Pull }
+import ./rules/tow { mixed, trip }
 
 with test_tabs
 
@@ -84,4 +85,18 @@ test "the houses that are woken are those where a rock reached seven degrees" {
   loud = watch_trip().0.filter(peak => peak.tilt.abs().to_degrees() >= 6.95)
   houses = Set.of(loud.map(peak => (peak.along / 6.0).to_int_clamped()))
   expect houses.size > 0 and text_of(tab, "#woken") == "{houses.size} of 10"
+}
+
+test "with the handle low, the curb's first bar is plain and the next is marked as fading" {
+  tab = open_page()
+  set_pull(tab, 100, 60)
+  tab.click("Take the handle")
+  wait(4s)
+  scale = tab.bounding_box(css("#chart")).width / 66.0
+  rocks = trip(mixed, Pull { pace: 100, handle: 60 }).gauge.rocks
+  places = rocks.map(rock => (F64(rock.peak.along) / 1000.0 + 1.0) * scale)
+  expect tab.color_at(css("#chart"), places[0], 34.0)
+    == TestColor { r: 195, g: 187, b: 220, a: 255 }
+  expect tab.color_at(css("#chart"), places[1], 70.0)
+    == TestColor { r: 143, g: 232, b: 180, a: 255 }
 }
