@@ -1,4 +1,10 @@
-.controls { grid-area: controls; display: flex; flex-wrap: wrap; align-items: center; gap: 10px 24px }
+.controls {
+  grid-area: controls;
+  display: flex;
+  flex-wrap: wrap;
+  align-items: center;
+  gap: 10px 24px;
+}
 .take { width: 10rem; height: 2.75rem; font-size: 1rem; font-weight: 600 }
 
 label { flex: 1 1 9rem; gap: 4px; font-variant-numeric: tabular-nums }

@@ -1,5 +1,6 @@
 // Towing with a mouse or a finger. A press takes the handle, and a drag changes the pull.
 import ./game
+import ./sound
 
 // The pointer moves this many pixels for each step of the pace or of the handle's height.
 const pixels_a_step = 4.0
@@ -33,7 +34,11 @@ pub fn move(event: PointerEvent) {
 }
 
 pub fn release(event: PointerEvent) {
-  if @drag?.pointer == event.id { end_drag() }
+  if @drag?.pointer != event.id { return }
+  end_drag()
+
+  // A browser counts a touch as leave to make sound only once the finger lifts.
+  if event.touch { sound.wake() }
 }
 
 fn end_drag() {

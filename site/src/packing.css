@@ -15,7 +15,14 @@
 .nothing { margin: auto; text-align: center; color: white }
 
 .bin :global(ul) { display: grid; gap: 4px; margin: 0; padding: 0; min-height: 0 }
-.bin :global(li) { margin: 0; padding: 0 4px; border: 0; border-radius: 18px; background: #232033; color: #efe9f5 }
+.bin :global(li) {
+  margin: 0;
+  padding: 0 4px;
+  border: 0;
+  border-radius: 18px;
+  background: #232033;
+  color: #efe9f5;
+}
 .bin :global(li:has(.bag-light)) { background: #efe9f5; color: #232033 }
 .bin :global(li button) { color: inherit }
 

@@ -1,7 +1,20 @@
-.record { grid-area: record; margin: 0; padding: 8px 12px 0; border-radius: 14px; background: var(--panel) }
+.record {
+  grid-area: record;
+  margin: 0;
+  padding: 8px 12px 0;
+  border-radius: 14px;
+  background: var(--panel);
+}
 canvas { display: block; width: 100%; height: 104px }
 
-figcaption { display: flex; flex-wrap: wrap; justify-content: space-between; gap: 2px 24px; margin: 0; font-size: 0.75rem }
+figcaption {
+  display: flex;
+  flex-wrap: wrap;
+  justify-content: space-between;
+  gap: 2px 24px;
+  margin: 0;
+  font-size: 0.75rem;
+}
 figcaption span { display: flex; flex-wrap: wrap; gap: 0 10px }
 b { color: white }
 i { display: flex; align-items: center; gap: 5px; font-style: normal; color: var(--soft) }
