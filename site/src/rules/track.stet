@@ -81,6 +81,7 @@ pub fn Track.record(edit self, contact: Spot?) {
 // The lines to draw. Each runs from a landing, or the start, to where the wheel next lifted.
 pub fn Track.dashes(self) -> List<List<Spot>> {
   claim result.size == @clacks + 1
+  claim result.flat_map(dash => copy dash) == @marks.map(mark => mark.spot)
 
   // A line is only ever drawn between two marks that are next to each other, and joined.
   claim every dash in result {
@@ -90,10 +91,8 @@ pub fn Track.dashes(self) -> List<List<Spot>> {
   var dashes = List<List<Spot>>()
   for at, mark in @marks {
     invariant dashes.size == @marks[..at].count(it => it.starts_dash)
+    invariant dashes.flat_map(dash => copy dash) == @marks[..at].map(it => it.spot)
     invariant at == 0 or (dashes.size > 0 and dashes[dashes.size - 1].last() == @marks[at - 1].spot)
-    invariant every dash in dashes {
-      every k in 1..dash.size { are_joined(@marks, dash[k - 1], dash[k]) }
-    }
 
     if mark.starts_dash { dashes.push([]) }
     dashes[dashes.size - 1].push(mark.spot)
