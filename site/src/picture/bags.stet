@@ -18,8 +18,11 @@ table color(weight: Weight) -> Str {
 pub fn paint_spilled(brush: Brush, towed: Bin, spill: F64) {
   if spill == 0.0 { return }
   mouth = Pose.of(towed).place(at(-0.26, 0.0, 0.95))
+
+  // Bags that spill away from the camera roll further, so that the open lid doesn't hide them.
+  nearest = if towed.tilt < 0.0 { 0.75 } else { 0.15 }
   for level, bag in towed.load.bags {
-    away = at(0.9 * scatter(level + 2) - 0.5, -towed.tilt.sign() * (0.15 + 0.2 * F64(level)))
+    away = at(0.9 * scatter(level + 2) - 0.5, -towed.tilt.sign() * (nearest + 0.2 * F64(level)))
     rest = pose.on_ground(mouth.x + away.x, mouth.y + away.y) + at(0.0, 0.0, 0.13)
     center = mouth.toward(rest, spill)
     brush.stick(center - at(0.0, 0.04), center + at(0.0, 0.04), 0.27 * spill, color(bag.weight))
