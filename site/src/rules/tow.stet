@@ -4,7 +4,7 @@ import ./lane { Side }
 import ./load { Load, Weight }
 import ./pull { Pull }
 import ./track { Spot, Track }
-import ./waddle { Gauge, Lean }
+import ./waddle { Gauge, Lean, Rock }
 
 pub type Ending = arrived | toppled
 
@@ -21,10 +21,16 @@ pub type Tow {
   claim @gauge.rising?.side == @bin.lifted()
   // Every clack ends one measured rock, and every rock ends in one clack.
   claim @gauge.rocks.size == @left.clacks + @right.clacks
+  // The gauge has read every tick once, and saw a wheel up just when that wheel's track did.
+  claim @gauge.readings.size == @left.history.size and @left.history.size == @right.history.size
+  claim every tick, reading in @gauge.readings {
+    (reading?.side == :left) == (@left.history[tick] is none)
+      and (reading?.side == :right) == (@right.history[tick] is none)
+  }
 
 // The bags are listed from the bottom up.
 pub fn Tow.new(bags: [Weight], pull: Pull) -> Tow {
-  claim result.clacks() == 0
+  claim result.clacks() == 0 and result.gauge.readings == [none]
 
   parked = Bin { load: Load.of(bags), handle: pull.handle_meters() }
   Tow {
@@ -58,19 +64,32 @@ pub fn Tow.ending(self) -> Ending? {
 // No ticks pass while the bin stands still, so its handle goes straight to the height that's
 // chosen.
 pub fn Tow.rest_handle(edit self, pull: Pull) {
+  claim identical(self, Tow { ..old self, bin: Bin { ..old @bin, handle: @bin.handle } })
+
   if @bin.is_at_rest() { @bin.handle = pull.handle_meters() }
 }
 
 // Moves the trip on by one tick. `is_held` says whether the player has hold of the handle.
 pub fn Tow.tick(edit self, pull: Pull, is_held: Bool) {
-  // Each track is told the truth about its own wheel, at every tick.
+  // The bin takes one step, and the tracks and the gauge are each told the truth about it, once.
+  claim Bin.advance.calls.size == 1
+  claim @gauge.readings == old @gauge.readings + [lean_of(@bin)]
   claim @left.history == old @left.history + [contact(@bin, :left)]
   claim @right.history == old @right.history + [contact(@bin, :right)]
 
   // Said without the tracks: the count goes up by one just when a wheel that was up is down.
-  spec was_up = old @bin.lifted()
-  claim @clacks()
-    == old @clacks() + (if was_up is some(side) and @bin.touches(side) { 1 } else { 0 })
+  claim @clacks() == old @clacks() + (if has_landed(old @bin, @bin) { 1 } else { 0 })
+
+  // Said without the readings: a landing adds its rock to the waddle, which ends just when the bin
+  // stays on both wheels.
+  claim if has_landed(old @bin, @bin) {
+    old @gauge.rising is some(peak)
+      and @gauge.streak == old @gauge.streak + 1
+      and @gauge.rocks == old @gauge.rocks + [Rock { peak, place: @gauge.streak }]
+  } else {
+    @gauge.streak == (if has_settled(old @bin, @bin) { 0 } else { old @gauge.streak })
+      and @gauge.rocks == old @gauge.rocks
+  }
 
   // The gauge never reads less than the bin's tilt, and reads nothing but its tilt.
   claim if @gauge.rising is some(peak) {
@@ -86,6 +105,14 @@ pub fn Tow.tick(edit self, pull: Pull, is_held: Bool) {
   @gauge.observe(lean_of(@bin))
 }
 
+pub spec fn has_landed(before: Bin, after: Bin) -> Bool {
+  before.lifted() is some(side) and after.touches(side)
+}
+
+spec fn has_settled(before: Bin, after: Bin) -> Bool {
+  before.lifted() is none and after.lifted() is none
+}
+
 fn contact(towed: Bin, side: Side) -> Spot? {
   claim (result is none) == (side.sign * towed.tilt > 0.0)
 
@@ -98,6 +125,11 @@ fn spot_under(towed: Bin, side: Side) -> Spot {
 }
 
 fn lean_of(towed: Bin) -> Lean? {
+  claim result?.side == towed.lifted()
+  claim if result is some(lean) {
+    lean.tilt == measured_tilt(towed) and lean.along == millimeters(towed.along)
+  }
+
   Lean { side: try towed.lifted(), tilt: measured_tilt(towed), along: millimeters(towed.along) }
 }
 

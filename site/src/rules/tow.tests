@@ -1,3 +1,4 @@
+import math
 import ./load { Weight }
 import ./pull { Pull }
 
@@ -55,5 +56,40 @@ test "however it's towed, the trip ends, and the records agree with an onlooker'
   expect tow.clacks() == peaks.size
   for i, rock in tow.gauge.rocks {
     expect (F64(rock.peak.tilt) / 10.0).is_near(peaks[i].to_degrees(), 0.051)
+  }
+}
+
+// A stretch of a trip, in which the handle is held or let go for up to four seconds.
+data Spell { pull: Pull, is_held: Bool, ticks: Int } where 0 <= ticks <= 960
+type Spells = List<Spell> where it.size <= 6
+
+// The onlooker keeps the peaks of the waddle that's going on, in tenths of a degree.
+test "however it's towed and let go, the verdict is an onlooker's at every tick" (
+  first: Pull,
+  spells: Spells,
+) {
+  set_time_limit(120s)
+  var tow = Tow(mixed, first), peaks = List<F64>(), peak = 0.0
+  while tow.bin.along < 3.99 { tow.tick(first, true) }
+  for spell in [Spell { pull: first, is_held: true, ticks: 480 }] + spells {
+    for _ in 0..spell.ticks {
+      before = copy tow.bin.tilt
+      tow.tick(spell.pull, spell.is_held)
+      peak = max(peak, (before.abs() * 1800.0 / math.pi).round())
+      if before != 0.0 and tow.bin.tilt == 0.0 { peaks.push(replace(edit peak, 0.0)) }
+      if before == 0.0 and tow.bin.tilt == 0.0 { peaks.clear() }
+
+      match tow.gauge.verdict() {
+        :level => expect peaks.is_empty() and tow.bin.tilt == 0.0
+        :starting => expect peaks.size == 1 or (peaks.is_empty() and tow.bin.tilt != 0.0)
+        :measured(found) => {
+          expect peaks.size >= 2
+          expect peaks[peaks.size - 2..] == [F64(found.earlier), F64(found.later)]
+        }
+      }
+
+      // No ticks pass while the bin stands still, so a verdict that it had then would stay.
+      if tow.bin.is_at_rest() { expect tow.gauge.verdict() == :level }
+    }
   }
 }

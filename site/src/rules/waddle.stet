@@ -29,18 +29,71 @@ pub type Gauge {
 
   // This many of the latest rocks belong to a waddle that's still going.
   pub readonly streak: Size = 0,
+
+  // This has every reading, starting with a bin on both wheels. It exists only for the proofs.
+  pub readonly readings: ProofOnly<List<Lean?>> = proof_only([none]),
 }
+  // All that the gauge says follows from its readings.
+  claim @readings.size > 0 and @rising?.side == @readings[@readings.size - 1]?.side
+  claim @rising == peak_so_far(@readings)
+  claim @streak == rocks_since_settling(@readings)
+  claim @rocks.map(rock => rock.peak) == landed_peaks(@readings)
+  claim @rocks.map(rock => Int(rock.place)) == landed_places(@readings)
   claim @streak <= @rocks.size
   claim @streak == 0 or @rocks[@rocks.size - 1].place == @streak
   claim every i, rock in @rocks {
     rock.place == 1 or (i > 0 and rock.place == @rocks[i - 1].place + 1)
   }
 
-pub fn Gauge.new() -> Gauge { Gauge {} }
+// Whether a wheel that was up at the last reading but one is down at the last.
+spec fn ends_in_landing(readings: [Lean?]) -> Bool {
+  [.., before, now] = readings else return false
+  before is not none and before?.side != now?.side
+}
+
+// The steepest reading since the wheel that's up was lifted. Of equals, it's the first.
+spec fn peak_so_far(readings: [Lean?]) -> Lean? {
+  [.., some(now)] = readings else return none
+  peak = peak_so_far(readings[..readings.size - 1]) else return now
+  if peak.side == now.side and peak.tilt >= now.tilt { peak } else { now }
+}
+
+// The landings since both wheels were last down for two readings in a row.
+spec fn rocks_since_settling(readings: [Lean?]) -> Int {
+  [.., before, now] = readings else return 0
+  if before is none and now is none { return 0 }
+  rocks_since_settling(readings[..readings.size - 1])
+    + (if ends_in_landing(readings) { 1 } else { 0 })
+}
+
+// These two have an item for each landing: the peak that it came down from, and its place in its
+// waddle.
+spec fn landed_peaks(readings: [Lean?]) -> [Lean] {
+  if readings.is_empty() { return [] }
+  earlier = readings[..readings.size - 1]
+  if ends_in_landing(readings) and peak_so_far(earlier) is some(peak) {
+    landed_peaks(earlier) + [peak]
+  } else {
+    landed_peaks(earlier)
+  }
+}
+
+spec fn landed_places(readings: [Lean?]) -> [Int] {
+  if readings.is_empty() { return [] }
+  landed_places(readings[..readings.size - 1])
+    + (if ends_in_landing(readings) { [rocks_since_settling(readings)] } else { [] })
+}
+
+pub fn Gauge.new() -> Gauge {
+  claim result.readings == [none] and result.rocks.is_empty()
+
+  Gauge {}
+}
 
 // Takes one tick's reading, which is none if both wheels are down.
 pub fn Gauge.observe(edit self, lean: Lean?) {
   spec has_landed = old @rising is not none and old @rising?.side != lean?.side
+  claim @readings == old @readings + [lean]
   claim @rising?.side == lean?.side
 
   // A rock is recorded when its wheel lands, and at no other time.
@@ -59,6 +112,7 @@ pub fn Gauge.observe(edit self, lean: Lean?) {
     @streak == (if old @rising is none and lean is none { 0 } else { old @streak })
   }
 
+  @readings = proof_only(@readings + [lean])
   peak = @rising else {
     if lean is none { @streak = 0 }
     @rising = lean
