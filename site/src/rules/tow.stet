@@ -42,6 +42,13 @@ pub fn Tow.new(bags: [Weight], pull: Pull) -> Tow {
 }
 
 pub fn Tow.track(self, side: Side) -> read Track {
+  claim identical(result, match side {
+    :left => @left
+    :right => @right
+  })
+
+  claim result.is_down == @bin.touches(side)
+
   if side == :left { @left } else { @right }
 }
 
@@ -115,6 +122,7 @@ spec fn has_settled(before: Bin, after: Bin) -> Bool {
 
 fn contact(towed: Bin, side: Side) -> Spot? {
   claim (result is none) == (side.sign * towed.tilt > 0.0)
+  claim result is none or result == spot_under(towed, side)
 
   if towed.touches(side) { spot_under(towed, side) } else { none }
 }
@@ -134,6 +142,11 @@ fn lean_of(towed: Bin) -> Lean? {
 }
 
 fn measured_tilt(towed: Bin) -> waddle.Tilt {
+  // It's the nearest tenth of a degree, whichever way the bin leans.
+  claim if towed.tilt.abs() <= 1.5708 {
+    (F64(result) - towed.tilt.abs() * 572.957795).abs() <= 0.501
+  }
+
   (towed.tilt.abs().to_degrees() * 10.0).round().to_int_clamped(0, 900)
 }
 

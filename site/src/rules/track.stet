@@ -27,12 +27,23 @@ pub type Track {
   claim every i in 1..@marks.size {
     @marks[i].starts_dash or stayed_down(@history, @marks[i - 1].tick, @marks[i].tick)
   }
+  // Nothing is left out: the track starts at the start, and has a gap only where the wheel was up.
+  claim @marks[0].tick == 0
+  claim every i in 1..@marks.size {
+    not @marks[i].starts_dash or stayed_up(@history, @marks[i - 1].tick + 1, @marks[i].tick)
+  }
+  claim @is_down or stayed_up(@history, @marks[@marks.size - 1].tick + 1, @ticks)
   // There's exactly one clack for each landing, and a new dash for each clack.
   claim @clacks == landings(@history)
   claim @marks.count(mark => mark.starts_dash) == @clacks + 1
 
 spec fn stayed_down(history: [Spot?], from: Int, to: Int) -> Bool {
   0 <= from < to < history.size and every tick in from..=to { history[tick] is not none }
+}
+
+// From `from` until just before `to`, which is at least one tick.
+spec fn stayed_up(history: [Spot?], from: Int, to: Int) -> Bool {
+  0 <= from < to <= history.size and every tick in from..to { history[tick] is none }
 }
 
 // A landing is a tick on the ground that follows one in the air.

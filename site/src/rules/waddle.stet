@@ -172,7 +172,25 @@ pub fn Gauge.verdict(self) -> Verdict {
 }
 
 // The greatest tilt that the bin has come back from.
-pub fn Gauge.steepest(self) -> Tilt { @rocks.map(rock => rock.peak.tilt).max() else 0 }
+pub fn Gauge.steepest(self) -> Tilt {
+  claim every rock in @rocks { rock.peak.tilt <= result }
+  claim if @rocks.is_empty() {
+    result == 0
+  } else {
+    any rock in @rocks { rock.peak.tilt == result }
+  }
+
+  @rocks.map(rock => rock.peak.tilt).max() else 0
+}
 
 // The most rocks that one waddle has had.
-pub fn Gauge.longest(self) -> Size { @rocks.map(rock => rock.place).max() else 0 }
+pub fn Gauge.longest(self) -> Size {
+  claim every rock in @rocks { rock.place <= result }
+  claim if @rocks.is_empty() {
+    result == 0
+  } else {
+    any rock in @rocks { rock.place == result }
+  }
+
+  @rocks.map(rock => rock.place).max() else 0
+}
