@@ -4,6 +4,7 @@ import ./picture/echoes { Echo, lifetime }
 import ./results
 import ./rules/bin { tick_seconds }
 import ./rules/load { Weight }
+import ./rules/metronome { Metronome }
 import ./rules/pull { Pull }
 import ./rules/tow { Tow }
 import ./sound
@@ -90,26 +91,22 @@ pub fn start_over() {
 task play {
   run while @is_moving or not @echoes.is_empty()
 
-  var last_frame = await Window.next_frame(), owed_seconds = 0.0
+  var metronome = Metronome(microseconds(await Window.next_frame()))
   loop {
-    now = await Window.next_frame()
-
-    // A hidden tab gets no frames, so a long gap counts as a short one.
-    seconds = min(now - last_frame, 100.0) / (if @is_slow { 4000.0 } else { 1000.0 })
-    last_frame = now
-    for edit echo in @echoes { echo.age += seconds }
+    now = microseconds(await Window.next_frame())
+    ticks = metronome.ticks_due(now, @is_slow)
+    for edit echo in @echoes { echo.age += F64(ticks) * tick_seconds }
     @echoes.retain(echo => echo.age < lifetime)
-
-    // The bin moves in ticks of one length, so it dances the same way at any frame rate.
-    owed_seconds += seconds
-    ticks = (owed_seconds / tick_seconds).to_int_clamped()
-    owed_seconds -= F64(ticks) * tick_seconds
     for i in 0..ticks {
       if @is_moving { tick(F64(i) * tick_seconds) }
     }
 
     @revision += 1
   }
+}
+
+fn microseconds(milliseconds: F64) -> Size {
+  (milliseconds * 1000.0).round().to_int_clamped(0, Size.largest())
 }
 
 // A frame's ticks are all run at once, so their sounds are spread out again by a delay.

@@ -10,7 +10,8 @@ import ./lid { Lid }
 import ./load { Load }
 import ./pull { Pull }
 
-pub const tick_seconds = 1.0 / 240.0
+pub const ticks_a_second = 240
+pub const tick_seconds = 1.0 / F64(ticks_a_second)
 pub const half_track = 0.27
 pub const wheel_radius = 0.12
 
