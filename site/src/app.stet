@@ -1,13 +1,23 @@
 // Dragging the Bins Out: tow a bin down a bumpy lane at dawn, and see it waddle.
+import ./commotion
 import ./controls { Controls }
+import ./game
 import ./keys
 import ./packing { Packing }
+import ./picture/echoes { Echo }
 import ./record { Record }
 import ./results { Dares }
+import ./rules/tow { Tow }
 import ./sound { Speaker, WebAudio }
 import ./stage { Stage }
 
 with Speaker = WebAudio {}
+
+// No handler or task can move the trip on, or make an echo or a noise, except by way of a tick.
+claim never uses Tow.tick except [commotion.tick]
+claim never uses Echo.of except [commotion.tick]
+claim never uses commotion.tick except [game.tick]
+claim never uses Speaker except [game.tick]
 
 view Page() {
   <main class="dark" on.keydown={keys.press(event)}>

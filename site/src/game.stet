@@ -1,5 +1,6 @@
 // The page's state, and the loop that moves it on.
 import extra/sortable
+import ./commotion
 import ./picture/echoes { Echo, lifetime }
 import ./results
 import ./rules/bin { tick_seconds }
@@ -29,6 +30,14 @@ pub var trip = new_trip(first_bags, first_pull)
 pub var is_held = false
 pub var is_slow = false
 pub var echoes: List<Echo> = []
+
+// The echoes are those of the latest landings, one each.
+tested claim @echoes.size <= @trip.gauge.rocks.size and every i, echo in @echoes {
+  echo.peak == @trip.gauge.rocks[@trip.gauge.rocks.size - @echoes.size + i].peak
+}
+
+// An echo that has faded is dropped, which lets the frame loop stop.
+tested claim @echoes.all(echo => echo.age < lifetime)
 
 // This goes up whenever the pictures need to be painted again.
 pub var revision = 0
@@ -111,18 +120,10 @@ fn microseconds(milliseconds: F64) -> Size {
 
 // A frame's ticks are all run at once, so their sounds are spread out again by a delay.
 fn tick(delay: F64) {
-  clacks = @trip.clacks()
-  claps = copy @trip.bin.lid.claps
-  was_on_its_side = @trip.bin.fallenness() == 1.0
-  @trip.tick(@pull, @is_held)
-
-  if @trip.clacks() > clacks and @trip.gauge.rocks.last() is some(rock) {
-    sound.play(:clack(rock.peak), delay)
-    @echoes.push(Echo.of(rock.peak, @trip.bin))
+  for noise in commotion.tick(edit @trip, edit @echoes, @pull, @is_held) {
+    sound.play(noise, delay)
   }
 
-  if @trip.bin.lid.claps > claps { sound.play(:clap, delay) }
-  if @trip.bin.fallenness() == 1.0 and not was_on_its_side { sound.play(:crash, delay) }
   if @ending is not none {
     @is_held = false
     results.remember(@trip)

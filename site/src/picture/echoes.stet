@@ -14,6 +14,13 @@ pub data Echo { place: Point, peak: Lean, age: F64 = 0.0 }
 
 // The echo of a wheel that has just landed from this peak.
 pub fn Echo.of(peak: Lean, landed: Bin) -> Echo {
+  // An echo is never put at a wheel that's in the air.
+  proved require landed.touches(peak.side)
+
+  spec wheel = landed.wheel_place(peak.side)
+  claim identical((result.place.x, result.place.y), wheel)
+  claim result.peak == peak and result.age == 0.0
+
   (along, across) = landed.wheel_place(peak.side)
   Echo { place: on_ground(along, across), peak }
 }
