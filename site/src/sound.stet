@@ -35,13 +35,22 @@ pub data WebAudio {}
 
 pub WebAudio is Speaker {
   fn play(self, noise: Noise, delay: F64) {
-    context = sound.audio else return
+    // A noise is played in full whenever the browser allows sound, and otherwise not at all.
+    claim current_audio called
+    claim current_audio returned none or state_of called
+    claim Tone.play.calls.size == (if state_of returned :running { 2 } else { 0 })
+
+    context = current_audio() else return
 
     // Tones would pile up while the browser holds the sound back, and then all play at once.
-    if context.state != :running { return }
+    if state_of(context) != :running { return }
     for tone in tones(noise) { tone.play(context, context.current_time + delay) }
   }
 }
+
+// A claim can't ask about a var or the browser's API, but it can ask what these two returned.
+fn current_audio() -> AudioContext? { @audio }
+fn state_of(context: AudioContext) -> AudioContextState { context.state }
 
 // `pitch` is in hertz, `length` in seconds, and `volume` from 0 to 1.
 data Tone { wave: OscillatorType, pitch: F64, length: F64, volume: F64 }

@@ -1,5 +1,7 @@
 import test_tabs { wait }
 import ./helpers { open_page, text_of }
+import ./rules/pull { Pull }
+import ./rules/tow { mixed, trip }
 
 data Silence {}
 
@@ -15,6 +17,12 @@ test "each clack that's counted is heard once, and a fall is one crash"
   heard = Speaker.play.calls.map(call => call.args.noise)
   expect text_of(tab, "#clacks") == "{heard.count(noise => noise is :clack(_))}"
   expect heard.has(:clap) and heard.count(noise => noise == :crash) == 1
+
+  // Each is the clack of its own rock, and each clap is one that the lid made.
+  fallen = trip(mixed, Pull { pace: 65, handle: 105 })
+  expect heard.filter(noise => noise is :clack(_))
+    == fallen.gauge.rocks.map(rock => Noise.clack(rock.peak))
+  expect heard.count(noise => noise == :clap) == fallen.bin.lid.claps
 }
 
 test "nothing is heard with the sound off" with test_tabs, Speaker = Silence {} {

@@ -1,0 +1,207 @@
+#!/usr/bin/env node
+// Checks what a page test can't: the samples that the real speaker makes, and the colors that the
+// style sheet gives. It opens the built site in Chromium, and hands out the frames itself, so that
+// nothing depends on how fast the machine is.
+import assert from "node:assert/strict"
+import { spawn } from "node:child_process"
+import { once } from "node:events"
+import { mkdtemp, readFile, rm } from "node:fs/promises"
+import { createServer } from "node:http"
+import { tmpdir } from "node:os"
+import { join } from "node:path"
+
+// This runs in the page, before its own script.
+function takeOverPage() {
+  let now = 0, waiting = new Map(), lastId = 0
+  window.requestAnimationFrame = callback => (waiting.set(++lastId, callback), lastId)
+  window.cancelAnimationFrame = id => waiting.delete(id)
+
+  // Web Audio plays into a recording, and not into the air. Like a browser that hasn't yet allowed
+  // sound, it can start out suspended.
+  let recording = null
+  window.AudioContext = class extends OfflineAudioContext {
+    #state = player.isSoundHeldBack ? "suspended" : "running"
+    constructor() { super(1, 20 * 22050, 22050); recording = this }
+    get state() { return this.#state }
+    get currentTime() { return now / 1000 }
+    async resume() { this.#state = "running" }
+  }
+
+  const find = selector => document.querySelector(selector)
+  const settle = () => new Promise(resolve => setTimeout(resolve))
+  const player = window.player = {
+    landings: [],
+    text: selector => find(selector).textContent,
+    style: (selector, part) => getComputedStyle(find(selector), part),
+    async click(selector) { find(selector).click(); await settle() },
+
+    async slide(label, value) {
+      const slider = find(`[aria-label="${label}"]`)
+      slider.value = value
+      slider.dispatchEvent(new Event("input", { bubbles: true }))
+      await settle()
+    },
+
+    // Gives the page ten frames a second, and notes the time of each clack that its tally counts.
+    async playUntil(isDone) {
+      while (!isDone()) {
+        if (now > 19000) throw new Error(`never happened: ${isDone}`)
+        now += 100
+        const due = [...waiting.values()]
+        waiting.clear()
+        for (const callback of due) callback(now)
+        await settle()
+        while (this.landings.length < Number(this.text("#clacks"))) this.landings.push(now / 1000)
+      }
+    },
+
+    // When each sound starts and how loud it gets. Sounds are parted by 20 ms of silence.
+    async listen() {
+      const samples = (await recording.startRendering()).getChannelData(0), sounds = []
+      let lastHeard = -Infinity
+      for (const [index, sample] of samples.entries()) {
+        if (Math.abs(sample) < 0.002) continue
+        const time = index / recording.sampleRate
+        if (time - lastHeard > 0.02) sounds.push({ start: time, peak: 0 })
+        sounds.at(-1).peak = Math.max(sounds.at(-1).peak, Math.abs(sample))
+        lastHeard = time
+      }
+      return sounds
+    },
+  }
+}
+
+// At a crawl the first curb doesn't lift the lid, and in slow motion its clacks don't overlap.
+// Halfway through them the handle is taken again, which wakes a sound that was held back.
+async function crawlOffTheCurb(isSoundHeldBack) {
+  player.isSoundHeldBack = isSoundHeldBack
+  await player.slide("Pace", 30)
+  await player.slide("Handle height", 80)
+  await player.click(".take")
+  await player.playUntil(() => player.text(".verdict strong") == "Knocked")
+  await player.click('[aria-label="Slow motion"]')
+  await player.playUntil(() => player.landings.length == 2)
+  await player.click(".take")
+  await player.click(".take")
+  await player.playUntil(() => player.text(".verdict strong") == "No waddle")
+  return { landings: player.landings, sounds: await player.listen() }
+}
+
+async function watchVerdictColors() {
+  const colorOf = async word => {
+    await player.playUntil(() => player.text(".verdict strong") == word)
+    return player.style(".verdict strong").color
+  }
+
+  await player.click(".take")
+  const knocked = await colorOf("Knocked"), growing = await colorOf("Growing")
+  await player.slide("Handle height", 60)
+  const key = trend => player.style(`.record .${trend}`, "::before").backgroundColor
+  return { knocked, growing, fading: await colorOf("Fading"), key: [key("growing"), key("fading")] }
+}
+
+// A sound starts within the frame in which its landing is counted.
+function expectOneSoundEach(landings, sounds) {
+  assert.ok(landings.length >= 3, `only ${landings.length} landings`)
+  assert.equal(sounds.length, landings.length, "there's one sound for each landing")
+  for (const [index, { start, peak }] of sounds.entries()) {
+    const delay = start - landings[index]
+    assert.ok(0 <= delay && delay < 0.1, `sound ${index} is ${delay} s after its landing`)
+    assert.ok(0.03 < peak && peak < 1, `sound ${index} peaks at ${peak}`)
+  }
+}
+
+async function check(inPage) {
+  const heard = await inPage(crawlOffTheCurb, false)
+  expectOneSoundEach(heard.landings, heard.sounds)
+
+  // The two clacks from before the sound was allowed are dropped, and don't pile up.
+  const late = await inPage(crawlOffTheCurb, true)
+  expectOneSoundEach(late.landings.slice(2), late.sounds)
+
+  // These are the colors of the chart's bars too.
+  const [growing, fading] = ["rgb(255, 143, 125)", "rgb(143, 232, 180)"]
+  assert.deepEqual(
+    await inPage(watchVerdictColors),
+    { knocked: "rgb(255, 255, 255)", growing, fading, key: [growing, fading] },
+  )
+}
+
+async function serveSite() {
+  const server = createServer(async (request, response) => {
+    const path = new URL(request.url, "http://site").pathname.replace(/\/$/, "/index.html")
+    const body = await readFile(join(process.env.SITE, path)).catch(() => null)
+    const type = path.endsWith(".js") ? "text/javascript" : "text/html"
+    response.writeHead(body ? 200 : 404, { "content-type": type }).end(body)
+  })
+
+  await once(server.listen(0, "127.0.0.1"), "listening")
+  return server
+}
+
+// Chromium keeps its sandbox, unless whoever runs the tests has turned it off for Stet's own.
+function startChromium(profile) {
+  const flags = [
+    "--headless",
+    "--disable-background-networking",
+    "--remote-debugging-pipe",
+    `--user-data-dir=${profile}`,
+  ]
+
+  if (process.env.STET_NO_BROWSER_SANDBOX == "1") flags.push("--no-sandbox")
+  return spawn(process.env.CHROME_PATH ?? process.env.CHROME ?? "chromium", flags, {
+    stdio: ["ignore", "ignore", "ignore", "pipe", "pipe"],
+    timeout: 180_000,
+  })
+}
+
+// Returns a function that sends one command of the DevTools protocol, and waits for its result.
+function connect(chromium) {
+  const replies = []
+  let unread = ""
+  chromium.stdio[4].setEncoding("utf8").on("data", text => {
+    const messages = (unread + text).split("\0")
+    unread = messages.pop()
+    for (const message of messages.map(it => JSON.parse(it))) replies[message.id]?.(message)
+  })
+
+  chromium.on("exit", () => replies.forEach(reply => reply({ error: { message: "it has quit" } })))
+  return (method, params, sessionId) => new Promise((resolve, reject) => {
+    const id = replies.push(({ result, error }) =>
+      error ? reject(new Error(`Chromium, ${method}: ${error.message}`)) : resolve(result)) - 1
+    chromium.stdio[3].write(JSON.stringify({ id, method, params, sessionId }) + "\0")
+  })
+}
+
+// Opens the page in a new tab, and returns what a function gives there once the page has started.
+async function runInNewTab(send, url, work, argument) {
+  const { targetId } = await send("Target.createTarget", { url: "about:blank" })
+  const { sessionId } = await send("Target.attachToTarget", { targetId, flatten: true })
+  await send("Page.enable", {}, sessionId)
+  await send("Page.addScriptToEvaluateOnNewDocument", { source: `(${takeOverPage})()` }, sessionId)
+  await send("Page.navigate", { url }, sessionId)
+  const expression = `(async () => {
+    while (!document.querySelector("#scene[width]")) await new Promise(it => setTimeout(it, 20))
+    return (${work})(${JSON.stringify(argument)})
+  })()`
+
+  const request = { expression, awaitPromise: true, returnByValue: true }
+  const { result, exceptionDetails } = await send("Runtime.evaluate", request, sessionId)
+  if (exceptionDetails) throw new Error(exceptionDetails.exception.description)
+  await send("Target.closeTarget", { targetId })
+  return result.value
+}
+
+const server = await serveSite()
+const profile = await mkdtemp(join(tmpdir(), "bins-"))
+const chromium = startChromium(profile)
+const hasQuit = once(chromium, "exit")
+try {
+  const send = connect(chromium), url = `http://127.0.0.1:${server.address().port}/`
+  await check((work, argument) => runInNewTab(send, url, work, argument))
+} finally {
+  chromium.kill()
+  await hasQuit
+  server.close()
+  await rm(profile, { recursive: true, force: true, maxRetries: 10 })
+}
