@@ -1,5 +1,6 @@
 import test_tabs { BrowserTab, becomes_true, css, wait }
-import ./helpers { open_page, set_pull, text_of }
+import ./helpers { Onlooker, open_page, set_pull, text_of }
+import ./rules/pull { Pull }
 
 with test_tabs
 
@@ -49,6 +50,41 @@ test "slowing down fades it too" {
   tab.type("Pace", "30")
   wait(1500ms)
   expect verdict(tab) == "Fading"
+}
+
+// The verdict's word, the line under it, and the class that colors it.
+fn expected_verdict(seen: Onlooker) -> (Text, Text, Text?) {
+  if seen.towed.is_falling() { return ("Over it goes", "It leaned too far", "growing") }
+  if seen.in_waddle == 0 and seen.towed.tilt == 0.0 {
+    return ("No waddle", "Both wheels are down", none)
+  }
+
+  if seen.in_waddle < 2 { return ("Knocked", "Measuring two rocks…", none) }
+  [.., before, last] = seen.rocks else panic("a waddle of two has two rocks")
+  figures = [before, last].map(rock => "{(F64(rock.tenths) / 10.0).to_fixed(1)}°").join(", then ")
+  match last.trend() {
+    "growing" => ("Growing", figures, "growing")
+    "fading" => ("Fading", figures, "fading")
+    else => ("Steady", figures, "steady")
+  }
+}
+
+test "at every frame of a trip that has each verdict, the page says what an onlooker would" {
+  set_time_limit(120s)
+  tab = open_page()
+  set_pull(tab, 90, 90)
+  tab.click("Take the handle")
+  var seen = Onlooker(Pull { pace: 90, handle: 90 }), said = Set<Text>()
+  while not seen.towed.is_flat() {
+    wait(100ms)
+    for _ in 0..24 { seen.watch_tick() }
+    (word, line, color) = expected_verdict(seen)
+    expect text_of(tab, ".verdict > *, #clacks") == "{word} | {line} | {seen.rocks.size}"
+    expect tab.attribute(css(".verdict strong"), "class") == color
+    _ = said.add(word)
+  }
+
+  expect said.size == 6
 }
 
 test "slow motion runs at a quarter of the speed" {

@@ -51,3 +51,19 @@ test "a fall ends the trip even if the pointer stays down" {
   tab.pointer_up()
   expect tab.is_visible("Over it goes") and tab.is_visible("Tow again")
 }
+
+// Hiding a tab takes the focus from its window.
+test "a drag ends when the window loses the focus, each time that it does" {
+  tab = open_page()
+  for _ in 0..2 {
+    tab.point_at(css("#scene"), 200.0, 200.0)
+    tab.pointer_down()
+    expect tab.is_visible("Let go") and tab.count(css(".gripped")) == 1
+    tab.hide()
+    tab.show()
+    tab.point_at(css("#scene"), 260.0, 300.0)
+    expect tab.is_visible("Take the handle") and tab.count(css(".gripped")) == 0
+    expect text_of(tab, "#pace, #height") == "6.5 km/h | 105 cm"
+    tab.pointer_up()
+  }
+}

@@ -1,4 +1,7 @@
 import test_tabs { BrowserTab, css, open_blank_tab }
+import ./rules/bin { Bin }
+import ./rules/load { Load }
+import ./rules/pull { Pull }
 
 // Few frames and a small window keep a long trip quick. The bin's own ticks don't depend on either.
 pub fn open_page() -> BrowserTab {
@@ -14,4 +17,38 @@ pub fn text_of(tab: BrowserTab, selector: Str) -> Text { tab.texts(css(selector)
 pub fn set_pull(tab: BrowserTab, pace: Int, handle: Int) {
   tab.type("Pace", "{pace}")
   tab.type("Handle height", "{handle}")
+}
+
+// A rock as an onlooker saw it: the bin at its top, and the tilt there in tenths of a degree.
+// `earlier` is the tilt of the rock before it in the same waddle.
+pub data SeenRock { peak: Bin, tenths: Int, earlier: Int? }
+
+pub fn SeenRock.trend(self) -> Str {
+  before = @earlier else return "first"
+  if @tenths > before { "growing" } else if @tenths < before { "fading" } else { "steady" }
+}
+
+// Watches the page's first load being towed, and shares no code with the tracks or the gauge.
+// `in_waddle` counts the latest rocks, since the bin last stayed on both wheels.
+pub data Onlooker { towed: Bin, pull: Pull, peak: Bin, rocks: List<SeenRock>, in_waddle: Int }
+
+pub fn Onlooker.new(pull: Pull) -> Onlooker {
+  towed = Bin { load: Load.of([:heavy, :light, :heavy, :light]), handle: pull.handle_meters() }
+  Onlooker { towed, pull, peak: towed, rocks: [], in_waddle: 0 }
+}
+
+pub fn Onlooker.watch_tick(edit self) {
+  was_level = @towed.tilt == 0.0
+  @towed.advance(@pull, is_towed: @towed.along < 60.0)
+  if @towed.tilt.abs() > @peak.tilt.abs() { @peak = copy @towed }
+  if @towed.tilt != 0.0 { return }
+  if was_level {
+    @in_waddle = 0
+    return
+  }
+
+  tenths = (@peak.tilt.abs().to_degrees() * 10.0).round().to_int_clamped()
+  earlier = if @in_waddle > 0 { @rocks.last()?.tenths } else { none }
+  @rocks.push(SeenRock { peak: replace(edit @peak, copy @towed), tenths, earlier })
+  @in_waddle += 1
 }

@@ -35,6 +35,8 @@ pub fn ahead(along: F64) -> Text {
 
 expect degrees(0) == "0.0°" and degrees(205) == "20.5°"
 
+expect Trend.all.map(it => Text(trend(it))) == ["Growing", "Steady", "Fading"]
+
 expect ahead(0.0) == "Curb in 4 m"
   and ahead(4.0) == "Drain in 8 m"
   and ahead(29.4) == "Pothole in 1 m"
