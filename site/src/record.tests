@@ -1,12 +1,13 @@
 // These read the canvases' pixels, and compare them with a bin that's watched from outside.
 import test_tabs { BrowserTab, TestColor, becomes_true, css, wait }
-import ./helpers { open_page, set_pull, text_of }
+import ./helpers { Onlooker, open_page, set_pull, text_of }
 import ./picture/camera { Camera, at }
 import ./rules/bin { Bin }
 import ./rules/lane { Side }
 import ./rules/load { Load }
 import ./rules/pull { Pull }
 import ./rules/tow { mixed, trip }
+import ./words
 
 with test_tabs
 
@@ -99,4 +100,87 @@ test "with the handle low, the curb's first bar is plain and the next is marked 
     == TestColor { r: 195, g: 187, b: 220, a: 255 }
   expect tab.color_at(css("#chart"), places[1], 70.0)
     == TestColor { r: 143, g: 232, b: 180, a: 255 }
+}
+
+table bar_ink(trend: Str) -> TestColor {
+  "growing" => TestColor { r: 255, g: 143, b: 125, a: 255 }
+  "fading"  => TestColor { r: 143, g: 232, b: 180, a: 255 }
+  else      => TestColor { r: 195, g: 187, b: 220, a: 255 }
+}
+
+// On a phone the chart has two rows, each 104 pixels high with 33 meters of the lane. `down` is in
+// pixels from the middle of a row.
+fn phone_chart_color(tab: BrowserTab, width: F64, along: F64, down: F64) -> TestColor {
+  row = ((along + 1.0) / 33.0).floor()
+  tab.color_at(css("#chart"), ((along + 1.0) / 33.0 - row) * width, 104.0 * row + 52.0 + down)
+}
+
+test "on a phone the chart's two rows have the whole trip, with a gap and a bar for each rock" {
+  set_time_limit(120s)
+  tab = open_page()
+  tab.resize(340, 400)
+  set_pull(tab, 120, 80)
+  tab.click("Take the handle")
+  expect becomes_true(30s, () => tab.is_visible("Tow again"))
+
+  // A dense screen is slow to paint, but gives the shortest gaps whole pixels of their own.
+  tab.resize(390, 700, pixel_ratio: 2.0)
+  wait(200ms)
+
+  // The bin stops at 61.6 m and rocks on the spot, where the tracks end and the bars pile up.
+  // `level` has it between waddles, every two meters and clear of the blurred end of any gap.
+  var seen = Onlooker(Pull { pace: 120, handle: 80 }), level = List<Bin>(), next = 0.5
+  while seen.towed.along < 61.5 {
+    seen.watch_tick()
+    along = copy seen.towed.along
+    if seen.towed.tilt != 0.0 or not lane.bumps_between(along, along + 0.2).is_empty() {
+      next = along + 0.2
+    } else if along > next {
+      level.push(seen.towed)
+      next = along + 2.0
+    }
+  }
+
+  width = tab.bounding_box(css("#chart")).width
+  for towed in seen.rocks.map(rock => copy rock.peak) + level {
+    for side in Side.all {
+      (along, across) = towed.wheel_place(side)
+      color = phone_chart_color(tab, width, along, -28.0 * across)
+      expect is_ink(color, side) == (towed.tilt == 0.0 or is_down(towed, side))
+    }
+  }
+
+  for rock in seen.rocks {
+    foot = -16.5 * rock.peak.tilt.sign()
+    expect phone_chart_color(tab, width, rock.peak.along, foot) == bar_ink(rock.trend())
+  }
+
+  in_second_row = seen.rocks.filter(rock => rock.peak.along > 32.0)
+  expect Set.of(in_second_row.map(rock => Text(rock.trend()))).size == 4
+  expect level.any(towed => towed.along > 32.0)
+}
+
+test "in the scene, the tracks carry on over the second stretch of paving" {
+  set_time_limit(120s)
+  tab = open_page()
+  set_pull(tab, 120, 80)
+  var seen = Onlooker(Pull { pace: 120, handle: 80 }), tenths = 0
+  while seen.towed.along < 43.0 {
+    for _ in 0..24 { seen.watch_tick() }
+    tenths += 1
+  }
+
+  tab.click("Take the handle")
+  expect becomes_true(20s, () => text_of(tab, "#time") == "{words.tenths(tenths)} s")
+  box = tab.bounding_box(css("#scene"))
+  camera = Camera.following(seen.towed.along, box.width, box.height)
+  in_view = seen.rocks.map(rock => copy rock.peak).filter(peak => 37.5 < peak.along < 40.5)
+  expect in_view.size >= 2
+  for peak in in_view {
+    for side in Side.all {
+      (along, across) = peak.wheel_place(side)
+      (x, y) = camera.project(at(along, across, lane.curb_height))
+      expect is_ink(tab.color_at(css("#scene"), x, y), side) == is_down(peak, side)
+    }
+  }
 }
