@@ -35,6 +35,12 @@ function takeOverPage() {
     style: (selector, part) => getComputedStyle(find(selector), part),
     async click(selector) { find(selector).click(); await settle() },
 
+    async touch(type) {
+      const finger = { pointerId: 1, pointerType: "touch", bubbles: true }
+      find("#scene").dispatchEvent(new PointerEvent(type, finger))
+      await settle()
+    },
+
     async slide(label, value) {
       const slider = find(`[aria-label="${label}"]`)
       slider.value = value
@@ -72,17 +78,17 @@ function takeOverPage() {
 }
 
 // At a crawl the first curb doesn't lift the lid, and in slow motion its clacks don't overlap.
-// Halfway through them the handle is taken again, which wakes a sound that was held back.
-async function crawlOffTheCurb(isSoundHeldBack) {
-  player.isSoundHeldBack = isSoundHeldBack
+// If `wakeBy` is given, the sound is held back until that happens, after the second clack.
+async function crawlOffTheCurb(wakeBy) {
+  player.isSoundHeldBack = wakeBy != null
   await player.slide("Pace", 30)
   await player.slide("Handle height", 80)
-  await player.click(".take")
+  await (wakeBy == "finger" ? player.touch("pointerdown") : player.click(".take"))
   await player.playUntil(() => player.text(".verdict strong") == "Knocked")
   await player.click('[aria-label="Slow motion"]')
   await player.playUntil(() => player.landings.length == 2)
-  await player.click(".take")
-  await player.click(".take")
+  if (wakeBy == "finger") await player.touch("pointerup")
+  if (wakeBy == "button") for (const _ of ["let go", "take"]) await player.click(".take")
   await player.playUntil(() => player.text(".verdict strong") == "No waddle")
   return { landings: player.landings, sounds: await player.listen() }
 }
@@ -96,8 +102,9 @@ async function watchVerdictColors() {
   await player.click(".take")
   const knocked = await colorOf("Knocked"), growing = await colorOf("Growing")
   await player.slide("Handle height", 60)
-  const key = trend => player.style(`.record .${trend}`, "::before").backgroundColor
-  return { knocked, growing, fading: await colorOf("Fading"), key: [key("growing"), key("fading")] }
+  const key = ["growing", "fading", "left", "right"]
+    .map(name => player.style(`.record .${name}`, "::before").backgroundColor)
+  return { knocked, growing, fading: await colorOf("Fading"), key }
 }
 
 // A sound starts within the frame in which its landing is counted.
@@ -112,18 +119,21 @@ function expectOneSoundEach(landings, sounds) {
 }
 
 async function check(inPage) {
-  const heard = await inPage(crawlOffTheCurb, false)
+  const heard = await inPage(crawlOffTheCurb, null)
   expectOneSoundEach(heard.landings, heard.sounds)
 
   // The two clacks from before the sound was allowed are dropped, and don't pile up.
-  const late = await inPage(crawlOffTheCurb, true)
-  expectOneSoundEach(late.landings.slice(2), late.sounds)
+  for (const wakeBy of ["button", "finger"]) {
+    const late = await inPage(crawlOffTheCurb, wakeBy)
+    expectOneSoundEach(late.landings.slice(2), late.sounds)
+  }
 
-  // These are the colors of the chart's bars too.
+  // The chart's key has the colors that the page tests find in its bars and tracks.
   const [growing, fading] = ["rgb(255, 143, 125)", "rgb(143, 232, 180)"]
+  const [left, right] = ["rgb(127, 227, 240)", "rgb(255, 196, 107)"]
   assert.deepEqual(
     await inPage(watchVerdictColors),
-    { knocked: "rgb(255, 255, 255)", growing, fading, key: [growing, fading] },
+    { knocked: "rgb(255, 255, 255)", growing, fading, key: [growing, fading, left, right] },
   )
 }
 

@@ -50,6 +50,13 @@ test "a fall ends the trip even if the pointer stays down" {
   tab.point_at(css("#scene"), 220.0, 200.0)
   tab.pointer_up()
   expect tab.is_visible("Over it goes") and tab.is_visible("Tow again")
+
+  // Only the main button starts the next trip.
+  tab.point_at(css("#scene"), 300.0, 330.0)
+  tab.right_click(css("#scene"))
+  expect tab.is_visible("Tow again")
+  tab.click(css("#scene"))
+  expect tab.is_visible("Take the handle")
 }
 
 // Hiding a tab takes the focus from its window.

@@ -158,6 +158,9 @@ test "on a phone the chart's two rows have the whole trip, with a gap and a bar 
   in_second_row = seen.rocks.filter(rock => rock.peak.along > 32.0)
   expect Set.of(in_second_row.map(rock => Text(rock.trend()))).size == 4
   expect level.any(towed => towed.along > 32.0)
+
+  // A white dot marks where the bin is.
+  expect phone_chart_color(tab, width, 61.6, 0.0) == TestColor { r: 255, g: 255, b: 255, a: 255 }
 }
 
 test "in the scene, the tracks carry on over the second stretch of paving" {

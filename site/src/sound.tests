@@ -1,5 +1,5 @@
 import test_tabs { wait }
-import ./helpers { open_page, text_of }
+import ./helpers { Onlooker, open_page, text_of }
 import ./rules/pull { Pull }
 import ./rules/tow { mixed, trip }
 
@@ -23,6 +23,21 @@ test "each clack that's counted is heard once, and a fall is one crash"
   expect heard.filter(noise => noise is :clack(_))
     == fallen.gauge.rocks.map(rock => Noise.clack(rock.peak))
   expect heard.count(noise => noise == :clap) == fallen.bin.lid.claps
+}
+
+test "a clack is heard as far into its frame as its wheel landed"
+    with test_tabs, Speaker = Silence {} {
+  tab = open_page()
+  tab.click("Take the handle")
+  wait(5s)
+  var seen = Onlooker(Pull { pace: 65, handle: 105 }), ticks_in = List<F64>()
+  for tick in 0..1200 {
+    seen.watch_tick()
+    if seen.rocks.size > ticks_in.size { ticks_in.push(F64(tick % 24)) }
+  }
+
+  clacks = Speaker.play.calls.filter(call => call.args.noise is :clack(_))
+  expect clacks.size > 3 and clacks.map(call => (call.args.delay * 240.0).round()) == ticks_in
 }
 
 test "nothing is heard with the sound off" with test_tabs, Speaker = Silence {} {

@@ -91,3 +91,12 @@ test "a lucky knock doesn't bring back a bin that the page has called fallen" {
 
   expect bin.is_flat()
 }
+
+test "the wheels are at the ends of an axle that's square to the way that the bin is heading" {
+  towed = Bin { ..rolling(Pull { pace: 60, handle: 105 }), sway: 0.1, tilt: each(-0.2, 0.0, 0.2) }
+  (left, right) = (towed.wheel_place(:left), towed.wheel_place(:right))
+  (along, across) = (left.0 - right.0, left.1 - right.1)
+  expect (left.0 + right.0).is_near(200.0, 1e-9) and (left.1 + right.1).is_near(0.2, 1e-9)
+  expect across > 0.0 and (along * along + across * across).sqrt().is_near(0.54, 1e-9)
+  expect (along * towed.heading().cos() + across * towed.heading().sin()).is_near(0.0, 1e-9)
+}

@@ -35,6 +35,15 @@ test "a bin that's let go stops, settles and stops the clock" {
   expect tow.tenths_of_a_second() < 100
 }
 
+test "the clock runs on while a bin that's let go is still rolling" {
+  pull = Pull { pace: 36, handle: 80 }
+  var tow = Tow(mixed, pull)
+  for tick in 0..960 { tow.tick(pull, tick < 240) }
+
+  // It's held for a second, and takes 2/7 s more to stop from a meter a second.
+  expect tow.tenths_of_a_second() == 13
+}
+
 // This watches the bin's tilt from outside, and shares no code with the tracks or the gauge.
 test "however it's towed, the trip ends, and the records agree with an onlooker's" (
   bags: List<Weight>,
