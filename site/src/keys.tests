@@ -1,4 +1,4 @@
-import test_tabs
+import test_tabs { css }
 import ./helpers { open_page, text_of }
 
 with test_tabs
@@ -25,4 +25,12 @@ test "a control that has the focus keeps its own keys, and each acts once" {
   expect tab.is_visible("Let go")
   tab.press("down")
   expect text_of(tab, "#height") == "99 cm"
+}
+
+test "Space and the arrows still tow after a bag is taken out" {
+  tab = open_page()
+  tab.click(css(".bin li:first-child .bag button"))
+  tab.press("down")
+  tab.press("space")
+  expect text_of(tab, ".take, #height") == "Let go | 100 cm"
 }
