@@ -1,4 +1,4 @@
-import test_tabs { css }
+import test_tabs { BrowserTab, css }
 import ./helpers { open_page, text_of }
 
 with test_tabs
@@ -33,4 +33,50 @@ test "Space and the arrows still tow after a bag is taken out" {
   tab.press("down")
   tab.press("space")
   expect text_of(tab, ".take, #height") == "Let go | 100 cm"
+}
+
+// Only a slider may keep the arrows, and only a button may keep Space. This undoes what it does.
+fn expect_keys_to_reach_the_bin(tab: BrowserTab) {
+  if tab.count(css("input:focus")) == 0 {
+    for key in ["down", "right"] { tab.press(key) }
+    expect text_of(tab, "#pace, #height") == "7.0 km/h | 100 cm"
+    for key in ["up", "left"] { tab.press(key) }
+  }
+
+  if tab.count(css("button:focus")) == 0 {
+    tab.press("space")
+    expect tab.is_visible("Let go")
+    tab.press("space")
+  }
+}
+
+test "wherever packing or Tab leaves the focus, a key that no control needs reaches the bin" {
+  set_time_limit(120s)
+  tab = open_page()
+  take_out = css(".bin li:first-child .bag button")
+  for target in [take_out, take_out, "Add heavy", "Add light", css("#dares-title"), take_out] {
+    tab.click(target)
+    expect_keys_to_reach_the_bin(tab)
+  }
+
+  tab.drag(css(".bin li:nth-child(2)"), css(".bin li:first-child"))
+  expect_keys_to_reach_the_bin(tab)
+
+  tab.focus("Take the handle")
+  for _ in 1..tab.count(css("main button, main input")) {
+    tab.press("tab")
+    expect_keys_to_reach_the_bin(tab)
+  }
+
+  expect tab.is_focused("Add light")
+}
+
+test "the keys that pack the bin don't tow it too" {
+  tab = open_page()
+  tab.focus(css(".bin li:first-child > button"))
+  for key in ["space", "down", "space"] { tab.press(key) }
+  tab.press_in(css(".bin li:last-child .bag button"), "space")
+  tab.press_in("Add light", "space")
+  expect text_of(tab, ".bag span") == "Light bag | Heavy bag | Light bag | Light bag"
+  expect text_of(tab, ".take, #height") == "Take the handle | 105 cm"
 }
