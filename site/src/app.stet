@@ -31,7 +31,7 @@ view Page() {
     <Stage/>
     <Controls/>
     <Record/>
-    <aside on.keydown={event.stop_propagation()}>
+    <aside on.keydown={keys.keep_for_buttons_inside(event)}>
       <Packing/>
       <Dares/>
     </aside>

@@ -30,6 +30,11 @@ pub fn keep_for_button(event: KeyEvent) {
   if event.key == " " { event.stop_propagation() }
 }
 
+// When a button is removed, its panel is left with the focus, and has no use for Space.
+pub fn keep_for_buttons_inside(event: KeyEvent) {
+  if not event.target_is_self { keep_for_button(event) }
+}
+
 pub fn keep_for_slider(event: KeyEvent) {
   if event.key != " " { event.stop_propagation() }
 }
