@@ -1,5 +1,5 @@
-import test_tabs { wait }
-import ./helpers { Onlooker, open_page, text_of }
+import test_tabs { becomes_true, wait }
+import ./helpers { Onlooker, open_page, set_pull, text_of }
 import ./rules/pull { Pull }
 import ./rules/tow { mixed, trip }
 
@@ -46,4 +46,12 @@ test "nothing is heard with the sound off" with test_tabs, Speaker = Silence {} 
   tab.click("Take the handle")
   wait(5s)
   expect text_of(tab, "#clacks") != "0" and Speaker.play.calls.is_empty()
+}
+
+test "the lid doesn't clap once a fall has thrown it open" with test_tabs, Speaker = Silence {} {
+  tab = open_page()
+  set_pull(tab, 75, 100)
+  tab.click("Take the handle")
+  expect becomes_true(30s, () => tab.is_visible("Tow again"))
+  expect Speaker.play.calls.last()?.args.noise == :crash
 }
