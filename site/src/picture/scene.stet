@@ -47,7 +47,7 @@ fn paint_towing(brush: Brush, towed: Bin) {
   // Bags that spill away from the camera land behind the bin.
   spill = towed.fallenness()
   if towed.tilt < 0.0 { bags.paint_spilled(brush, towed, spill) }
-  wheelie.paint(brush, posed, opening: max(towed.lid.angle, 2.2 * spill))
+  wheelie.paint(brush, posed, opening: towed.lid_opening())
   if towed.tilt > 0.0 { bags.paint_spilled(brush, towed, spill) }
   walker.paint(brush)
 }

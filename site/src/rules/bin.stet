@@ -74,6 +74,11 @@ pub fn Bin.fallenness(self) -> F64 {
   ((@tilt.abs() - past_saving) / (lying_flat - past_saving)).clamp(0.0, 1.0)
 }
 
+// How far open the lid is seen to be, in radians. A fall throws it wide.
+pub fn Bin.lid_opening(self) -> F64 {
+  if @is_falling() { max(@lid.angle, 2.2 * @fallenness()) } else { @lid.angle }
+}
+
 // Which way the wheels point, to the left of straight ahead.
 pub fn Bin.heading(self) -> F64 {
   @steer() * skid_tilt * (@tilt / skid_tilt).tanh() - @sway / trailing_distance
