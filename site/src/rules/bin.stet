@@ -94,6 +94,9 @@ fn Bin.steer(self) -> F64 { steer_per_meter * (@handle - neutral_handle) }
 
 // Moves the bin on by one tick. If nobody is towing it, it's brought to a stop.
 pub fn Bin.advance(edit self, pull: Pull, is_towed: Bool = true) {
+  // The lid claps only as it's seen to shut.
+  claim @lid.claps == old @lid.claps or @lid_opening() == 0.0
+
   from = @along
   @follow(pull, is_towed)
   for bump in lane.bumps_between(from, @along) { @knock(bump) }
@@ -101,8 +104,10 @@ pub fn Bin.advance(edit self, pull: Pull, is_towed: Bool = true) {
   swerve = @swerve()
   @sway += @speed * @heading() * tick_seconds
   @load.slide(-@tilt.sin() - swerve / gravity, tick_seconds)
-  @lid.swing(@handle - wheel_radius, tick_seconds)
   @rock(swerve)
+
+  // The lid of a falling bin never swings shut.
+  if not @is_falling() { @lid.swing(@handle - wheel_radius, tick_seconds) }
 }
 
 // A person takes a moment to change pace, or to move their hand.
