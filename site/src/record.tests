@@ -102,6 +102,22 @@ test "with the handle low, the curb's first bar is plain and the next is marked 
     == TestColor { r: 143, g: 232, b: 180, a: 255 }
 }
 
+test "the bar of a very steep rock ends inside the chart" {
+  set_time_limit(120s)
+  tab = open_page()
+  for _ in 0..3 { tab.click(css(".bin li:first-child .bag button")) }
+  set_pull(tab, 95, 100)
+  tab.click("Take the handle")
+  wait(10s)
+
+  rocks = trip([:heavy], Pull { pace: 95, handle: 100 }).gauge.rocks
+  peak = rocks.max_by(rock => rock.peak.tilt)?.peak else panic("the curb rocks it")
+  x = (F64(peak.along) / 1000.0 + 1.0) * tab.bounding_box(css("#chart")).width / 66.0
+  expect peak.tilt > 420
+  expect tab.color_at(css("#chart"), x, 52.0 - peak.side.sign * 45.0) == bar_ink("growing")
+  expect tab.color_at(css("#chart"), x, 52.0 - peak.side.sign * 51.5).a == 0
+}
+
 table bar_ink(trend: Str) -> TestColor {
   "growing" => TestColor { r: 255, g: 143, b: 125, a: 255 }
   "fading"  => TestColor { r: 143, g: 232, b: 180, a: 255 }
