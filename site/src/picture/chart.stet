@@ -1,10 +1,10 @@
 // The record of a trip: the lane from above, with both tracks, and a bar for each rock's tilt.
 import browser
 import math { tau }
-import ../rules/bin { half_track }
+import ../rules/bin { half_track, past_saving }
 import ../rules/lane { Side }
 import ../rules/tow { Tow }
-import ../rules/waddle { Gauge, Trend }
+import ../rules/waddle { Gauge, Tilt, Trend }
 import ./trails
 
 // The chart begins a little before the gate, and leaves room to stop after the finish.
@@ -14,6 +14,7 @@ const meters = 66.0
 // These are in pixels. Widths across the lane are stretched, so that the two tracks stand apart.
 const row_height = 104.0
 const lane_edge = 15.0
+const bar_foot = lane_edge + 1.0
 const pixels_across = 28.0
 const pixels_a_degree = 0.9
 
@@ -99,9 +100,18 @@ fn Chart.paint_track(self, trip: Tow, side: Side) {
 // Each bar stands beside the gap in the track of the wheel that was up.
 fn Chart.paint_bars(self, gauge: Gauge) {
   for index, rock in gauge.rocks {
-    length = 1.0 + pixels_a_degree * F64(rock.peak.tilt) / 10.0
-    top = if rock.peak.side == :left { -lane_edge - 1.0 - length } else { lane_edge + 1.0 }
+    length = bar_length(rock.peak.tilt)
+    top = if rock.peak.side == :left { -bar_foot - length } else { bar_foot }
     @pen.fill_style = bar_color(gauge.compare(index)?.trend)
     @pen.fill_rect(@x(F64(rock.peak.along) / 1000.0) - 1.5, top, 3, length)
   }
+}
+
+fn bar_length(tilt: Tilt) -> F64 { 1.0 + pixels_a_degree * F64(tilt) / 10.0 }
+
+// For any tilt that a bin can come back from, a steeper rock has a longer bar, which fits its row.
+const steepest_rock = (10.0 * past_saving.to_degrees()).round().to_int_clamped(0, 900)
+
+claim every tilt in 1..=steepest_rock {
+  bar_length(tilt - 1) < bar_length(tilt) and bar_foot + bar_length(tilt) < row_height / 2.0
 }

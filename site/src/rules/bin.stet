@@ -19,7 +19,7 @@ const gravity = 9.81
 const lying_flat = pi / 2.0
 
 // Nothing can save a bin that leans this far.
-const past_saving = 0.85
+pub const past_saving = 0.85
 
 // A landing leaves this share of the spin, unless that's too little to lift the other wheel.
 const spin_kept = 0.9

@@ -62,7 +62,7 @@ test "however it's towed, the trip ends, and the records agree with an onlooker'
     expect ticks < 240 * 90 and tow.bin.sway.abs() < 0.5
   }
 
-  expect tow.clacks() == peaks.size
+  expect tow.clacks() == peaks.size and peaks.all(it => it <= bin.past_saving)
   for i, rock in tow.gauge.rocks {
     expect (F64(rock.peak.tilt) / 10.0).is_near(peaks[i].to_degrees(), 0.051)
   }
