@@ -54,7 +54,7 @@ test "the chart has a gap and a bar for each rock, and the tally a clack" {
     }
 
     // The bar is on the lifted wheel's side, and is as long as the tilt.
-    tip = 17.0 + 0.9 * peak.tilt.abs().to_degrees()
+    tip = 17.0 + 0.7 * peak.tilt.abs().to_degrees()
     inside = tab.color_at(css("#chart"), x, 52.0 - peak.tilt.sign() * (tip - 2.0))
     outside = tab.color_at(css("#chart"), x, 52.0 - peak.tilt.sign() * (tip + 2.0))
     expect inside.a == 255 and outside.a == 0

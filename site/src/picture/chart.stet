@@ -16,7 +16,7 @@ const row_height = 104.0
 const lane_edge = 15.0
 const bar_foot = lane_edge + 1.0
 const pixels_across = 28.0
-const pixels_a_degree = 0.9
+const pixels_a_degree = 0.7
 
 // A rock that has none before it to compare with is drawn like a steady one.
 table bar_color(trend: Trend?) -> Str {
