@@ -44,6 +44,14 @@ test "the clock runs on while a bin that's let go is still rolling" {
   expect tow.tenths_of_a_second() == 13
 }
 
+test "a handle that's lowered just as the bin stops gets all the way down" {
+  (high, low) = (Pull { pace: 36, handle: 105 }, Pull { pace: 36, handle: 60 })
+  var tow = Tow(mixed, high)
+  for _ in 0..240 { tow.tick(high, true) }
+  while not tow.bin.is_at_rest() { tow.tick(low, false) }
+  expect tow.bin.handle == 0.6
+}
+
 // This watches the bin's tilt from outside, and shares no code with the tracks or the gauge.
 test "however it's towed, the trip ends, and the records agree with an onlooker's" (
   bags: List<Weight>,
