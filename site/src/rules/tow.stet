@@ -31,6 +31,7 @@ pub type Tow {
 // The bags are listed from the bottom up.
 pub fn Tow.new(bags: [Weight], pull: Pull) -> Tow {
   claim result.clacks() == 0 and result.gauge.readings == [none]
+  claim rests_as_chosen(result.bin, pull)
 
   parked = Bin { load: Load.of(bags), handle: pull.handle_meters() }
   Tow {
@@ -72,6 +73,8 @@ pub fn Tow.ending(self) -> Ending? {
 // chosen.
 pub fn Tow.rest_handle(edit self, pull: Pull) {
   claim identical(self, Tow { ..old self, bin: Bin { ..old @bin, handle: @bin.handle } })
+  claim rests_as_chosen(@bin, pull)
+  claim @bin.is_at_rest() or identical(self, old self)
 
   if @bin.is_at_rest() { @bin.handle = pull.handle_meters() }
 }
@@ -104,12 +107,19 @@ pub fn Tow.tick(edit self, pull: Pull, is_held: Bool) {
       and (peak.tilt == measured_tilt(@bin) or peak == old @gauge.rising)
   }
 
+  claim rests_as_chosen(@bin, pull)
+
   is_on_the_way = @bin.along < lane.length and not @bin.is_falling()
   if is_on_the_way and (is_held or not @bin.is_at_rest()) { @timed_ticks += 1 }
   @bin.advance(pull, is_towed: is_held and is_on_the_way)
   @left.record(contact(@bin, :left))
   @right.record(contact(@bin, :right))
   @gauge.observe(lean_of(@bin))
+}
+
+// A bin that stands still is seen with its handle at the height that the player chose.
+spec fn rests_as_chosen(towed: Bin, pull: Pull) -> Bool {
+  not towed.is_at_rest() or identical(towed.handle, F64(pull.handle) / 100.0)
 }
 
 pub spec fn has_landed(before: Bin, after: Bin) -> Bool {
