@@ -108,6 +108,13 @@ pub fn Bin.advance(edit self, pull: Pull, is_towed: Bool = true) {
 
   // The lid of a falling bin never swings shut.
   if not @is_falling() { @lid.swing(@handle - wheel_radius, tick_seconds) }
+  @rest_handle(pull)
+}
+
+// No ticks pass while the bin stands still, so its handle goes straight to the height that's
+// chosen.
+pub fn Bin.rest_handle(edit self, pull: Pull) {
+  if @is_at_rest() { @handle = pull.handle_meters() }
 }
 
 // A person takes a moment to change pace, or to move their hand.

@@ -69,14 +69,12 @@ pub fn Tow.ending(self) -> Ending? {
   if @bin.along >= lane.length and @bin.is_at_rest() { :arrived } else { none }
 }
 
-// No ticks pass while the bin stands still, so its handle goes straight to the height that's
-// chosen.
 pub fn Tow.rest_handle(edit self, pull: Pull) {
   claim identical(self, Tow { ..old self, bin: Bin { ..old @bin, handle: @bin.handle } })
   claim rests_as_chosen(@bin, pull)
   claim @bin.is_at_rest() or identical(self, old self)
 
-  if @bin.is_at_rest() { @bin.handle = pull.handle_meters() }
+  @bin.rest_handle(pull)
 }
 
 // Moves the trip on by one tick. `is_held` says whether the player has hold of the handle.
@@ -107,6 +105,7 @@ pub fn Tow.tick(edit self, pull: Pull, is_held: Bool) {
       and (peak.tilt == measured_tilt(@bin) or peak == old @gauge.rising)
   }
 
+  // No tick will follow one that leaves the bin at rest.
   claim rests_as_chosen(@bin, pull)
 
   is_on_the_way = @bin.along < lane.length and not @bin.is_falling()
