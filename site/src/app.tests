@@ -129,6 +129,14 @@ test "on a phone nothing overflows, and the readings don't cover each other" {
   expect not tab.bounding_box(css(".cutaway")).overlaps(tab.bounding_box(css(".ahead")))
 }
 
+test "on a very narrow phone, or one held sideways, nothing covers the verdict" {
+  tab = open_page()
+  for (width, height, other) in [(320, 568, ".tally"), (800, 280, ".cutaway")] {
+    tab.resize(width, height)
+    expect not tab.bounding_box(css(".verdict")).overlaps(tab.bounding_box(css(other)))
+  }
+}
+
 test "random clicks and keys don't break the page" {
   set_time_limit(120s)
   open_page().run_random_steps(60)
