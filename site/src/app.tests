@@ -137,6 +137,46 @@ test "on a very narrow phone, or one held sideways, nothing covers the verdict" 
   }
 }
 
+// The smallest phones, upright and sideways, and both sides of each size where the layout changes.
+const windows: List<(Int, Int)> = [
+  (320, 568), (360, 640), (568, 260), (600, 280), (601, 280), (800, 280), (601, 421), (900, 420),
+  (901, 400),
+]
+
+fn expect_readings_in_the_clear(tab: BrowserTab) {
+  for (width, height) in windows {
+    tab.resize(width, height)
+    stage = tab.bounding_box(css(".stage"))
+    boxes = tab.bounding_boxes(css(".verdict, .tally, .cutaway, .ahead, .invitation, .summary"))
+    expect boxes.size >= 3 and not tab.overflows_horizontally(css("html"))
+    for i, box in boxes {
+      expect stage.x <= box.x and box.x + box.width <= stage.x + stage.width
+      expect stage.y <= box.y and box.y + box.height <= stage.y + stage.height
+      expect not boxes[..i].any(other => other.overlaps(box))
+    }
+  }
+
+  // The trip is quickest in a small window.
+  tab.resize(320, 260)
+}
+
+// The first trip spills, and the second wakes ten houses and wins four dares.
+test "in any window, from start to end, each reading is whole and none covers another" {
+  set_time_limit(120s)
+  tab = open_page()
+  expect_readings_in_the_clear(tab)
+  for (pace, handle, button) in [(80, 105, "Take the handle"), (90, 95, "Tow again")] {
+    set_pull(tab, pace, handle)
+    tab.click(button)
+    expect becomes_true(4s, () => verdict(tab) == "Knocked")
+    expect_readings_in_the_clear(tab)
+    expect becomes_true(40s, () => tab.is_visible("Tow again"))
+    expect_readings_in_the_clear(tab)
+  }
+
+  expect text_of(tab, "#woken") == "10 of 10"
+}
+
 test "random clicks and keys don't break the page" {
   set_time_limit(120s)
   open_page().run_random_steps(60)
