@@ -38,7 +38,7 @@ li {
 li span { display: flex; font-size: 1.2rem; color: #7d739f }
 li.won span, li.won b { color: var(--fading) }
 
-@media (max-width: 600px) {
+@media (max-width: 600px), (max-width: 900px) and (max-height: 420px) {
   .summary, .summary.left {
     right: 8px;
     bottom: 8px;
@@ -51,4 +51,12 @@ li.won span, li.won b { color: var(--fading) }
   .summary h2 { font-size: 1.1rem }
   .summary dl { display: flex; justify-content: space-between }
   .summary dl div { gap: 6px }
+}
+
+/* On a phone that's held sideways, there's room to keep to one side again. */
+@media (min-width: 601px) and (max-width: 900px) and (max-height: 420px) {
+  .summary { left: auto; max-width: 20rem }
+  .summary.left { right: auto; left: 8px }
+  .summary dl { gap: 12px }
+  .summary p { font-size: 0.75rem }
 }

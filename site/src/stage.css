@@ -10,21 +10,28 @@
 #scene { position: absolute; inset: 0; width: 100%; height: 100%; cursor: grab; touch-action: none }
 #scene.gripped { cursor: grabbing }
 
+.readings, .cutaway, .ahead, .invitation { position: absolute; pointer-events: none }
 .verdict, .tally, .cutaway, .ahead, .invitation {
-  position: absolute;
   margin: 0;
   padding: 8px 14px;
   border-radius: 12px;
   background: var(--glass);
-  pointer-events: none;
 }
 
-.verdict { top: 12px; left: 12px; display: grid; min-width: 11rem; color: var(--soft) }
+.readings {
+  inset: 12px 12px auto;
+  display: flex;
+  justify-content: space-between;
+  align-items: start;
+  gap: 4px;
+}
+
+.verdict { display: grid; min-width: 11rem; color: var(--soft) }
 .verdict strong { font: 700 1.5rem / 1.2 var(--font-heading); color: white }
 .verdict .growing { color: var(--growing) }
 .verdict .fading { color: var(--fading) }
 
-.tally { top: 12px; right: 12px; display: flex; gap: 22px; text-align: right }
+.tally { display: flex; flex: none; gap: 22px; text-align: right }
 .tally div { min-width: 3.6rem }
 .tally dt { font-size: 0.75rem; color: var(--soft) }
 .tally dd { margin: 0; font-size: 1.25rem; font-weight: 600 }
@@ -39,15 +46,17 @@
 .cutaway canvas { display: block; width: 8.5rem; height: 7.5rem }
 .cutaway figcaption { margin: 0; font-size: 0.75rem; color: var(--soft) }
 
-@media (max-width: 600px) {
+/* A phone, upright or sideways. */
+@media (max-width: 600px), (max-width: 900px) and (max-height: 420px) {
+  .readings { inset: 8px 8px auto }
   .verdict, .tally, .ahead { padding: 6px 10px; font-size: 0.8rem }
-  .verdict { top: 8px; left: 8px; min-width: 7rem }
+  .verdict { min-width: 7rem }
   .verdict strong { font-size: 1.15rem }
-  .tally { top: 8px; right: 8px; flex-direction: column; gap: 0 }
+  .tally { flex-direction: column; gap: 0 }
   .tally div { display: flex; justify-content: space-between; align-items: baseline; gap: 8px }
   .tally dd { font-size: 0.85rem }
   .ahead { right: 8px; bottom: 8px; min-width: 0 }
-  .invitation { right: 8px; bottom: 8px; left: 6.2rem; padding: 6px 10px; font-size: 0.75rem }
+  .invitation { right: 8px; bottom: 8px; margin-left: 6.2rem; padding: 6px 10px; font-size: 0.75rem }
   .invitation .wide-only { display: none }
   .cutaway { left: 8px; bottom: 8px }
   .cutaway canvas { width: 4.5rem; height: 4.2rem }

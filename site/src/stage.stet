@@ -20,8 +20,10 @@ pub view Stage() {
       on.pointerup={hand.release(event)}
       on.pointercancel={hand.release(event)}
     ></canvas>
-    <Verdict/>
-    <Tally/>
+    <div class="readings">
+      <Verdict/>
+      <Tally/>
+    </div>
     <div role="status">
       if game.ending is some(ending) { <Summary trip={game.trip} ending={ending}/> }
     </div>
