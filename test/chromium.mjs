@@ -35,10 +35,12 @@ function takeOverPage() {
     style: (selector, part) => getComputedStyle(find(selector), part),
     async click(selector) { find(selector).click(); await settle() },
 
-    async touch(type) {
-      const finger = { pointerId: 1, pointerType: "touch", bubbles: true }
-      find("#scene").dispatchEvent(new PointerEvent(type, finger))
+    // Returns false if the page stops the browser from acting on the event.
+    async point(type, pointerType) {
+      const pointer = { pointerId: 1, pointerType, bubbles: true, cancelable: true }
+      const isAllowed = find("#scene").dispatchEvent(new PointerEvent(type, pointer))
       await settle()
+      return isAllowed
     },
 
     async slide(label, value) {
@@ -83,11 +85,11 @@ async function crawlOffTheCurb(wakeBy) {
   player.isSoundHeldBack = wakeBy != null
   await player.slide("Pace", 30)
   await player.slide("Handle height", 80)
-  await (wakeBy == "finger" ? player.touch("pointerdown") : player.click(".take"))
+  await (wakeBy == "finger" ? player.point("pointerdown", "touch") : player.click(".take"))
   await player.playUntil(() => player.text(".verdict strong") == "Knocked")
   await player.click('[aria-label="Slow motion"]')
   await player.playUntil(() => player.landings.length == 2)
-  if (wakeBy == "finger") await player.touch("pointerup")
+  if (wakeBy == "finger") await player.point("pointerup", "touch")
   if (wakeBy == "button") for (const _ of ["let go", "take"]) await player.click(".take")
   await player.playUntil(() => player.text(".verdict strong") == "No waddle")
   return { landings: player.landings, sounds: await player.listen() }
@@ -105,6 +107,14 @@ async function watchVerdictColors() {
   const key = ["growing", "fading", "left", "right"]
     .map(name => player.style(`.record .${name}`, "::before").backgroundColor)
   return { knocked, growing, fading: await colorOf("Fading"), key }
+}
+
+// A menu that opens takes the pointer, so the page is never told that it was released.
+async function brushTheRightButton() {
+  await player.point("pointerdown", "mouse")
+  const hasMenu = await player.point("contextmenu", "mouse")
+  if (!hasMenu) await player.point("pointerup", "mouse")
+  return player.text(".take")
 }
 
 // A sound starts within the frame in which its landing is counted.
@@ -127,6 +137,8 @@ async function check(inPage) {
     const late = await inPage(crawlOffTheCurb, wakeBy)
     expectOneSoundEach(late.landings.slice(2), late.sounds)
   }
+
+  assert.equal(await inPage(brushTheRightButton), "Take the handle")
 
   // The chart's key has the colors that the page tests find in its bars and tracks.
   const [growing, fading] = ["rgb(255, 143, 125)", "rgb(143, 232, 180)"]
