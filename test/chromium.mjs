@@ -109,12 +109,21 @@ async function watchVerdictColors() {
   return { knocked, growing, fading: await colorOf("Fading"), key }
 }
 
-// A menu that opens takes the pointer, so the page is never told that it was released.
-async function brushTheRightButton() {
-  await player.point("pointerdown", "mouse")
-  const hasMenu = await player.point("contextmenu", "mouse")
-  if (!hasMenu) await player.point("pointerup", "mouse")
-  return player.text(".take")
+// A right click asks for the browser's menu, and so may holding a finger or a pen still. A menu that
+// opens takes the pointer, so the page is never told that it was released.
+async function endEachKindOfPress() {
+  const stuck = []
+  for (const pointer of ["mouse", "touch", "pen"]) {
+    for (const end of ["pointerup", "pointercancel", "contextmenu"]) {
+      await player.point("pointerdown", pointer)
+      const isHeld = player.text(".take") == "Let go", isAllowed = await player.point(end, pointer)
+      if (end == "contextmenu" && !isAllowed) await player.point("pointerup", pointer)
+      if (!isHeld || player.text(".take") != "Take the handle") stuck.push(`${pointer} ${end}`)
+      await player.point("pointerup", pointer)
+    }
+  }
+
+  return { stuck, hasMenuOtherwise: await player.point("contextmenu", "mouse") }
 }
 
 // A sound starts within the frame in which its landing is counted.
@@ -138,7 +147,7 @@ async function check(inPage) {
     expectOneSoundEach(late.landings.slice(2), late.sounds)
   }
 
-  assert.equal(await inPage(brushTheRightButton), "Take the handle")
+  assert.deepEqual(await inPage(endEachKindOfPress), { stuck: [], hasMenuOtherwise: true })
 
   // The chart's key has the colors that the page tests find in its bars and tracks.
   const [growing, fading] = ["rgb(255, 143, 125)", "rgb(143, 232, 180)"]
