@@ -41,6 +41,11 @@ pub fn release(event: PointerEvent) {
   if event.touch { sound.wake() }
 }
 
+// The browser's menu would take the pointer, and its release would never be reported.
+pub fn hold_back_menu(event: PointerEvent) {
+  if @is_dragging { event.prevent_default() }
+}
+
 fn end_drag() {
   if @drag?.took_handle == true { game.let_go() }
   @drag = none

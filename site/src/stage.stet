@@ -19,6 +19,7 @@ pub view Stage() {
       on.pointermove={hand.move(event)}
       on.pointerup={hand.release(event)}
       on.pointercancel={hand.release(event)}
+      on.contextmenu={hand.hold_back_menu(event)}
     ></canvas>
     <div class="readings">
       <Verdict/>
