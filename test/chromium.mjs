@@ -16,11 +16,11 @@ function takeOverPage() {
   window.requestAnimationFrame = callback => (waiting.set(++lastId, callback), lastId)
   window.cancelAnimationFrame = id => waiting.delete(id)
 
-  // Web Audio plays into a recording, and not into the air. Like a browser that hasn't yet allowed
-  // sound, it can start out suspended.
+  // Web Audio plays into a recording, and not into the air. It can start out suspended, as before a
+  // browser allows sound, or interrupted, as Safari leaves it after a call.
   let recording = null
   window.AudioContext = class extends OfflineAudioContext {
-    #state = player.isSoundHeldBack ? "suspended" : "running"
+    #state = player.soundState ?? "running"
     constructor() { super(1, 20 * 22050, 22050); recording = this }
     get state() { return this.#state }
     get currentTime() { return now / 1000 }
@@ -80,9 +80,9 @@ function takeOverPage() {
 }
 
 // At a crawl the first curb doesn't lift the lid, and in slow motion its clacks don't overlap.
-// If `wakeBy` is given, the sound is held back until that happens, after the second clack.
-async function crawlOffTheCurb(wakeBy) {
-  player.isSoundHeldBack = wakeBy != null
+// The sound starts out in `state`. If `wakeBy` is given, that happens after the second clack.
+async function crawlOffTheCurb({ state, wakeBy }) {
+  player.soundState = state
   await player.slide("Pace", 30)
   await player.slide("Handle height", 80)
   await (wakeBy == "finger" ? player.point("pointerdown", "touch") : player.click(".take"))
@@ -138,14 +138,17 @@ function expectOneSoundEach(landings, sounds) {
 }
 
 async function check(inPage) {
-  const heard = await inPage(crawlOffTheCurb, null)
+  const heard = await inPage(crawlOffTheCurb, { state: "running" })
   expectOneSoundEach(heard.landings, heard.sounds)
 
   // The two clacks from before the sound was allowed are dropped, and don't pile up.
   for (const wakeBy of ["button", "finger"]) {
-    const late = await inPage(crawlOffTheCurb, wakeBy)
+    const late = await inPage(crawlOffTheCurb, { state: "suspended", wakeBy })
     expectOneSoundEach(late.landings.slice(2), late.sounds)
   }
+
+  const afterCall = await inPage(crawlOffTheCurb, { state: "interrupted", wakeBy: "button" })
+  expectOneSoundEach(afterCall.landings.slice(2), afterCall.sounds)
 
   assert.deepEqual(await inPage(endEachKindOfPress), { stuck: [], hasMenuOtherwise: true })
 
