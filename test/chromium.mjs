@@ -80,17 +80,19 @@ function takeOverPage() {
 }
 
 // At a crawl the first curb doesn't lift the lid, and in slow motion its clacks don't overlap.
-// The sound starts out in `state`. If `wakeBy` is given, that happens after the second clack.
+// The sound starts out in `state`. After the second clack, `wakeBy` is used, if it's given: a kind
+// of pointer that lifts, or a button that's clicked twice.
 async function crawlOffTheCurb({ state, wakeBy }) {
   player.soundState = state
   await player.slide("Pace", 30)
   await player.slide("Handle height", 80)
-  await (wakeBy == "finger" ? player.point("pointerdown", "touch") : player.click(".take"))
+  const isPressed = wakeBy == "touch" || wakeBy == "pen"
+  await (isPressed ? player.point("pointerdown", wakeBy) : player.click(".take"))
   await player.playUntil(() => player.text(".verdict strong") == "Knocked")
   await player.click('[aria-label="Slow motion"]')
   await player.playUntil(() => player.landings.length == 2)
-  if (wakeBy == "finger") await player.point("pointerup", "touch")
-  if (wakeBy == "button") for (const _ of ["let go", "take"]) await player.click(".take")
+  if (isPressed) await player.point("pointerup", wakeBy)
+  else if (wakeBy) for (const _ of ["off", "on"]) await player.click(wakeBy)
   await player.playUntil(() => player.text(".verdict strong") == "No waddle")
   return { landings: player.landings, sounds: await player.listen() }
 }
@@ -142,13 +144,13 @@ async function check(inPage) {
   expectOneSoundEach(heard.landings, heard.sounds)
 
   // The two clacks from before the sound was allowed are dropped, and don't pile up.
-  for (const wakeBy of ["button", "finger"]) {
-    const late = await inPage(crawlOffTheCurb, { state: "suspended", wakeBy })
-    expectOneSoundEach(late.landings.slice(2), late.sounds)
+  for (const state of ["suspended", "interrupted"]) {
+    for (const wakeBy of [".take", '[aria-label="Sound"]', "touch", "pen"]) {
+      const late = await inPage(crawlOffTheCurb, { state, wakeBy })
+      assert.ok(late.sounds.length > 0, `${wakeBy} doesn't wake sound that's ${state}`)
+      expectOneSoundEach(late.landings.slice(2), late.sounds)
+    }
   }
-
-  const afterCall = await inPage(crawlOffTheCurb, { state: "interrupted", wakeBy: "button" })
-  expectOneSoundEach(afterCall.landings.slice(2), afterCall.sounds)
 
   assert.deepEqual(await inPage(endEachKindOfPress), { stuck: [], hasMenuOtherwise: true })
 
