@@ -37,8 +37,8 @@ pub fn release(event: PointerEvent) {
   if @drag?.pointer != event.id { return }
   end_drag()
 
-  // A browser counts a touch as leave to make sound only once the finger lifts.
-  if event.touch { sound.wake() }
+  // A browser may count a finger or a pen as leave to make sound only once it lifts.
+  sound.wake()
 }
 
 // The browser's menu would take the pointer, and its release would never be reported.

@@ -12,18 +12,21 @@ pub port Speaker {
 pub var is_on = true
 var audio: AudioContext? = none
 
-pub fn toggle() { @is_on = not @is_on }
+pub fn toggle() {
+  @is_on = not @is_on
+  if @is_on { wake() }
+}
 
 // A browser allows sound only after a click or a key press, so call this from one.
 pub fn wake() {
-  if @audio is some(context) and context.state == :suspended { resume(context) }
+  if @audio is some(context) and context.state is :suspended | :interrupted { resume(context) }
   if @audio is none and window.supports("AudioContext") { @audio = AudioContext() }
 }
 
 action resume(context: AudioContext) {
   overlap if running
 
-  // If the browser refuses, the page stays silent until the handle is next taken.
+  // If the browser refuses, the page stays silent until it's next woken.
   await context.resume() catch _ { return }
 }
 
