@@ -40,6 +40,23 @@ test "a clack is heard as far into its frame as its wheel landed"
   expect clacks.size > 3 and clacks.map(call => (call.args.delay * 240.0).round()) == ticks_in
 }
 
+test "in slow motion, the curb's first clack is heard as its wheel lands"
+    with test_tabs, Speaker = Silence {} {
+  tab = open_page()
+  tab.click("Take the handle")
+  wait(2500ms)
+  tab.click("Slow motion")
+  wait(3s)
+  var seen = Onlooker(Pull { pace: 65, handle: 105 }), ticks = 0
+  while seen.rocks.is_empty() {
+    seen.watch_tick()
+    ticks += 1
+  }
+
+  // A frame now has six ticks, and each takes a sixtieth of a second.
+  expect (Speaker.play.calls[0].args.delay * 60.0).round() == F64((ticks - 1) % 6)
+}
+
 test "nothing is heard with the sound off" with test_tabs, Speaker = Silence {} {
   tab = open_page()
   tab.click("Sound")
