@@ -25,36 +25,28 @@ test "each clack that's counted is heard once, and a fall is one crash"
   expect heard.count(noise => noise == :clap) == fallen.bin.lid.claps
 }
 
-test "a clack is heard as far into its frame as its wheel landed"
+test "at any speed and frame rate, a clack is heard as far into its frame as its wheel landed"
     with test_tabs, Speaker = Silence {} {
+  set_time_limit(120s)
+  (frames, slowing) = (each(10, 20), each(1, 4))
   tab = open_page()
+  tab.resize(320, 260)
+  tab.set_frame_rate(frames)
   tab.click("Take the handle")
-  wait(5s)
+
+  // Nothing lands in the first half of these five seconds.
+  wait(2500ms)
+  if slowing > 1 { tab.click("Slow motion") }
+  wait(2500ms * slowing)
   var seen = Onlooker(Pull { pace: 65, handle: 105 }), ticks_in = List<F64>()
   for tick in 0..1200 {
     seen.watch_tick()
-    if seen.rocks.size > ticks_in.size { ticks_in.push(F64(tick % 24)) }
+    if seen.rocks.size > ticks_in.size { ticks_in.push(F64(tick % (240 / slowing / frames))) }
   }
 
   clacks = Speaker.play.calls.filter(call => call.args.noise is :clack(_))
-  expect clacks.size > 3 and clacks.map(call => (call.args.delay * 240.0).round()) == ticks_in
-}
-
-test "in slow motion, the curb's first clack is heard as its wheel lands"
-    with test_tabs, Speaker = Silence {} {
-  tab = open_page()
-  tab.click("Take the handle")
-  wait(2500ms)
-  tab.click("Slow motion")
-  wait(3s)
-  var seen = Onlooker(Pull { pace: 65, handle: 105 }), ticks = 0
-  while seen.rocks.is_empty() {
-    seen.watch_tick()
-    ticks += 1
-  }
-
-  // A frame now has six ticks, and each takes a sixtieth of a second.
-  expect (Speaker.play.calls[0].args.delay * 60.0).round() == F64((ticks - 1) % 6)
+  expect clacks.size > 3
+  expect clacks.map(call => (call.args.delay * F64(240 / slowing)).round()) == ticks_in
 }
 
 test "nothing is heard with the sound off" with test_tabs, Speaker = Silence {} {
