@@ -5,7 +5,7 @@ import ./picture/echoes { Echo, lifetime }
 import ./results
 import ./rules/bin { tick_seconds }
 import ./rules/load { Weight }
-import ./rules/metronome { Metronome }
+import ./rules/metronome { Metronome, real_seconds }
 import ./rules/pull { Pull }
 import ./rules/tow { Tow }
 import ./sound
@@ -107,7 +107,7 @@ task play {
     for edit echo in @echoes { echo.age += F64(ticks) * tick_seconds }
     @echoes.retain(echo => echo.age < lifetime)
     for i in 0..ticks {
-      if @is_moving { tick(F64(i) * tick_seconds) }
+      if @is_moving { tick(real_seconds(i, @is_slow)) }
     }
 
     @revision += 1

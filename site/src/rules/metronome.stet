@@ -1,6 +1,6 @@
 // Turns the browser's frames into the bin's ticks, so that it dances the same way at any frame
 // rate.
-import ./bin { ticks_a_second }
+import ./bin { tick_seconds, ticks_a_second }
 
 // A hidden tab gets no frames, so a longer gap than this, in microseconds, counts as a short one.
 const longest_gap = 100_000
@@ -18,6 +18,11 @@ pub fn Metronome.new(first_frame: Size) -> Metronome {
   claim result.last_frame == first_frame and result.elapsed == 0
 
   Metronome { last_frame: first_frame }
+}
+
+// How long this many ticks take by the player's own clock.
+pub fn real_seconds(ticks: Size, is_slow: Bool) -> F64 {
+  F64(ticks) * tick_seconds * (if is_slow { F64(slowing) } else { 1.0 })
 }
 
 // How many ticks are due at a frame that comes at `now`, in microseconds.
