@@ -65,6 +65,11 @@ pub fn Tow.tenths_of_a_second(self) -> Size {
 }
 
 pub fn Tow.ending(self) -> Ending? {
+  // The dares' claims take this answer on trust, so it's said here in plain figures.
+  spec is_still = @bin.speed == 0.0 and @bin.spin == 0.0 and @bin.lid.is_shut()
+  claim (result == :arrived) == (@bin.along >= 60.0 and @bin.tilt == 0.0 and is_still)
+  claim if result == :toppled { @bin.tilt.abs() > 1.57 }
+
   if @bin.is_flat() { return :toppled }
   if @bin.along >= lane.length and @bin.is_at_rest() { :arrived } else { none }
 }
