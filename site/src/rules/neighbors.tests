@@ -9,3 +9,10 @@ test "a loud clack wakes the house beside it, once" {
   expect not is_awake(0, rocks) and is_awake(1, rocks) and not is_awake(2, rocks)
   expect count_awake(rocks) == 2 and count_awake([]) == 0
 }
+
+test "just seven degrees wakes a house, from the first millimeter of its frontage to the last" {
+  (house, into) = (each(0, 4, 9), each(0, 5999))
+  along = 6000 * house + into
+  expect is_awake(house, [rock(70, along)]) and count_awake([rock(70, along)]) == 1
+  expect count_awake([rock(69, along)]) == 0
+}
