@@ -1,7 +1,7 @@
 #!/usr/bin/env node
-// Checks what a page test can't: the samples that the real speaker makes, and the colors that the
-// style sheet gives. It opens the built site in Chromium, and hands out the frames itself, so that
-// nothing depends on how fast the machine is.
+// Checks what a page test can't: the samples that the real speaker makes, the colors that the style
+// sheet gives, and when the browser's menu may open. It opens the built site in Chromium, and hands
+// out the frames itself, so that nothing depends on how fast the machine is.
 import assert from "node:assert/strict"
 import { spawn } from "node:child_process"
 import { once } from "node:events"

@@ -56,7 +56,13 @@
   .tally div { display: flex; justify-content: space-between; align-items: baseline; gap: 8px }
   .tally dd { font-size: 0.85rem }
   .ahead { right: 8px; bottom: 8px; min-width: 0 }
-  .invitation { right: 8px; bottom: 8px; margin-left: 6.2rem; padding: 6px 10px; font-size: 0.75rem }
+  .invitation {
+    right: 8px;
+    bottom: 8px;
+    margin-left: 6.2rem;
+    padding: 6px 10px;
+    font-size: 0.75rem;
+  }
   .invitation .wide-only { display: none }
   .cutaway { left: 8px; bottom: 8px }
   .cutaway canvas { width: 4.5rem; height: 4.2rem }
