@@ -52,6 +52,45 @@ test "slowing down fades it too" {
   expect verdict(tab) == "Fading"
 }
 
+// Its load has slid to one side, so the bin rocks further on one wheel than on the other.
+fn let_go_of_a_lopsided_waddle() -> BrowserTab {
+  tab = open_page()
+  tab.resize(320, 260)
+  set_pull(tab, 75, 105)
+  tab.click("Take the handle")
+  wait(8s)
+  tab.click("Let go")
+  tab
+}
+
+test "a lopsided waddle that's dying away is called uneven, and not growing" {
+  set_time_limit(120s)
+  tab = let_go_of_a_lopsided_waddle()
+  var said = List<Text>()
+  for clacks in 10..=21 {
+    expect becomes_true(2s, () => text_of(tab, "#clacks") == "{clacks}")
+    said.push(text_of(tab, ".verdict > *"))
+  }
+
+  expect said == [
+    "Growing | 20.5°, then 21.2°",
+    "Growing | 21.2°, then 22.7°",
+    "Fading | 22.7°, then 9.1°",
+    "Uneven | 22.7°, 9.1°, then 9.4°",
+    "Fading | 9.4°, then 5.1°",
+    "Uneven | 9.4°, 5.1°, then 5.3°",
+    "Fading | 5.3°, then 2.9°",
+    "Uneven | 5.3°, 2.9°, then 3.1°",
+    "Fading | 3.1°, then 1.7°",
+    "Fading | 1.7°, then 1.6°",
+    "Fading | 1.6°, then 0.9°",
+    "Steady | 0.9°, then 0.9°",
+  ]
+
+  wait(2s)
+  expect text_of(tab, ".verdict strong, #clacks") == "No waddle | 22"
+}
+
 // The verdict's word, the line under it, and the class that colors it.
 fn expected_verdict(seen: Onlooker) -> (Text, Text, Text?) {
   if seen.towed.is_falling() { return ("Over it goes", "It leaned too far", "growing") }
