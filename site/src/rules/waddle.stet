@@ -135,6 +135,9 @@ pub fn Gauge.compare(self, index: Size) -> Comparison? {
 
   claim (result is none) == (@rocks[index].place == 1)
   claim if result is some(found) { is_true_of(found, @rocks[index - 1], @rocks[index]) }
+  claim if result is some(found) {
+    is_fair(found.trend, @rocks[index], @rocks[index + 1 - min(@rocks[index].place, 3)..index])
+  }
 
   if @rocks[index].place == 1 { return none }
   earlier = @rocks[index - 1].peak.tilt
@@ -157,11 +160,28 @@ spec fn is_true_of(found: Comparison, first: Rock, second: Rock) -> Bool {
     and (found.trend == :fading) == (second.peak.tilt < first.peak.tilt)
 }
 
+// Nobody is warned just after a steeper rock, or reassured just after a gentler one. `recent` has
+// the one or two rocks of the same waddle that came before `latest`.
+spec fn is_fair(trend: Trend, latest: Rock, recent: [Rock]) -> Bool {
+  every rock in recent {
+    (trend != :growing or rock.peak.tilt <= latest.peak.tilt)
+      and (trend != :fading or rock.peak.tilt >= latest.peak.tilt)
+  }
+}
+
 // What the page says of the waddle now.
 pub fn Gauge.verdict(self) -> Verdict {
   claim (result is :measured(_)) == (@streak >= 2)
   claim if result is :measured(found) {
     is_true_of(found, @rocks[@rocks.size - 2], @rocks[@rocks.size - 1])
+  }
+
+  claim if result is :measured(found) {
+    is_fair(
+      found.trend,
+      @rocks[@rocks.size - 1],
+      @rocks[@rocks.size - min(@streak, 3)..@rocks.size - 1],
+    )
   }
 
   // A bin with a wheel in the air is never called level.
