@@ -63,6 +63,12 @@ function takeOverPage() {
       }
     },
 
+    // Plays until the verdict is this word.
+    async colorOf(word) {
+      await this.playUntil(() => this.text(".verdict strong") == word)
+      return this.style(".verdict strong").color
+    },
+
     // When each sound starts and how loud it gets. Sounds are parted by 20 ms of silence.
     async listen() {
       const samples = (await recording.startRendering()).getChannelData(0), sounds = []
@@ -98,17 +104,26 @@ async function crawlOffTheCurb({ state, wakeBy }) {
 }
 
 async function watchVerdictColors() {
-  const colorOf = async word => {
-    await player.playUntil(() => player.text(".verdict strong") == word)
-    return player.style(".verdict strong").color
-  }
-
   await player.click(".take")
-  const knocked = await colorOf("Knocked"), growing = await colorOf("Growing")
+  const knocked = await player.colorOf("Knocked"), growing = await player.colorOf("Growing")
   await player.slide("Handle height", 60)
   const key = ["growing", "fading", "left", "right"]
     .map(name => player.style(`.record .${name}`, "::before").backgroundColor)
-  return { knocked, growing, fading: await colorOf("Fading"), key }
+  return { knocked, growing, fading: await player.colorOf("Fading"), key }
+}
+
+// Let go at 8 s, this waddle rocks itself out unevenly, and has a tie near its end.
+async function watchNeutralColors() {
+  await player.slide("Pace", 75)
+  await player.click(".take")
+  await player.playUntil(() => player.text("#time") == "8.0 s")
+  await player.click(".take")
+  return {
+    uneven: await player.colorOf("Uneven"),
+    steady: await player.colorOf("Steady"),
+    key: player.style(".record .bar:last-child", "::before").backgroundColor,
+    name: player.text(".record .bar:last-child"),
+  }
 }
 
 // A right click asks for the browser's menu, and so may holding a finger or a pen still. A menu that
@@ -157,9 +172,15 @@ async function check(inPage) {
   // The chart's key has the colors that the page tests find in its bars and tracks.
   const [growing, fading] = ["rgb(255, 143, 125)", "rgb(143, 232, 180)"]
   const [left, right] = ["rgb(127, 227, 240)", "rgb(255, 196, 107)"]
+  const [white, gray] = ["rgb(255, 255, 255)", "rgb(195, 187, 220)"]
   assert.deepEqual(
     await inPage(watchVerdictColors),
-    { knocked: "rgb(255, 255, 255)", growing, fading, key: [growing, fading, left, right] },
+    { knocked: white, growing, fading, key: [growing, fading, left, right] },
+  )
+
+  assert.deepEqual(
+    await inPage(watchNeutralColors),
+    { uneven: white, steady: white, key: gray, name: "first, steady or uneven" },
   )
 }
 

@@ -1,5 +1,5 @@
 import test_tabs { BrowserTab, becomes_true, css, wait }
-import ./helpers { Onlooker, open_page, set_pull, text_of }
+import ./helpers { Onlooker, SeenRock, open_page, set_pull, text_of }
 import ./rules/pull { Pull }
 
 with test_tabs
@@ -91,6 +91,8 @@ test "a lopsided waddle that's dying away is called uneven, and not growing" {
   expect text_of(tab, ".verdict strong, #clacks") == "No waddle | 22"
 }
 
+fn degrees(rock: SeenRock) -> Text { "{(F64(rock.tenths) / 10.0).to_fixed(1)}°" }
+
 // The verdict's word, the line under it, and the class that colors it.
 fn expected_verdict(seen: Onlooker) -> (Text, Text, Text?) {
   if seen.towed.is_falling() { return ("Over it goes", "It leaned too far", "growing") }
@@ -100,8 +102,9 @@ fn expected_verdict(seen: Onlooker) -> (Text, Text, Text?) {
 
   if seen.in_waddle < 2 { return ("Knocked", "Measuring two rocks…", none) }
   [.., before, last] = seen.rocks else panic("a waddle of two has two rocks")
-  figures = [before, last].map(rock => "{(F64(rock.tenths) / 10.0).to_fixed(1)}°").join(", then ")
+  figures = "{degrees(before)}, then {degrees(last)}"
   match last.trend() {
+    "uneven" => ("Uneven", "{degrees(seen.rocks[seen.rocks.size - 3])}, {figures}", "uneven")
     "growing" => ("Growing", figures, "growing")
     "fading" => ("Fading", figures, "fading")
     else => ("Steady", figures, "steady")
@@ -123,7 +126,7 @@ test "at every frame of a trip that has each verdict, the page says what an onlo
     _ = said.add(word)
   }
 
-  expect said.size == 6
+  expect said.size == 7
 }
 
 test "slow motion runs at a quarter of the speed" {
@@ -214,6 +217,14 @@ test "in any window, from start to end, each reading is whole and none covers an
   }
 
   expect text_of(tab, "#woken") == "10 of 10"
+}
+
+test "in any window, the three tilts of an uneven rock are whole and cover no other reading" {
+  set_time_limit(120s)
+  tab = let_go_of_a_lopsided_waddle()
+  expect becomes_true(3s, () => text_of(tab, "#clacks") == "13")
+  expect_readings_in_the_clear(tab)
+  expect text_of(tab, ".verdict > *") == "Uneven | 22.7°, 9.1°, then 9.4°"
 }
 
 test "random clicks and keys don't break the page" {

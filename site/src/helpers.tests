@@ -20,11 +20,13 @@ pub fn set_pull(tab: BrowserTab, pace: Int, handle: Int) {
 }
 
 // A rock as an onlooker saw it: the bin at its top, and the tilt there in tenths of a degree.
-// `earlier` is the tilt of the rock before it in the same waddle.
-pub data SeenRock { peak: Bin, tenths: Int, earlier: Int? }
+// `earlier` is the tilt of the rock before it in the same waddle, and `earliest` of the one before
+// that.
+pub data SeenRock { peak: Bin, tenths: Int, earlier: Int?, earliest: Int? }
 
 pub fn SeenRock.trend(self) -> Str {
   before = @earlier else return "first"
+  if @earliest is some(first) and (@tenths - first) * (@tenths - before) < 0 { return "uneven" }
   if @tenths > before { "growing" } else if @tenths < before { "fading" } else { "steady" }
 }
 
@@ -49,6 +51,7 @@ pub fn Onlooker.watch_tick(edit self) {
 
   tenths = (@peak.tilt.abs().to_degrees() * 10.0).round().to_int_clamped()
   earlier = if @in_waddle > 0 { @rocks.last()?.tenths } else { none }
-  @rocks.push(SeenRock { peak: replace(edit @peak, copy @towed), tenths, earlier })
+  earliest = if @in_waddle > 1 { @rocks[@rocks.size - 2].tenths } else { none }
+  @rocks.push(SeenRock { peak: replace(edit @peak, copy @towed), tenths, earlier, earliest })
   @in_waddle += 1
 }

@@ -10,7 +10,7 @@ pub view Record() {
         <b>"Tilt of each rock"</b>
         <i class="bar growing">"growing"</i>
         <i class="bar fading">"fading"</i>
-        <i class="bar">"first or steady"</i>
+        <i class="bar">"first, steady or uneven"</i>
       </span>
     </figcaption>
     <canvas

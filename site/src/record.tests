@@ -172,7 +172,7 @@ test "on a phone the chart's two rows have the whole trip, with a gap and a bar 
   }
 
   in_second_row = seen.rocks.filter(rock => rock.peak.along > 32.0)
-  expect Set.of(in_second_row.map(rock => Text(rock.trend()))).size == 4
+  expect Set.of(in_second_row.map(rock => Text(rock.trend()))).size == 5
   expect level.any(towed => towed.along > 32.0)
 
   // A white dot marks where the bin is.

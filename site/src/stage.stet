@@ -64,7 +64,7 @@ view Verdict() {
         }
         :measured(rocks) => {
           <strong class={rocks.trend.name}>{words.trend(rocks.trend)}</strong>
-          <span>"{words.degrees(rocks.earlier)}, then {words.degrees(rocks.later)}"</span>
+          <span>{words.tilts(rocks)}</span>
         }
       }
     }

@@ -1,6 +1,6 @@
 // How the page words its figures.
 import ./rules/lane
-import ./rules/waddle { Tilt, Trend }
+import ./rules/waddle { Comparison, Tilt, Trend }
 
 // A whole number of tenths, such as 65, as "6.5".
 pub fn tenths(count: Size) -> Text { "{count / 10}.{count % 10}" }
@@ -10,7 +10,14 @@ pub fn degrees(tilt: Tilt) -> Text { "{tenths(tilt)}°" }
 pub table trend(it: Trend) -> Str {
   :growing => "Growing"
   :steady  => "Steady"
+  :uneven  => "Uneven"
   :fading  => "Fading"
+}
+
+// The tilts that a verdict comes from, in order.
+pub fn tilts(rocks: Comparison) -> Text {
+  last_two = "{degrees(rocks.earlier)}, then {degrees(rocks.later)}"
+  if rocks.earliest is some(tilt) { "{degrees(tilt)}, {last_two}" } else { last_two }
 }
 
 table obstacle(it: lane.Obstacle) -> Str {
@@ -35,7 +42,7 @@ pub fn ahead(along: F64) -> Text {
 
 expect degrees(0) == "0.0°" and degrees(205) == "20.5°"
 
-expect Trend.all.map(it => Text(trend(it))) == ["Growing", "Steady", "Fading"]
+expect Trend.all.map(it => Text(trend(it))) == ["Growing", "Steady", "Uneven", "Fading"]
 
 expect ahead(0.0) == "Curb in 4 m"
   and ahead(4.0) == "Drain in 8 m"

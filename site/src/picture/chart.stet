@@ -18,7 +18,7 @@ const bar_foot = lane_edge + 1.0
 const pixels_across = 28.0
 const pixels_a_degree = 0.7
 
-// A rock that has none before it to compare with is drawn like a steady one.
+// A rock that's uneven, or has none before it to compare with, is drawn like a steady one.
 table bar_color(trend: Trend?) -> Str {
   some(:growing) => "#ff8f7d"
   some(:fading)  => "#8fe8b4"

@@ -102,6 +102,7 @@ test "however it's towed and let go, the verdict is an onlooker's at every tick"
         :measured(found) => {
           expect peaks.size >= 2
           expect peaks[peaks.size - 2..] == [F64(found.earlier), F64(found.later)]
+          if found.earliest is some(tilt) { expect peaks.get(peaks.size - 3) == F64(tilt) }
         }
       }
 

@@ -14,8 +14,10 @@ pub data Lean { side: Side, tilt: Tilt, along: Int }
 // `peak` is the steepest moment of the rock, and `place` is 1 for the first rock of a waddle.
 pub data Rock { peak: Lean, place: Size }
 
-pub type Trend = growing | steady | fading
-pub data Comparison { earlier: Tilt, later: Tilt, trend: Trend }
+pub type Trend = growing | steady | uneven | fading
+
+// `earliest` is the tilt of the rock before `earlier`, and is given only if the trend is uneven.
+pub data Comparison { earliest: Tilt? = none, earlier: Tilt, later: Tilt, trend: Trend }
 
 // A waddle is `starting` until it has two rocks to compare.
 pub type Verdict = level | starting | measured(Comparison)
@@ -129,19 +131,27 @@ pub fn Gauge.observe(edit self, lean: Lean?) {
   @rising = lean
 }
 
-// Compares a rock with the one before it, unless it's the first of its waddle.
+// Compares a rock with the one or two before it in its waddle, unless it's the first.
 pub fn Gauge.compare(self, index: Size) -> Comparison? {
   require index < @rocks.size
 
   claim (result is none) == (@rocks[index].place == 1)
-  claim if result is some(found) { is_true_of(found, @rocks[index - 1], @rocks[index]) }
-  claim if result is some(found) {
-    is_fair(found.trend, @rocks[index], @rocks[index + 1 - min(@rocks[index].place, 3)..index])
-  }
+  spec recent = @rocks[index + 1 - min(@rocks[index].place, 3)..index]
+  claim if result is some(found) { is_true_of(found, @rocks[index], recent) }
+  claim if result is some(found) { is_fair(found.trend, @rocks[index], recent) }
 
   if @rocks[index].place == 1 { return none }
   earlier = @rocks[index - 1].peak.tilt
   later = @rocks[index].peak.tilt
+
+  // Successive rocks are on opposite wheels, so a load that has slid makes every other one steeper.
+  if @rocks[index].place > 2 {
+    earliest = @rocks[index - 2].peak.tilt
+    if min(earliest, earlier) < later < max(earliest, earlier) {
+      return Comparison { earliest, earlier, later, trend: :uneven }
+    }
+  }
+
   trend: Trend = if later > earlier {
     :growing
   } else if later < earlier {
@@ -153,15 +163,20 @@ pub fn Gauge.compare(self, index: Size) -> Comparison? {
   Comparison { earlier, later, trend }
 }
 
-spec fn is_true_of(found: Comparison, first: Rock, second: Rock) -> Bool {
-  found.earlier == first.peak.tilt
-    and found.later == second.peak.tilt
-    and (found.trend == :growing) == (second.peak.tilt > first.peak.tilt)
-    and (found.trend == :fading) == (second.peak.tilt < first.peak.tilt)
+// `recent` has the one or two rocks of the same waddle that came just before `latest`.
+spec fn is_true_of(found: Comparison, latest: Rock, recent: [Rock]) -> Bool {
+  [.., before] = recent else return false
+  is_between = recent.any(rock => rock.peak.tilt < latest.peak.tilt)
+    and recent.any(rock => rock.peak.tilt > latest.peak.tilt)
+  found.earliest == (if is_between { some(recent[0].peak.tilt) } else { none })
+    and found.earlier == before.peak.tilt
+    and found.later == latest.peak.tilt
+    and (found.trend == :uneven) == is_between
+    and (found.trend == :growing) == (not is_between and latest.peak.tilt > before.peak.tilt)
+    and (found.trend == :fading) == (not is_between and latest.peak.tilt < before.peak.tilt)
 }
 
-// Nobody is warned just after a steeper rock, or reassured just after a gentler one. `recent` has
-// the one or two rocks of the same waddle that came before `latest`.
+// Nobody is warned just after a steeper rock, or reassured just after a gentler one.
 spec fn is_fair(trend: Trend, latest: Rock, recent: [Rock]) -> Bool {
   every rock in recent {
     (trend != :growing or rock.peak.tilt <= latest.peak.tilt)
@@ -173,15 +188,9 @@ spec fn is_fair(trend: Trend, latest: Rock, recent: [Rock]) -> Bool {
 pub fn Gauge.verdict(self) -> Verdict {
   claim (result is :measured(_)) == (@streak >= 2)
   claim if result is :measured(found) {
-    is_true_of(found, @rocks[@rocks.size - 2], @rocks[@rocks.size - 1])
-  }
-
-  claim if result is :measured(found) {
-    is_fair(
-      found.trend,
-      @rocks[@rocks.size - 1],
-      @rocks[@rocks.size - min(@streak, 3)..@rocks.size - 1],
-    )
+    latest = @rocks[@rocks.size - 1]
+    recent = @rocks[@rocks.size - min(@streak, 3)..@rocks.size - 1]
+    is_true_of(found, latest, recent) and is_fair(found.trend, latest, recent)
   }
 
   // A bin with a wheel in the air is never called level.
