@@ -1,7 +1,8 @@
 #!/usr/bin/env node
-// Checks what a page test can't: the samples that the real speaker makes, the colors that the style
-// sheet gives, and when the browser's menu may open. It opens the built site in Chromium, and hands
-// out the frames itself, so that nothing depends on how fast the machine is.
+// Checks what a page test can't: the samples that the real speaker makes, when the browser allows
+// them, the colors that the style sheet gives, and when the browser's menu may open. It opens the
+// built site in Chromium, and hands out the frames itself, so that nothing depends on how fast the
+// machine is.
 import assert from "node:assert/strict"
 import { spawn } from "node:child_process"
 import { once } from "node:events"
@@ -9,6 +10,7 @@ import { mkdtemp, readFile, rm } from "node:fs/promises"
 import { createServer } from "node:http"
 import { tmpdir } from "node:os"
 import { join } from "node:path"
+import { setTimeout as sleep } from "node:timers/promises"
 
 // This runs in the page, before its own script.
 function takeOverPage() {
@@ -19,6 +21,7 @@ function takeOverPage() {
   // Web Audio plays into a recording, and not into the air. It can start out suspended, as before a
   // browser allows sound, or interrupted, as Safari leaves it after a call.
   let recording = null
+  const RealAudioContext = AudioContext
   window.AudioContext = class extends OfflineAudioContext {
     #state = player.soundState ?? "running"
     constructor() { super(1, 20 * 22050, 22050); recording = this }
@@ -30,6 +33,7 @@ function takeOverPage() {
   const find = selector => document.querySelector(selector)
   const settle = () => new Promise(resolve => setTimeout(resolve))
   const player = window.player = {
+    RealAudioContext,
     landings: [],
     text: selector => find(selector).textContent,
     style: (selector, part) => getComputedStyle(find(selector), part),
@@ -82,6 +86,30 @@ function takeOverPage() {
       }
       return sounds
     },
+  }
+}
+
+// This runs after takeOverPage, and gives the page the real audio back, so that it's Chromium that
+// decides when sound is allowed. Only a clack has a square wave.
+function useRealAudio() {
+  let audio = null
+  player.clacksHeard = 0
+  window.AudioContext = class extends player.RealAudioContext {
+    constructor() { super(); audio = this }
+  }
+
+  const start = OscillatorNode.prototype.start
+  OscillatorNode.prototype.start = function (time) {
+    if (this.type == "square" && audio.state == "running") player.clacksHeard += 1
+    start.call(this, time)
+  }
+
+  // The audio takes real time to start, which the frames that are handed out don't leave it.
+  player.waitForSound = async () => {
+    const deadline = performance.now() + 15_000
+    while (audio?.state != "running" && performance.now() < deadline) {
+      await new Promise(resolve => setTimeout(resolve, 20))
+    }
   }
 }
 
@@ -154,6 +182,26 @@ function expectOneSoundEach(landings, sounds) {
   }
 }
 
+async function towOffTheCurb() {
+  await player.waitForSound()
+  await player.playUntil(() => player.landings.length == 2)
+  return { heard: player.clacksHeard, button: player.text(".take") }
+}
+
+async function checkFirstTouch(openPhone) {
+  const phone = await openPhone(useRealAudio)
+  if (await phone.text(".invitation") == "Tap to begin") {
+    await phone.touch("touchStart", "#scene")
+    await sleep(3000)
+    await phone.touch("touchMove", "#scene", 80)
+    await phone.touch("touchEnd")
+  }
+
+  await phone.touch("touchStart", "#scene")
+  assert.deepEqual(await phone.run(towOffTheCurb), { heard: 2, button: "Let go" })
+  await phone.close()
+}
+
 async function check(inPage) {
   const heard = await inPage(crawlOffTheCurb, { state: "running" })
   expectOneSoundEach(heard.landings, heard.sounds)
@@ -200,6 +248,7 @@ async function serveSite() {
 function startChromium(profile) {
   const flags = [
     "--headless",
+    "--autoplay-policy=document-user-activation-required",
     "--disable-background-networking",
     "--remote-debugging-pipe",
     `--user-data-dir=${profile}`,
@@ -230,23 +279,56 @@ function connect(chromium) {
   })
 }
 
-// Opens the page in a new tab, and returns what a function gives there once the page has started.
-async function runInNewTab(send, url, work, argument) {
+// Opens the page in a new tab, and waits for it to start. `setUp` runs there before the page does.
+async function openTab(send, url, { isPhone = false, setUp = () => {} } = {}) {
   const { targetId } = await send("Target.createTarget", { url: "about:blank" })
   const { sessionId } = await send("Target.attachToTarget", { targetId, flatten: true })
-  await send("Page.enable", {}, sessionId)
-  await send("Page.addScriptToEvaluateOnNewDocument", { source: `(${takeOverPage})()` }, sessionId)
-  await send("Page.navigate", { url }, sessionId)
-  const expression = `(async () => {
-    while (!document.querySelector("#scene[width]")) await new Promise(it => setTimeout(it, 20))
-    return (${work})(${JSON.stringify(argument)})
-  })()`
+  const tell = (method, params) => send(method, params, sessionId)
+  const tab = {
+    close: () => send("Target.closeTarget", { targetId }),
+    text: selector => tab.run(it => player.text(it), selector),
 
-  const request = { expression, awaitPromise: true, returnByValue: true }
-  const { result, exceptionDetails } = await send("Runtime.evaluate", request, sessionId)
-  if (exceptionDetails) throw new Error(exceptionDetails.exception.description)
-  await send("Target.closeTarget", { targetId })
-  return result.value
+    // Returns what a function gives in the page.
+    async run(work, argument) {
+      const expression = `(${work})(${JSON.stringify(argument)})`
+      const request = { expression, awaitPromise: true, returnByValue: true }
+      const { result, exceptionDetails } = await tell("Runtime.evaluate", request)
+      if (exceptionDetails) throw new Error(exceptionDetails.exception.description)
+      return result.value
+    },
+
+    async middleOf(selector) {
+      const box = await tab.run(it => {
+        document.querySelector(it).scrollIntoView({ block: "nearest" })
+        return document.querySelector(it).getBoundingClientRect().toJSON()
+      }, selector)
+      return { x: box.x + box.width / 2, y: box.y + box.height / 2 }
+    },
+
+    // Unlike an event that a script makes, this counts with the browser as a person's.
+    async touch(type, selector, right = 0) {
+      const middles = selector ? [await tab.middleOf(selector)] : []
+      const touchPoints = middles.map(({ x, y }) => ({ x: x + right, y }))
+      await tell("Input.dispatchTouchEvent", { type, touchPoints })
+    },
+  }
+
+  await tell("Page.enable")
+  if (isPhone) await tell("Emulation.setTouchEmulationEnabled", { enabled: true })
+  const source = `(${takeOverPage})(); (${setUp})()`
+  await tell("Page.addScriptToEvaluateOnNewDocument", { source })
+  await tell("Page.navigate", { url })
+  await tab.run(async () => {
+    while (!document.querySelector("#scene[width]")) await new Promise(it => setTimeout(it, 20))
+  })
+
+  return tab
+}
+
+async function runInNewTab(send, url, work, argument) {
+  const tab = await openTab(send, url), result = await tab.run(work, argument)
+  await tab.close()
+  return result
 }
 
 const server = await serveSite()
@@ -256,6 +338,7 @@ const hasQuit = once(chromium, "exit")
 try {
   const send = connect(chromium), url = `http://127.0.0.1:${server.address().port}/`
   await check((work, argument) => runInNewTab(send, url, work, argument))
+  await checkFirstTouch(setUp => openTab(send, url, { isPhone: true, setUp }))
 } finally {
   chromium.kill()
   await hasQuit
