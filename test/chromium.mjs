@@ -188,18 +188,39 @@ async function towOffTheCurb() {
   return { heard: player.clacksHeard, button: player.text(".take") }
 }
 
-async function checkFirstTouch(openPhone) {
-  const phone = await openPhone(useRealAudio)
-  if (await phone.text(".invitation") == "Tap to begin") {
+// These are the ways in which a player might answer "Tap to begin".
+const taps = {
+  quick: phone => phone.tap("#scene"),
+  async dragged(phone) {
     await phone.touch("touchStart", "#scene")
     await sleep(3000)
     await phone.touch("touchMove", "#scene", 80)
     await phone.touch("touchEnd")
-  }
+  },
+}
 
-  await phone.touch("touchStart", "#scene")
-  assert.deepEqual(await phone.run(towOffTheCurb), { heard: 2, button: "Let go" })
-  await phone.close()
+// Whatever was tapped before, a player who does as the picture says hears every clack.
+async function checkFirstTouch(openPhone) {
+  const [sound, startOver] = ['[aria-label="Sound"]', '[aria-label="Start over"]']
+  const openings = [
+    ...Object.keys(taps).map(answer => ({ earlier: [], answer })),
+    ...[[sound, sound], [startOver], [".take", startOver], [".bag button"], ["input"], ["h1"]]
+      .map(earlier => ({ earlier, answer: "quick" })),
+  ]
+
+  for (const opening of openings) {
+    const phone = await openPhone(useRealAudio)
+    for (const selector of opening.earlier) {
+      await phone.tap(selector)
+      await phone.run(() => player.waitForSound())
+    }
+
+    if (await phone.text(".invitation") == "Tap to begin") await taps[opening.answer](phone)
+    await phone.touch("touchStart", "#scene")
+    const towed = await phone.run(towOffTheCurb)
+    assert.deepEqual({ ...opening, ...towed }, { ...opening, heard: 2, button: "Let go" })
+    await phone.close()
+  }
 }
 
 async function check(inPage) {
@@ -310,6 +331,11 @@ async function openTab(send, url, { isPhone = false, setUp = () => {} } = {}) {
       const middles = selector ? [await tab.middleOf(selector)] : []
       const touchPoints = middles.map(({ x, y }) => ({ x: x + right, y }))
       await tell("Input.dispatchTouchEvent", { type, touchPoints })
+    },
+
+    async tap(selector) {
+      await tab.touch("touchStart", selector)
+      await tab.touch("touchEnd")
     },
   }
 
