@@ -107,9 +107,9 @@ function useRealAudio() {
   // The audio takes real time to start, which the frames that are handed out don't leave it.
   player.waitForSound = async () => {
     const deadline = performance.now() + 15_000
-    while (audio?.state != "running" && performance.now() < deadline) {
-      await new Promise(resolve => setTimeout(resolve, 20))
-    }
+    const pause = () => new Promise(resolve => setTimeout(resolve, 20))
+    while (audio?.state != "running" && performance.now() < deadline) await pause()
+    await pause()
   }
 }
 
@@ -215,10 +215,50 @@ async function checkFirstTouch(openPhone) {
       await phone.run(() => player.waitForSound())
     }
 
-    if (await phone.text(".invitation") == "Tap to begin") await taps[opening.answer](phone)
+    const isAsked = await phone.text(".invitation") == "Tap to begin"
+    assert.equal(isAsked, opening.earlier.length == 0, `asking for a tap after ${opening.earlier}`)
+    if (isAsked) await taps[opening.answer](phone)
     await phone.touch("touchStart", "#scene")
     const towed = await phone.run(towOffTheCurb)
     assert.deepEqual({ ...opening, ...towed }, { ...opening, heard: 2, button: "Let go" })
+    await phone.close()
+  }
+}
+
+// This runs after takeOverPage, whose audio is otherwise running from the start.
+function refuseSound() {
+  player.soundState = "suspended"
+  AudioContext.prototype.resume = async () => { throw new DOMException("", "NotAllowedError") }
+}
+
+// Presses the picture twice, and starts over after each. Says what the picture asked for and whether
+// the press towed.
+async function pressTwice(pointer) {
+  const presses = []
+  for (const _ of ["first", "second"]) {
+    const asked = player.text(".invitation strong").split(" ")[0]
+    await player.point("pointerdown", pointer)
+    const isHeld = player.text(".take") == "Let go"
+    if (await player.point("contextmenu", pointer)) throw new Error("the menu took the pointer")
+    await player.point("pointerup", pointer)
+    await player.click('[aria-label="Start over"]')
+    presses.push(`${asked}: ${isHeld ? "tows" : "stays"}`)
+  }
+
+  return presses
+}
+
+async function checkWhenATapIsAskedFor(openPhone) {
+  const cases = [
+    [refuseSound, "touch", ["Tap: stays", "Press: tows"]],
+    [refuseSound, "pen", ["Tap: stays", "Press: tows"]],
+    [undefined, "touch", ["Press: tows", "Press: tows"]],
+    [() => delete window.AudioContext, "touch", ["Press: tows", "Press: tows"]],
+  ]
+
+  for (const [setUp, pointer, presses] of cases) {
+    const phone = await openPhone(setUp)
+    assert.deepEqual(await phone.run(pressTwice, pointer), presses)
     await phone.close()
   }
 }
@@ -364,7 +404,9 @@ const hasQuit = once(chromium, "exit")
 try {
   const send = connect(chromium), url = `http://127.0.0.1:${server.address().port}/`
   await check((work, argument) => runInNewTab(send, url, work, argument))
-  await checkFirstTouch(setUp => openTab(send, url, { isPhone: true, setUp }))
+  const openPhone = setUp => openTab(send, url, { isPhone: true, setUp })
+  await checkFirstTouch(openPhone)
+  await checkWhenATapIsAskedFor(openPhone)
 } finally {
   chromium.kill()
   await hasQuit

@@ -44,7 +44,8 @@ pub var revision = 0
 
 pub live ending = @trip.ending()
 live is_moving = @ending is none and (@is_held or not @trip.bin.is_at_rest())
-pub live can_pack = @ending is not none or (@trip.bin.along == 0.0 and not @is_held)
+pub live is_at_gate = @trip.bin.along == 0.0 and not @is_held
+pub live can_pack = @ending is not none or @is_at_gate
 pub live can_add_bag = @can_pack and @bags.size < load.max_bags
 
 fn new_trip(packed: [PackedBag], chosen: Pull) -> Tow {

@@ -1,4 +1,4 @@
-import test_tabs { css, wait }
+import test_tabs { BrowserTab, css, wait }
 import ./helpers { open_page, text_of }
 
 with test_tabs
@@ -74,3 +74,85 @@ test "a drag ends when the window loses the focus, each time that it does" {
     tab.pointer_up()
   }
 }
+
+const invitation = "Press and hold the picture to tow"
+
+// Chromium holds the sound back here until the first tap or key, as it does on a phone.
+fn open_on_a_touch_screen() -> BrowserTab {
+  tab = open_page(has_touch_screen: true)
+  expect text_of(tab, ".invitation") == "Tap to begin"
+  tab
+}
+
+test "on a touch screen the first touch only wakes the sound, and the second tows" {
+  tab = open_on_a_touch_screen()
+  tab.finger_down(css("#scene"), 200.0, 200.0)
+  wait(3s)
+  tab.finger_move(css("#scene"), 300.0, 200.0)
+  expect text_of(tab, ".invitation") == "Tap to begin"
+  tab.finger_up()
+  expect text_of(tab, "#clacks, #time, #pace") == "0 | 0.0 s | 6.5 km/h"
+  expect tab.is_visible(invitation)
+  tab.click(css(".bin li:first-child .bag button"))
+  expect tab.count(css(".bag")) == 3
+
+  tab.finger_down(css("#scene"), 200.0, 200.0)
+  wait(1s)
+  expect text_of(tab, "#time, .take") == "1.0 s | Let go"
+}
+
+type Parting = lifted | canceled | hidden
+
+test "whatever the waking touch does, and however it ends, the trip is left as it was" {
+  set_time_limit(120s)
+  tab = open_on_a_touch_screen()
+  figures = ".readings, .controls, .packing"
+  before = text_of(tab, figures)
+  tab.finger_down(css("#scene"), 200.0, 200.0)
+
+  // The second finger's tap lets the sound start while the first is still down.
+  for (x, y) in [(300.0, 200.0), (300.0, 300.0), (100.0, 300.0), (100.0, 100.0)] {
+    tab.finger_move(css("#scene"), x, y)
+    wait(1s)
+    tab.finger_down(css("#scene"), 400.0, 200.0, finger: 2)
+    wait(200ms)
+    tab.finger_up(finger: 2)
+    expect text_of(tab, figures) == before and text_of(tab, ".invitation") == "Tap to begin"
+  }
+
+  match each(Parting.all) {
+    :lifted => tab.finger_up()
+    :canceled => tab.cancel_touch()
+    :hidden => {
+      tab.hide()
+      tab.show()
+      tab.finger_up()
+    }
+  }
+
+  wait(1s)
+  expect text_of(tab, figures) == before and tab.is_visible(invitation)
+  tab.finger_down(css("#scene"), 200.0, 200.0)
+  expect tab.is_visible("Let go")
+}
+
+test "on a touch screen the first press tows if the sound is off, or it's a mouse or a key" {
+  tab = open_on_a_touch_screen()
+  match each("sound off", "mouse", "key") {
+    "sound off" => {
+      tab.tap("Sound")
+      expect tab.is_visible(invitation)
+      tab.finger_down(css("#scene"), 200.0, 200.0)
+    }
+    "mouse" => {
+      tab.point_at(css("#scene"), 200.0, 200.0)
+      tab.pointer_down()
+    }
+    else => tab.press("space")
+  }
+
+  wait(1s)
+  expect text_of(tab, "#time, .take") == "1.0 s | Let go"
+}
+
+test "without a touch screen, no tap is asked for" { expect open_page().is_visible(invitation) }

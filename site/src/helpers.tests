@@ -4,8 +4,9 @@ import ./rules/load { Load }
 import ./rules/pull { Pull }
 
 // Few frames and a small window keep a long trip quick. The bin's own ticks don't depend on either.
-pub fn open_page() -> BrowserTab {
+pub fn open_page(has_touch_screen: Bool = false) -> BrowserTab {
   tab = open_blank_tab()
+  if has_touch_screen { tab.add_touch_screen() }
   tab.resize(1000, 640)
   tab.set_frame_rate(10)
   tab.visit("/")

@@ -12,6 +12,28 @@ pub port Speaker {
 pub var is_on = true
 var audio: AudioContext? = none
 
+// This is true on a touch screen until the browser first allows sound.
+pub var awaits_tap = false
+
+// A browser allows sound only once a finger lifts, so the page has to find out before the first
+// press.
+task watch_touch_screen {
+  if not Window.matches_media("(any-pointer: coarse)") { return }
+  wake()
+  context = @audio else return
+  @awaits_tap = context.state != :running
+
+  // These last as long as the task does.
+  document.on_pointerup(_ => wake(), capture: true)
+  document.on_keydown(_ => wake(), capture: true)
+  context.on_statechange(_ => note_state(context))
+  await until not @awaits_tap
+}
+
+fn note_state(context: AudioContext) {
+  if context.state == :running { @awaits_tap = false }
+}
+
 pub fn toggle() {
   @is_on = not @is_on
   if @is_on { wake() }
@@ -28,6 +50,7 @@ action resume(context: AudioContext) {
 
   // If the browser refuses, the page stays silent until it's next woken.
   await context.resume() catch _ { return }
+  note_state(context)
 }
 
 pub fn play(noise: Noise, delay: F64) {

@@ -41,9 +41,13 @@ pub view Stage() {
 
 view Invitation() {
   <p class="invitation">
-    <strong>"Press and hold the picture to tow"</strong>
-    <span>"Drag right to hurry, and down to lower the handle."</span>
-    <span class="wide-only">"Space and the arrow keys work too."</span>
+    if hand.asks_for_tap {
+      <strong>"Tap to begin"</strong>
+    } else {
+      <strong>"Press and hold the picture to tow"</strong>
+      <span>"Drag right to hurry, and down to lower the handle."</span>
+      <span class="wide-only">"Space and the arrow keys work too."</span>
+    }
   </p>
 }
 
