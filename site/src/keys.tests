@@ -1,4 +1,4 @@
-import test_tabs { BrowserTab, css }
+import test_tabs { BrowserTab, css, wait }
 import ./helpers { open_page, text_of }
 
 with test_tabs
@@ -33,6 +33,20 @@ test "Space and the arrows still tow after a bag is taken out" {
   tab.press("down")
   tab.press("space")
   expect text_of(tab, ".take, #height") == "Let go | 100 cm"
+}
+
+test "Space tows after a click on Start over, and lets go after a click on Slow motion" {
+  tab = open_page()
+  tab.press("space")
+  wait(3s)
+  tab.click("Start over")
+  tab.press("space")
+  wait(1s)
+  expect text_of(tab, "#time, .take") == "1.0 s | Let go"
+  tab.click("Slow motion")
+  tab.press("space")
+  expect tab.is_visible("Take the handle")
+    and tab.attribute("Slow motion", "aria-pressed") == "true"
 }
 
 // Only a slider may keep the arrows, and only a button may keep Space. This undoes what it does.
