@@ -85,6 +85,74 @@ test "wherever packing or Tab leaves the focus, a key that no control needs reac
   expect tab.is_focused("Add light")
 }
 
+// These are all of the page's buttons, once the bin is down to two bags.
+const buttons: List<Text> = [
+  ".take", ".tools > :nth-child(1)", ".tools > :nth-child(2)", ".tools > :nth-child(3)",
+  ".bin li:first-child > button", ".bin li:first-child .bag button",
+  ".bin li:last-child > button", ".bin li:last-child .bag button",
+  ".add > :first-child", ".add > :last-child",
+]
+
+fn open_with_two_bags() -> BrowserTab {
+  tab = open_page()
+  for _ in 0..2 { tab.click(css(".bin li:first-child .bag button")) }
+  expect tab.count(css("button")) == buttons.size
+  tab
+}
+
+// All that a button can change, apart from who has the handle.
+fn settings(tab: BrowserTab) -> (Text, Text?, Text?) {
+  (
+    text_of(tab, ".bag span, #weight, #pace, #height"),
+    tab.attribute("Slow motion", "aria-pressed"),
+    tab.attribute("Sound", "aria-pressed"),
+  )
+}
+
+fn expect_space_only_to_take_and_let_go(tab: BrowserTab) {
+  before = settings(tab)
+  for _ in 0..2 {
+    was_held = tab.is_visible("Let go")
+    tab.key_down("space")
+    tab.key_repeat("space")
+    tab.key_up("space")
+    wait(200ms)
+    expect tab.is_visible("Let go") != was_held
+    expect settings(tab) == before and tab.count(css(".bin [aria-pressed=true]")) == 0
+  }
+}
+
+test "after any button is clicked or tapped, Space takes the handle or lets go, and that's all" {
+  set_time_limit(120s)
+  tab = open_with_two_bags()
+  button = css(each(buttons))
+  if each(true, false) { tab.tap(button) } else { tab.click(button) }
+  expect_space_only_to_take_and_let_go(tab)
+}
+
+test "Space tows after a bag is dragged by its grip, which is a button too" {
+  tab = open_with_two_bags()
+  tab.drag(css(".bin li:last-child > button"), css(".bin li:first-child"))
+  expect text_of(tab, ".bag span") == "Heavy bag | Light bag"
+  expect_space_only_to_take_and_let_go(tab)
+}
+
+test "any button that's reached by Tab keeps Space, even after a click" {
+  set_time_limit(120s)
+  tab = open_with_two_bags()
+  button = each(buttons[1..])
+  tab.click("Slow motion")
+  tab.press("shift+tab")
+  while not tab.is_focused(css(button)) { tab.press("tab") }
+  before = settings(tab)
+  tab.press("space")
+  expect tab.is_visible("Take the handle")
+
+  // Start over has nothing to undo at the gate, and a grip lifts its bag.
+  has_acted = settings(tab) != before or tab.count(css(".bin [aria-pressed=true]")) == 1
+  expect has_acted == (button != ".tools > :nth-child(3)")
+}
+
 test "the keys that pack the bin don't tow it too" {
   tab = open_page()
   tab.focus(css(".bin li:first-child > button"))
