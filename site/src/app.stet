@@ -20,7 +20,7 @@ claim never uses commotion.tick except [game.tick]
 claim never uses Speaker except [game.tick]
 
 view Page() {
-  <main class="dark" on.keydown={keys.press(event)}>
+  <main class="dark" on.mount={keys.watch_for_clicks()} on.keydown={keys.press(event)}>
     <header>
       <h1>"Dragging the Bins Out"</h1>
       <p>

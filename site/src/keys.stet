@@ -1,4 +1,5 @@
 // Towing from the keyboard.
+import browser
 import widgets/shortcuts { Command }
 import ./game
 
@@ -25,9 +26,29 @@ pub fn press(event: KeyEvent) {
   }
 }
 
-// A button that has the focus keeps Space for itself, and a slider keeps the arrows.
+// This is true from a pointer's press on a button until Tab next moves the focus.
+var was_clicked = false
+
+// These listen ahead of the controls, which keep some events to themselves. When Tab comes in from
+// the browser's own bar, the page hears only its release.
+pub fn watch_for_clicks() {
+  document.on_pointerdown(event => note_click(event.target), capture: true)
+  document.on_keydown(event => note_tab(event), capture: true)
+  document.on_keyup(event => note_tab(event), capture: true)
+}
+
+fn note_click(target: EventTarget?) {
+  if target?.as<Element>()?.closest("button") is not none { @was_clicked = true }
+}
+
+// With Ctrl, it goes from one of the browser's tabs to another.
+fn note_tab(event: KeyboardEvent) {
+  if event.key == "Tab" and not event.ctrl_key { @was_clicked = false }
+}
+
+// A button that was reached by Tab keeps Space for itself, and a slider keeps the arrows.
 pub fn keep_for_button(event: KeyEvent) {
-  if event.key == " " { event.stop_propagation() }
+  if event.key == " " and not @was_clicked { event.stop_propagation() }
 }
 
 // When a button is removed, its panel is left with the focus, and has no use for Space.

@@ -153,6 +153,34 @@ test "any button that's reached by Tab keeps Space, even after a click" {
   expect has_acted == (button != ".tools > :nth-child(3)")
 }
 
+test "Slow motion keeps Space when Tab comes back to it after a click" {
+  tab = open_page()
+  tab.click("Slow motion")
+  for key in ["shift+tab", "tab", "space"] { tab.press(key) }
+  expect tab.is_visible("Take the handle")
+    and tab.attribute("Slow motion", "aria-pressed") == "false"
+}
+
+test "a button keeps Space when Tab comes to it from the browser's own bar" {
+  // The key goes down before the click, so that only its release comes after.
+  tab = open_page()
+  tab.key_down("tab")
+  tab.click("Start over")
+  tab.focus("Slow motion")
+  tab.key_up("tab")
+  tab.press("space")
+  expect tab.is_visible("Take the handle")
+    and tab.attribute("Slow motion", "aria-pressed") == "true"
+}
+
+test "a touch on the picture doesn't take Space from a button that was reached by Tab" {
+  tab = open_page()
+  while not tab.is_focused("Slow motion") { tab.press("tab") }
+  tab.finger_down(css("#scene"), 200.0, 200.0)
+  tab.press("space")
+  expect tab.is_visible("Let go") and tab.attribute("Slow motion", "aria-pressed") == "true"
+}
+
 test "the keys that pack the bin don't tow it too" {
   tab = open_page()
   tab.focus(css(".bin li:first-child > button"))

@@ -19,7 +19,9 @@ pub view Packing() {
       if game.bags.is_empty() {
         <p class="nothing">"It's empty. Add a bag, or tow it as it is."</p>
       }
+      // The list starts afresh as it's locked, so that a bag that was lifted goes back.
       <Sortable
+        key={game.can_pack}
         items={game.bags}
         id={bag => bag.id}
         name={bag => title(bag.weight)}
