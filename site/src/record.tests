@@ -58,7 +58,7 @@ test "the chart has a gap and a bar for each rock, and the tally a clack" {
     inside = tab.color_at(css("#chart"), x, 52.0 - peak.tilt.sign() * (tip - 2.0))
     outside = tab.color_at(css("#chart"), x, 52.0 - peak.tilt.sign() * (tip + 2.0))
     expect inside.a == 255 and outside.a == 0
-    is_growing = i > 0 and peak.tilt.abs() > peaks[i - 1].tilt.abs()
+    is_growing = i > 0 and peaks[max(i - 2, 0)..i].all(it => peak.tilt.abs() > it.tilt.abs())
     expect (inside == TestColor { r: 255, g: 143, b: 125, a: 255 }) == is_growing
   }
 }
