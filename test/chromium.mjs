@@ -231,8 +231,8 @@ function refuseSound() {
   AudioContext.prototype.resume = async () => { throw new DOMException("", "NotAllowedError") }
 }
 
-// Presses the picture twice, and starts over after each. Says what the picture asked for and whether
-// the press towed.
+// Presses the picture twice, and starts over after each. Says what the picture asked for, and
+// whether the press towed.
 async function pressTwice(pointer) {
   const presses = []
   for (const _ of ["first", "second"]) {
