@@ -1,0 +1,83 @@
+// The record of a trip. It keeps what each tick was given, and works out an earlier moment by
+// running those ticks again from the nearest bookmark.
+import ./sound { Noise }
+import ./still { Cue, Still }
+
+// There's a bookmark for each second, so going back costs the same however long the trip is.
+const bookmark_spacing = 240
+
+// `history` has each moment as it was when it was the latest. It exists only for the proofs.
+pub type Recording {
+  pub readonly cues: List<Cue>,
+  pub readonly latest: Still,
+  pub readonly history: ProofOnly<List<Still>>,
+  bookmarks: List<Frozen<Still>>,
+}
+  claim @history.size == @cues.size + 1 and identical(@latest, @history[@cues.size])
+  // Each moment follows from the one before it and its cue, and from nothing else.
+  claim every tick, cue in @cues { identical(@history[tick + 1], @history[tick].advanced(cue)) }
+  claim @bookmarks.size == @cues.size / bookmark_spacing + 1
+  claim every i, bookmark in @bookmarks {
+    identical(bookmark.value, @history[i * bookmark_spacing])
+  }
+
+pub fn Recording.new(start: Still) -> Recording {
+  claim identical(result.history, [start])
+
+  Recording { cues: [], latest: start, history: proof_only([start]), bookmarks: [Frozen.of(start)] }
+}
+
+// The latest moment, in ticks from the start.
+pub fn Recording.length(self) -> Size { @cues.size }
+
+// Moves the trip on by one tick, and returns the noises that it makes.
+pub fn Recording.add(edit self, cue: Cue) -> List<Noise> {
+  claim @cues == old @cues + [cue]
+  claim identical(@history, old @history + [@latest])
+
+  noises = @latest.advance(cue)
+  @cues.push(cue)
+  @history = proof_only(@history + [@latest])
+  if @cues.size % bookmark_spacing == 0 { @bookmarks.push(Frozen.of(@latest)) }
+  noises
+}
+
+// The trip as it was after this many ticks.
+pub fn Recording.at(self, tick: Size) -> Still {
+  require tick <= @cues.size
+
+  claim identical(result, @history[tick])
+
+  nearest = tick / bookmark_spacing
+  var found = copy @bookmarks[nearest].value
+  for passed in nearest * bookmark_spacing..tick {
+    invariant identical(found, @history[passed])
+
+    _ = found.advance(@cues[passed])
+  }
+
+  found
+}
+
+// Discards all that followed this tick.
+pub fn Recording.cut(edit self, tick: Size) {
+  require tick <= @cues.size
+
+  claim @cues == (old @cues)[..tick]
+  claim identical(@history, (old @history)[..tick + 1])
+
+  @latest = @at(tick)
+  @cues.truncate(tick)
+  @bookmarks.truncate(tick / bookmark_spacing + 1)
+  @history = proof_only(@history[..tick + 1])
+}
+
+// However two recordings were cut and added to, the same start and cues give the same trip.
+pub proof fn same_pulling_gives_the_same_trip(first: Recording, second: Recording, tick: Size) {
+  require identical(first.history[0], second.history[0])
+  require tick <= first.cues.size and tick <= second.cues.size
+  require first.cues[..tick] == second.cues[..tick]
+  claim identical(first.history[tick], second.history[tick])
+
+  if tick > 0 { same_pulling_gives_the_same_trip(first, second, tick - 1) }
+}

@@ -1,0 +1,80 @@
+import ./rules/pull { Pull }
+import ./rules/tow { Tow, mixed }
+
+// A stretch of a trip, in which the handle is held or let go for up to three seconds.
+pub data Spell { pull: Pull, is_held: Bool, ticks: Int } where 0 <= ticks <= 720
+pub type Spells = List<Spell> where it.size <= 4
+
+// This gets a waddle going, so that the spells after it have something to change.
+pub const opening = Spell { pull: Pull { pace: 80, handle: 100 }, is_held: true, ticks: 700 }
+
+pub fn cues_of(spells: [Spell]) -> List<Cue> {
+  spells.flat_map(spell => List.filled(spell.ticks, Cue {
+    pull: spell.pull,
+    is_held: spell.is_held,
+    lapse: 1,
+  }))
+}
+
+// A trip that was never recorded, made as the page made one before it could rewind.
+fn towed_plainly(cues: [Cue]) -> Tow {
+  var plain = Tow(mixed, opening.pull), chosen = opening.pull
+  for cue in cues {
+    if cue.pull != chosen { plain.rest_handle(cue.pull) }
+    chosen = cue.pull
+    plain.tick(chosen, cue.is_held)
+  }
+
+  plain
+}
+
+pub fn is_same_trip(a: Tow, b: Tow) -> Bool {
+  a.bin == b.bin
+    and (a.left.marks, a.right.marks) == (b.left.marks, b.right.marks)
+    and (a.gauge.rocks, a.gauge.verdict()) == (b.gauge.rocks, b.gauge.verdict())
+    and (a.clacks(), a.tenths_of_a_second()) == (b.clacks(), b.tenths_of_a_second())
+}
+
+fn recorded(cues: [Cue]) -> Recording {
+  var made = Recording(Still.at_gate(mixed, opening.pull))
+  for cue in cues { _ = made.add(cue) }
+  made
+}
+
+test "a moment on either side of a bookmark is as it was, echoes and all" {
+  cues = cues_of([opening, Spell { ..opening, is_held: false }])
+  tick = each(0, 1, 239, 240, 241, 719, 720, 1399, 1400)
+  (found, then) = (recorded(cues).at(tick), recorded(cues[..tick]).latest)
+  expect is_same_trip(found.trip, towed_plainly(cues[..tick]))
+  expect found.pull == then.pull and found.echoes == then.echoes
+  if tick == 720 { expect not found.echoes.is_empty() }
+}
+
+test "a handle that was moved while the bin was parked is moved in the record too" {
+  (high, low) = (Pull { pace: 30, handle: 105 }, Pull { pace: 30, handle: 60 })
+  made = recorded(cues_of([
+    Spell { pull: high, is_held: true, ticks: 10 },
+    Spell { pull: high, is_held: false, ticks: 10 },
+    Spell { pull: low, is_held: true, ticks: 10 },
+  ]))
+
+  expect made.at(20).trip.bin.handle == 1.05 and made.at(21).trip.bin.handle == 0.6
+}
+
+test "a trip that's cut anywhere and towed on is one that was pulled that way the first time" (
+  first: Spells,
+  second: Spells,
+  back: u16,
+) {
+  set_time_limit(120s)
+  (discarded, added) = (cues_of([opening] + first), cues_of(second))
+  tick = discarded.size - back % (discarded.size + 1)
+  var made = recorded(discarded)
+  made.cut(tick)
+  for cue in added { _ = made.add(cue) }
+
+  cues = discarded[..tick] + added
+  expect made.length() == cues.size and is_same_trip(made.latest.trip, towed_plainly(cues))
+  middle = tick + added.size / 2
+  expect is_same_trip(made.at(middle).trip, towed_plainly(cues[..middle]))
+}
