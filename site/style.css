@@ -20,14 +20,14 @@ main {
   display: grid;
   grid-template:
     "stage header" auto
-    "stage side" minmax(0, 1fr)
+    "stage side" minmax(15.5rem, 1fr)
     "controls side" auto
+    "rewind side" auto
     "record side" auto
     / minmax(0, 1fr) 20rem;
   gap: 12px 20px;
   box-sizing: border-box;
-  height: 100dvh;
-  min-height: 36rem;
+  min-height: 100dvh;
   max-width: 110rem;
   margin: 0 auto;
   padding: 16px;
@@ -41,16 +41,20 @@ h2 { margin: 0; font-family: var(--font-heading); font-size: 1.25rem; color: #ff
 
 aside { grid-area: side; display: grid; align-content: start; gap: 16px; overflow-y: auto }
 
+/* Beside the picture it scrolls by itself, and doesn't make the page any taller. */
+@media (min-width: 901px) { aside { contain: size } }
+
 @media (max-width: 900px) {
   main {
     grid-template:
       "header" auto
       "stage" min(26rem, 75dvh)
       "controls" auto
+      "rewind" auto
       "record" auto
       "side" auto
       / minmax(0, 1fr);
-    height: auto;
+    min-height: 0;
     padding: 12px;
   }
 }

@@ -6,17 +6,22 @@ import ./keys
 import ./packing { Packing }
 import ./picture/echoes { Echo }
 import ./record { Record }
+import ./recording { Recording }
 import ./results { Dares }
+import ./rewind { Rewind }
 import ./rules/tow { Tow }
 import ./sound { Speaker, WebAudio }
 import ./stage { Stage }
+import ./still { Still }
 
 with Speaker = WebAudio {}
 
 // No handler or task can move the trip on, or make an echo or a noise, except by way of a tick.
+// Looking back runs old ticks again, but only the game's tick adds to the record, or is heard.
 claim never uses Tow.tick except [commotion.tick]
 claim never uses Echo.of except [commotion.tick]
-claim never uses commotion.tick except [game.tick]
+claim never uses commotion.tick except [Still.advance]
+claim never uses Recording.add except [game.tick]
 claim never uses Speaker except [game.tick]
 
 view Page() {
@@ -30,6 +35,7 @@ view Page() {
     </header>
     <Stage/>
     <Controls/>
+    <Rewind/>
     <Record/>
     <aside on.keydown={keys.keep_for_buttons_inside(event)}>
       <Packing/>

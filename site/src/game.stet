@@ -1,14 +1,13 @@
 // The page's state, and the loop that moves it on.
 import extra/sortable
-import ./commotion
-import ./picture/echoes { Echo, lifetime }
+import ./picture/echoes { lifetime }
+import ./reel { Reel }
 import ./results
-import ./rules/bin { tick_seconds }
 import ./rules/load { Weight }
 import ./rules/metronome { Metronome, real_seconds }
 import ./rules/pull { Pull }
-import ./rules/tow { Tow }
 import ./sound
+import ./still { Cue, Still, faded }
 
 // The first pull is brisk and high enough that the first curb starts a waddle that grows.
 const first_pull = Pull { pace: 65, handle: 105 }
@@ -23,13 +22,21 @@ const first_bags: List<PackedBag> = [
   PackedBag { id: 0, weight: :heavy },
 ]
 
+// The trip is at its latest moment while the handle is `held` or `loose`.
+pub type Mode = loose | held | frozen
+
 pub var pull = first_pull
 pub var bags = first_bags
 var next_bag_id = first_bags.size
-pub var trip = new_trip(first_bags, first_pull)
-pub var is_held = false
+pub var reel = Reel(at_gate(first_bags, first_pull))
+pub var mode = Mode.loose
 pub var is_slow = false
-pub var echoes: List<Echo> = []
+
+// The echoes have been fading for this many ticks since the bin last moved.
+var lapse: Size = 0
+
+pub live trip = @reel.shown().trip_with(@pull)
+pub live echoes = faded(@reel.shown().echoes, @lapse)
 
 // The echoes are those of the latest landings, one each.
 tested claim @echoes.size <= @trip.gauge.rocks.size and every i, echo in @echoes {
@@ -42,14 +49,22 @@ tested claim @echoes.all(echo => echo.age < lifetime)
 // This goes up whenever the pictures need to be painted again.
 pub var revision = 0
 
-pub live ending = @trip.ending()
-live is_moving = @ending is none and (@is_held or not @trip.bin.is_at_rest())
+pub live ending = @reel.shown().trip.ending()
+pub live is_held = @mode == :held
+pub live has_moved = @reel.recording.length() > 0
+
+live is_moving = match @mode {
+  :loose => @ending is none and not @reel.shown().trip.bin.is_at_rest()
+  :held => true
+  :frozen => false
+}
+
 pub live is_at_gate = @trip.bin.along == 0.0 and not @is_held
 pub live can_pack = @ending is not none or @is_at_gate
 pub live can_add_bag = @can_pack and @bags.size < load.max_bags
 
-fn new_trip(packed: [PackedBag], chosen: Pull) -> Tow {
-  Tow(packed.reversed().map(bag => bag.weight), chosen)
+fn at_gate(packed: [PackedBag], chosen: Pull) -> Still {
+  Still.at_gate(packed.reversed().map(bag => bag.weight), chosen)
 }
 
 pub fn add_bag(weight: Weight) {
@@ -72,12 +87,16 @@ pub fn move_bag(move: sortable.Move<Int>) {
 }
 
 pub fn take_handle() {
-  if @ending is not none { start_over() }
+  if @ending is not none or @reel.tick() == 0 { start_over() }
+  @reel.discard_what_followed()
   sound.wake()
-  @is_held = true
+  @mode = :held
+  @revision += 1
 }
 
-pub fn let_go() { @is_held = false }
+pub fn let_go() {
+  if @is_held { @mode = :loose }
+}
 
 pub fn take_or_let_go() {
   if @is_held { let_go() } else { take_handle() }
@@ -87,26 +106,38 @@ pub fn toggle_slow_motion() { @is_slow = not @is_slow }
 
 pub fn set_pull(chosen: Pull) {
   @pull = chosen
-  @trip.rest_handle(chosen)
+
+  // A trip's start has the pull that it sets off with.
+  if not @has_moved { @reel = Reel(at_gate(@bags, chosen)) }
   @revision += 1
 }
 
 pub fn start_over() {
-  @trip = new_trip(@bags, @pull)
-  @is_held = false
-  @echoes = []
+  @reel = Reel(at_gate(@bags, @pull))
+  @mode = :loose
+  @revision += 1
+}
+
+pub fn pick(step: Size) {
+  if @has_moved { freeze_at(@reel.recording.tick_of(step)) }
+}
+
+fn freeze_at(moment: Size) {
+  @reel.look_at(moment)
+  @pull = @reel.shown().pull
+  @lapse = 0
+  @mode = :frozen
   @revision += 1
 }
 
 task play {
-  run while @is_moving or not @echoes.is_empty()
+  run while @is_moving or (@mode != :frozen and not @echoes.is_empty())
 
   var metronome = Metronome(microseconds(await Window.next_frame()))
   loop {
     now = microseconds(await Window.next_frame())
     ticks = metronome.ticks_due(now, @is_slow)
-    for edit echo in @echoes { echo.age += F64(ticks) * tick_seconds }
-    @echoes.retain(echo => echo.age < lifetime)
+    @lapse += ticks
     for i in 0..ticks {
       if @is_moving { tick(real_seconds(i, @is_slow)) }
     }
@@ -121,12 +152,10 @@ fn microseconds(milliseconds: F64) -> Size {
 
 // A frame's ticks are all run at once, so their sounds are spread out again by a delay.
 fn tick(delay: F64) {
-  for noise in commotion.tick(edit @trip, edit @echoes, @pull, @is_held) {
-    sound.play(noise, delay)
-  }
-
+  cue = Cue { pull: @pull, is_held: @is_held, lapse: replace(edit @lapse, 0) }
+  for noise in @reel.tow(cue) { sound.play(noise, delay) }
   if @ending is not none {
-    @is_held = false
+    @mode = :loose
     results.remember(@trip)
   }
 }

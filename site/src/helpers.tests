@@ -1,4 +1,4 @@
-import test_tabs { BrowserTab, css, open_blank_tab }
+import test_tabs { BrowserTab, becomes_true, css, open_blank_tab, wait }
 import ./rules/bin { Bin }
 import ./rules/load { Load }
 import ./rules/pull { Pull }
@@ -18,6 +18,38 @@ pub fn text_of(tab: BrowserTab, selector: Str) -> Text { tab.texts(css(selector)
 pub fn set_pull(tab: BrowserTab, pace: Int, handle: Int) {
   tab.type("Pace", "{pace}")
   tab.type("Handle height", "{handle}")
+}
+
+// Picks a moment, in tenths of a second.
+pub fn pick(tab: BrowserTab, step: Int) { tab.type("Moment", "{step}") }
+
+pub fn pick_latest(tab: BrowserTab) {
+  tab.type("Moment", tab.attribute("Moment", "max") else panic("a slider has an end"))
+}
+
+pub fn wait_for_the_end(tab: BrowserTab) {
+  expect becomes_true(60s, () => tab.count(css(".summary")) == 1)
+}
+
+// Tows with the bags and the pull that the page starts with, which spills at 22 m.
+pub fn make_the_first_trip() -> BrowserTab {
+  tab = open_page()
+  tab.resize(320, 260)
+  tab.click("Take the handle")
+  wait_for_the_end(tab)
+  tab
+}
+
+// Lets go of a lopsided waddle at 8 s, and waits until long after it has died away.
+pub fn park_at_16_meters() -> BrowserTab {
+  tab = open_page()
+  tab.resize(320, 260)
+  set_pull(tab, 75, 105)
+  tab.click("Take the handle")
+  wait(8s)
+  tab.click("Let go")
+  wait(20s)
+  tab
 }
 
 // A rock as an onlooker saw it: the bin at its top, and the tilt there in tenths of a degree.

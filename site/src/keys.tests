@@ -77,7 +77,7 @@ test "wherever packing or Tab leaves the focus, a key that no control needs reac
   expect_keys_to_reach_the_bin(tab)
 
   tab.focus("Take the handle")
-  for _ in 1..tab.count(css("main button, main input")) {
+  for _ in 1..tab.count(css("main button, main input:enabled")) {
     tab.press("tab")
     expect_keys_to_reach_the_bin(tab)
   }

@@ -1,10 +1,14 @@
 // The record of a trip. It keeps what each tick was given, and works out an earlier moment by
 // running those ticks again from the nearest bookmark.
+import ./rules/bin { ticks_a_second }
 import ./sound { Noise }
 import ./still { Cue, Still }
 
 // There's a bookmark for each second, so going back costs the same however long the trip is.
-const bookmark_spacing = 240
+const bookmark_spacing = ticks_a_second
+
+// A moment is picked in steps of a tenth of a second.
+pub const ticks_a_step = ticks_a_second / 10
 
 // `history` has each moment as it was when it was the latest. It exists only for the proofs.
 pub type Recording {
@@ -29,6 +33,15 @@ pub fn Recording.new(start: Still) -> Recording {
 
 // The latest moment, in ticks from the start.
 pub fn Recording.length(self) -> Size { @cues.size }
+
+// The last step is the latest moment, so it may be a short one.
+pub fn Recording.last_step(self) -> Size { @length().ceil_div(ticks_a_step) }
+
+pub fn Recording.tick_of(self, step: Size) -> Size {
+  claim result == (if step < @last_step() { step * 24 } else { @length() })
+
+  min(step * ticks_a_step, @length())
+}
 
 // Moves the trip on by one tick, and returns the noises that it makes.
 pub fn Recording.add(edit self, cue: Cue) -> List<Noise> {

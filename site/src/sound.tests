@@ -3,9 +3,9 @@ import ./helpers { Onlooker, open_page, set_pull, text_of }
 import ./rules/pull { Pull }
 import ./rules/tow { mixed, trip }
 
-data Silence {}
+pub data Silence {}
 
-Silence is Speaker {
+pub Silence is Speaker {
   fn play(self, _noise: Noise, _delay: F64) {}
 }
 

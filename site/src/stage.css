@@ -11,7 +11,7 @@
 #scene.gripped { cursor: grabbing }
 
 .readings, .cutaway, .ahead, .invitation { position: absolute; pointer-events: none }
-.verdict, .tally, .cutaway, .ahead, .invitation {
+.verdict, .mark, .tally, .cutaway, .ahead, .invitation {
   margin: 0;
   padding: 8px 14px;
   border-radius: 12px;
@@ -25,6 +25,10 @@
   align-items: start;
   gap: 4px;
 }
+
+.remarks, .marks { display: flex; flex-direction: column; align-items: start; gap: 4px }
+.mark { display: grid; padding: 4px 14px; font-size: 0.75rem; color: var(--soft) }
+.mark b { font-size: 0.85rem; color: #bfe3ff }
 
 .verdict { display: grid; min-width: 11rem; color: var(--soft) }
 .verdict strong { font: 700 1.5rem / 1.2 var(--font-heading); color: white }
@@ -50,6 +54,9 @@
 @media (max-width: 600px), (max-width: 900px) and (max-height: 420px) {
   .readings { inset: 8px 8px auto }
   .verdict, .tally, .ahead { padding: 6px 10px; font-size: 0.8rem }
+  .mark { padding: 2px 10px }
+  .mark b { font-size: 0.75rem }
+  .mark span { display: none }
   .verdict { min-width: 7rem }
   .verdict strong { font-size: 1.15rem }
   .tally { flex-direction: column; gap: 0 }
@@ -66,4 +73,9 @@
   .invitation .wide-only { display: none }
   .cutaway { left: 8px; bottom: 8px }
   .cutaway canvas { width: 4.5rem; height: 4.2rem }
+}
+
+/* Held sideways, it has more room beside the verdict than under it. */
+@media (min-width: 500px) and (max-width: 900px) and (max-height: 420px) {
+  .remarks { flex-direction: row }
 }

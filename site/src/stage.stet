@@ -22,7 +22,10 @@ pub view Stage() {
       on.contextmenu={hand.hold_back_menu(event)}
     ></canvas>
     <div class="readings">
-      <Verdict/>
+      <div class="remarks">
+        <Verdict/>
+        <Marks/>
+      </div>
       <Tally/>
     </div>
     <div role="status">
@@ -71,6 +74,17 @@ view Verdict() {
           <span>{words.tilts(rocks)}</span>
         }
       }
+    }
+  </div>
+}
+
+view Marks() {
+  <div class="marks">
+    if game.mode == :frozen {
+      <p class="mark">
+        <b>"Frozen at {words.tenths(game.reel.tenths_of_a_second())} s"</b>
+        <span>"Replay, take the handle or start over"</span>
+      </p>
     }
   </div>
 }

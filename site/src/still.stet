@@ -10,8 +10,8 @@ import ./sound { Noise }
 // All that the page shows of a moment. `pull` is the one that brought the bin there.
 pub data Still { trip: Tow, pull: Pull, echoes: List<Echo> = [] }
 
-// All that one tick is given. `lapse` is how long the echoes have been fading since the tick before,
-// in ticks. They fade a frame at a time, and carry on while the bin is parked.
+// All that one tick is given. `lapse` is how long the echoes have been fading since the tick
+// before, in ticks. They fade a frame at a time, and carry on while the bin is parked.
 pub data Cue { pull: Pull, is_held: Bool, lapse: Size }
 
 // The bags are listed from the bottom up.
@@ -34,6 +34,13 @@ pub fn Still.advanced(self, cue: Cue) -> Still {
   var next = copy self
   _ = next.advance(cue)
   next
+}
+
+// A bin that stands still is seen with its handle at the height that's chosen now.
+pub fn Still.trip_with(self, chosen: Pull) -> Tow {
+  var seen = copy @trip
+  seen.rest_handle(chosen)
+  seen
 }
 
 // The echoes that are left after this many ticks.

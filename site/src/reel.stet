@@ -1,0 +1,74 @@
+// A recorded trip, and the moment of it that's shown.
+import ./recording { Recording, ticks_a_step }
+import ./sound { Noise }
+import ./still { Cue, Still }
+
+data Earlier { tick: Size, still: Still }
+
+// `earlier` is none while the latest moment is shown.
+pub type Reel { pub readonly recording: Recording, earlier: Earlier? = none }
+  // What's shown is the trip as it was then, so nothing that came later can be in it.
+  claim if @earlier is some(past) {
+    past.tick < @recording.cues.size
+      and identical(past.still.trip, @recording.history[past.tick].trip)
+      and past.still.pull == @recording.history[past.tick].pull
+  }
+
+pub fn Reel.new(start: Still) -> Reel { Reel { recording: Recording(start) } }
+
+// The moment that's shown, in ticks from the start.
+pub fn Reel.tick(self) -> Size { @earlier?.tick else @recording.length() }
+
+// The moment that's shown, in tenths of a second. It's rounded as the clock is.
+pub fn Reel.tenths_of_a_second(self) -> Size { (@tick() + ticks_a_step / 2) / ticks_a_step }
+
+// Where the slider stands. A moment that's only near an end stands a step away, so that the end can
+// still be picked.
+pub fn Reel.step(self) -> Size {
+  claim (result == @recording.last_step()) == @is_at_latest()
+
+  last = @recording.last_step()
+  if @is_at_latest() { return last }
+  if @tick() == 0 { 0 } else { min(max(@tenths_of_a_second(), 1), last - 1) }
+}
+
+pub fn Reel.is_at_latest(self) -> Bool { @earlier is none }
+
+pub fn Reel.shown(self) -> read Still {
+  claim identical(result.trip, @recording.history[@tick()].trip)
+  claim result.pull == @recording.history[@tick()].pull
+
+  if @earlier is some(past) { past.still } else { @recording.latest }
+}
+
+pub fn Reel.look_at(edit self, tick: Size) {
+  require tick <= @recording.length()
+
+  claim @tick() == tick and identical(@shown(), @recording.history[tick])
+  claim identical(self, Reel { ..old self, earlier: @earlier })
+
+  @earlier = if tick < @recording.length() {
+    Earlier { tick, still: @recording.at(tick) }
+  } else {
+    none
+  }
+}
+
+// Makes the moment that's shown the latest.
+pub fn Reel.discard_what_followed(edit self) {
+  claim @is_at_latest() and @tick() == old @tick()
+  claim identical(@recording.history, (old @recording.history)[..@tick() + 1])
+
+  past = @earlier.take() else return
+  @recording.cut(past.tick)
+}
+
+// Moves the trip on by a new tick, and returns the noises that it makes.
+pub fn Reel.tow(edit self, cue: Cue) -> List<Noise> {
+  require @is_at_latest()
+
+  claim @is_at_latest() and @recording.cues == old @recording.cues + [cue]
+  claim identical(@recording.history, old @recording.history + [@shown()])
+
+  @recording.add(cue)
+}

@@ -1,0 +1,6 @@
+.rewind { grid-area: rewind; display: flex; align-items: center; gap: 24px }
+
+label { display: flex; flex: 1; align-items: center; gap: 10px; font-variant-numeric: tabular-nums }
+label span { color: var(--soft) }
+label b { min-width: 3.3rem; text-align: right; color: white }
+input { flex: 1; width: 0 }

@@ -1,0 +1,25 @@
+// The controls for going back in a trip.
+import ./game
+import ./keys
+import ./words
+
+pub view Rewind() {
+  moment = "{words.tenths(game.reel.tenths_of_a_second())} s"
+
+  <div class="rewind">
+    <label on.keydown={keys.keep_for_slider(event)}>
+      <span>"Moment"</span>
+      <input
+        type="range"
+        aria-label="Moment"
+        aria-valuetext={moment}
+        disabled={not game.has_moved}
+        min="0"
+        max={game.reel.recording.last_step()}
+        value={game.reel.step()}
+        on.input={game.pick(value)}
+      />
+      <b id="moment">{moment}</b>
+    </label>
+  </div>
+}
