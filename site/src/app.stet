@@ -17,11 +17,13 @@ import ./still { Still }
 with Speaker = WebAudio {}
 
 // No handler or task can move the trip on, or make an echo or a noise, except by way of a tick.
-// Looking back runs old ticks again, but only the game's tick adds to the record, or is heard.
+// Looking back and replaying run old ticks again, but only towing adds to the record or wins a dare.
 claim never uses Tow.tick except [commotion.tick]
 claim never uses Echo.of except [commotion.tick]
 claim never uses commotion.tick except [Still.advance]
-claim never uses Recording.add except [game.tick]
+claim never uses Recording.add except [game.tow_tick]
+claim never uses results.remember except [game.tow_tick]
+claim never uses game.tow_tick except [game.tick]
 claim never uses Speaker except [game.tick]
 
 view Page() {

@@ -6,7 +6,7 @@ import ./results
 import ./rules/load { Weight }
 import ./rules/metronome { Metronome, real_seconds }
 import ./rules/pull { Pull }
-import ./sound
+import ./sound { Noise }
 import ./still { Cue, Still, faded }
 
 // The first pull is brisk and high enough that the first curb starts a waddle that grows.
@@ -23,7 +23,7 @@ const first_bags: List<PackedBag> = [
 ]
 
 // The trip is at its latest moment while the handle is `held` or `loose`.
-pub type Mode = loose | held | frozen
+pub type Mode = loose | held | frozen | replaying
 
 pub var pull = first_pull
 pub var bags = first_bags
@@ -55,11 +55,11 @@ pub live has_moved = @reel.recording.length() > 0
 
 live is_moving = match @mode {
   :loose => @ending is none and not @reel.shown().trip.bin.is_at_rest()
-  :held => true
+  :held | :replaying => true
   :frozen => false
 }
 
-pub live is_at_gate = @trip.bin.along == 0.0 and not @is_held
+pub live is_at_gate = @reel.tick() == 0 and not @is_moving
 pub live can_pack = @ending is not none or @is_at_gate
 pub live can_add_bag = @can_pack and @bags.size < load.max_bags
 
@@ -105,6 +105,7 @@ pub fn take_or_let_go() {
 pub fn toggle_slow_motion() { @is_slow = not @is_slow }
 
 pub fn set_pull(chosen: Pull) {
+  if @mode == :replaying { freeze_at(@reel.tick()) }
   @pull = chosen
 
   // A trip's start has the pull that it sets off with.
@@ -120,6 +121,17 @@ pub fn start_over() {
 
 pub fn pick(step: Size) {
   if @has_moved { freeze_at(@reel.recording.tick_of(step)) }
+}
+
+pub fn replay_or_freeze() {
+  if not @has_moved { return }
+  if @mode == :replaying {
+    freeze_at(@reel.tick())
+  } else {
+    freeze_at(if @reel.is_at_latest() { 0 } else { @reel.tick() })
+    sound.wake()
+    @mode = :replaying
+  }
 }
 
 fn freeze_at(moment: Size) {
@@ -152,10 +164,23 @@ fn microseconds(milliseconds: F64) -> Size {
 
 // A frame's ticks are all run at once, so their sounds are spread out again by a delay.
 fn tick(delay: F64) {
-  cue = Cue { pull: @pull, is_held: @is_held, lapse: replace(edit @lapse, 0) }
-  for noise in @reel.tow(cue) { sound.play(noise, delay) }
+  noises = if @mode == :replaying { replay_tick() } else { tow_tick() }
+  for noise in noises { sound.play(noise, delay) }
+}
+
+fn tow_tick() -> List<Noise> {
+  noises = @reel.tow(Cue { pull: @pull, is_held: @is_held, lapse: replace(edit @lapse, 0) })
   if @ending is not none {
     @mode = :loose
     results.remember(@trip)
   }
+
+  noises
+}
+
+fn replay_tick() -> List<Noise> {
+  noises = @reel.replay(replace(edit @lapse, 0))
+  @pull = @reel.shown().pull
+  if @reel.is_at_latest() { @mode = :frozen }
+  noises
 }

@@ -77,7 +77,7 @@ test "wherever packing or Tab leaves the focus, a key that no control needs reac
   expect_keys_to_reach_the_bin(tab)
 
   tab.focus("Take the handle")
-  for _ in 1..tab.count(css("main button, main input:enabled")) {
+  for _ in 1..tab.count(css("main input:enabled, main button:not(.replay)")) {
     tab.press("tab")
     expect_keys_to_reach_the_bin(tab)
   }
@@ -85,7 +85,8 @@ test "wherever packing or Tab leaves the focus, a key that no control needs reac
   expect tab.is_focused("Add light")
 }
 
-// These are all of the page's buttons, once the bin is down to two bags.
+// These are all of the page's buttons, once the bin is down to two bags. Replay is dead until the
+// bin has moved, and has its own test.
 const buttons: List<Text> = [
   ".take", ".tools > :nth-child(1)", ".tools > :nth-child(2)", ".tools > :nth-child(3)",
   ".bin li:first-child > button", ".bin li:first-child .bag button",
@@ -96,7 +97,7 @@ const buttons: List<Text> = [
 fn open_with_two_bags() -> BrowserTab {
   tab = open_page()
   for _ in 0..2 { tab.click(css(".bin li:first-child .bag button")) }
-  expect tab.count(css("button")) == buttons.size
+  expect tab.count(css("button:not(.replay)")) == buttons.size
   tab
 }
 
@@ -189,4 +190,16 @@ test "the keys that pack the bin don't tow it too" {
   tab.press_in("Add light", "space")
   expect text_of(tab, ".bag span") == "Light bag | Heavy bag | Light bag | Light bag"
   expect text_of(tab, ".take, #height") == "Take the handle | 105 cm"
+}
+
+test "Replay keeps Space when it's reached by Tab, but not after a click or a tap" {
+  tab = open_page()
+  tab.press("space")
+  wait(1s)
+  if each(true, false) { tab.tap("Replay") } else { tab.click("Replay") }
+  wait(500ms)
+  expect_space_only_to_take_and_let_go(tab)
+
+  for key in ["shift+tab", "tab", "space"] { tab.press(key) }
+  expect tab.is_visible("Take the handle") and tab.attribute("Replay", "aria-pressed") == "true"
 }

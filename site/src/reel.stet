@@ -54,6 +54,25 @@ pub fn Reel.look_at(edit self, tick: Size) {
   }
 }
 
+// Shows the record's next tick, and returns the noises that it made. The echoes fade by `lapse`, and
+// not as they first did, so that one that was followed by parked time is still seen.
+pub fn Reel.replay(edit self, lapse: Size) -> List<Noise> {
+  require not @is_at_latest()
+
+  claim @tick() == old @tick() + 1
+  claim identical(self, Reel { ..old self, earlier: @earlier })
+
+  // Each landing that it passes is one clack, and nothing else is.
+  claim result.count(noise => noise is :clack(_))
+    == @shown().trip.clacks() - old @shown().trip.clacks()
+
+  Earlier { tick, still } = @earlier.take() else panic("it isn't at the latest moment")
+  var next = still
+  noises = next.advance(Cue { ..@recording.cues[tick], lapse })
+  if tick + 1 < @recording.length() { @earlier = Earlier { tick: tick + 1, still: next } }
+  noises
+}
+
 // Makes the moment that's shown the latest.
 pub fn Reel.discard_what_followed(edit self) {
   claim @is_at_latest() and @tick() == old @tick()

@@ -1,10 +1,12 @@
 // The controls for going back in a trip.
+import icons { Icon }
 import ./game
 import ./keys
 import ./words
 
 pub view Rewind() {
   moment = "{words.tenths(game.reel.tenths_of_a_second())} s"
+  is_replaying = game.mode == :replaying
 
   <div class="rewind">
     <label on.keydown={keys.keep_for_slider(event)}>
@@ -21,5 +23,15 @@ pub view Rewind() {
       />
       <b id="moment">{moment}</b>
     </label>
+    <button
+      class="replay"
+      aria-pressed={is_replaying}
+      disabled={not game.has_moved}
+      on.keydown={keys.keep_for_button(event)}
+      on.click={game.replay_or_freeze()}
+    >
+      <Icon name={if is_replaying { icons.pause } else { icons.play }}/>
+      "Replay"
+    </button>
   </div>
 }

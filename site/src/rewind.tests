@@ -10,7 +10,9 @@ fn tally(tab: BrowserTab) -> Text { text_of(tab, ".tally dd") }
 
 test "Moment is dead until the bin has moved, and then keeps up with it" {
   tab = open_page()
-  expect tab.is_disabled("Moment") and text_of(tab, "#moment") == "0.0 s"
+  expect tab.is_disabled("Moment")
+    and tab.is_disabled("Replay")
+    and text_of(tab, "#moment") == "0.0 s"
   tab.click("Take the handle")
   wait(1s)
   expect tab.is_enabled("Moment") and text_of(tab, "#moment") == "1.0 s"
@@ -116,4 +118,91 @@ test "Moment keeps the arrow keys, and Space still works after it has gone dead 
   wait(1s)
   tab.press("space")
   expect text_of(tab, "#time, .take") == "1.0 s | Take the handle"
+}
+
+fn clacks_heard() -> Int {
+  Speaker.play.calls.count(call => call.args.noise is :clack(_))
+}
+
+test "a replay plays each noise that it passes once, and freezes at the same card" {
+  set_time_limit(120s)
+  tab = make_the_first_trip()
+  (first, card) = (Speaker.play.calls.map(call => call.args.noise), text_of(tab, ".summary"))
+  pick(tab, 60)
+  tab.click("Replay")
+  expect text_of(tab, ".mark b") == "Replaying"
+  wait_for_the_end(tab)
+  wait(1s)
+  expect clacks_heard() == 18 + 10 and text_of(tab, "#clacks, .summary") == "18 | {card}"
+  expect text_of(tab, ".mark b") == "Frozen at {text_of(tab, "#moment")}"
+
+  heard = Speaker.play.calls.size
+  tab.click("Replay")
+  expect tally(tab) == "0 | 0 of 10 | 0.0 s" and tab.count(css(".bin[inert]")) == 1
+  wait_for_the_end(tab)
+  expect Speaker.play.calls[heard..].map(call => call.args.noise) == first
+}
+
+test "a replay takes four times as long in slow motion, and is silent with the sound off" {
+  set_time_limit(120s)
+  tab = open_page()
+  tab.resize(320, 260)
+  tab.click("Take the handle")
+  wait(7s)
+  pick(tab, 50)
+  heard = clacks_heard()
+  for button in ["Slow motion", "Replay"] { tab.click(button) }
+  wait(4s)
+  expect text_of(tab, "#clacks, #moment") == "8 | 6.0 s" and clacks_heard() == heard + 2
+  for button in ["Slow motion", "Sound"] { tab.click(button) }
+  wait(1s)
+  expect text_of(tab, "#clacks, #moment") == "11 | 7.0 s" and clacks_heard() == heard + 2
+}
+
+test "a replay shows the pull that was recorded, and freezes at a second press or any slider" {
+  set_time_limit(120s)
+  tab = open_page()
+  tab.click("Take the handle")
+  wait(1s)
+  set_pull(tab, 40, 70)
+  wait(2s)
+
+  // This lets go, and plays from the start.
+  tab.click("Replay")
+  wait(500ms)
+  expect text_of(tab, ".take, #pace, #height") == "Take the handle | 6.5 km/h | 105 cm"
+  wait(1s)
+  way = each("Replay", "Pace", "Handle height", "Moment", "key")
+  match way {
+    "Replay" => tab.click(way)
+    "key" => tab.press("up")
+    else => tab.press_in(way, "right")
+  }
+
+  wait(1s)
+  expect text_of(tab, ".mark b, #pace, #height") == match way {
+    "Replay" => "Frozen at 1.5 s | 4.0 km/h | 70 cm"
+    "Pace" => "Frozen at 1.5 s | 4.1 km/h | 70 cm"
+    "Handle height" => "Frozen at 1.5 s | 4.0 km/h | 71 cm"
+    "Moment" => "Frozen at 1.6 s | 4.0 km/h | 70 cm"
+    else => "Frozen at 1.5 s | 4.0 km/h | 75 cm"
+  }
+
+  // The bin was rolling at the latest moment, but goes no further.
+  tab.click("Replay")
+  wait(3s)
+  expect text_of(tab, ".mark b, #time, #pace, #height")
+    == "Frozen at 3.0 s | 3.0 s | 4.0 km/h | 70 cm"
+}
+
+test "Space during a replay tows on from there, and the same pull spills the same way" {
+  set_time_limit(120s)
+  tab = make_the_first_trip()
+  tab.click("Replay")
+  wait(6s)
+  tab.press("space")
+  expect text_of(tab, "#time, .take") == "6.0 s | Let go" and tab.attribute("Moment", "max") == "60"
+  wait_for_the_end(tab)
+  expect text_of(tab, ".tally dd, .summary h2") == "18 | 3 of 10 | 12.4 s | Spilled at 22 m"
+  expect clacks_heard() == 2 * 18
 }

@@ -85,6 +85,8 @@ view Marks() {
         <b>"Frozen at {words.tenths(game.reel.tenths_of_a_second())} s"</b>
         <span>"Replay, take the handle or start over"</span>
       </p>
+    } else if game.mode == :replaying {
+      <p class="mark"><b>"Replaying"</b></p>
     }
   </div>
 }
