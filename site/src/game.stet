@@ -87,6 +87,7 @@ pub fn move_bag(move: sortable.Move<Int>) {
 }
 
 pub fn take_handle() {
+  // Towing on from the very start begins an ordinary trip.
   if @ending is not none or @reel.tick() == 0 { start_over() }
   @reel.discard_what_followed()
   sound.wake()
@@ -172,7 +173,7 @@ fn tow_tick() -> List<Noise> {
   noises = @reel.tow(Cue { pull: @pull, is_held: @is_held, lapse: replace(edit @lapse, 0) })
   if @ending is not none {
     @mode = :loose
-    results.remember(@trip)
+    results.remember(@reel.recording.dares_won())
   }
 
   noises

@@ -1,6 +1,7 @@
 // The record of a trip. It keeps what each tick was given, and works out an earlier moment by
 // running those ticks again from the nearest bookmark.
 import ./rules/bin { ticks_a_second }
+import ./rules/dares { Dare }
 import ./sound { Noise }
 import ./still { Cue, Still }
 
@@ -14,6 +15,7 @@ pub const ticks_a_step = ticks_a_second / 10
 pub type Recording {
   pub readonly cues: List<Cue>,
   pub readonly latest: Still,
+  pub readonly is_practice: Bool = false,
   pub readonly history: ProofOnly<List<Still>>,
   bookmarks: List<Frozen<Still>>,
 }
@@ -26,7 +28,7 @@ pub type Recording {
   }
 
 pub fn Recording.new(start: Still) -> Recording {
-  claim identical(result.history, [start])
+  claim identical(result.history, [start]) and not result.is_practice
 
   Recording { cues: [], latest: start, history: proof_only([start]), bookmarks: [Frozen.of(start)] }
 }
@@ -45,7 +47,7 @@ pub fn Recording.tick_of(self, step: Size) -> Size {
 
 // Moves the trip on by one tick, and returns the noises that it makes.
 pub fn Recording.add(edit self, cue: Cue) -> List<Noise> {
-  claim @cues == old @cues + [cue]
+  claim @cues == old @cues + [cue] and @is_practice == old @is_practice
   claim identical(@history, old @history + [@latest])
 
   noises = @latest.advance(cue)
@@ -72,17 +74,24 @@ pub fn Recording.at(self, tick: Size) -> Still {
   found
 }
 
-// Discards all that followed this tick.
+// Discards all that followed this tick, which makes the trip practice.
 pub fn Recording.cut(edit self, tick: Size) {
-  require tick <= @cues.size
+  require tick < @cues.size
 
-  claim @cues == (old @cues)[..tick]
+  claim @cues == (old @cues)[..tick] and @is_practice
   claim identical(@history, (old @history)[..tick + 1])
 
   @latest = @at(tick)
+  @is_practice = true
   @cues.truncate(tick)
   @bookmarks.truncate(tick / bookmark_spacing + 1)
   @history = proof_only(@history[..tick + 1])
+}
+
+pub fn Recording.dares_won(self) -> List<Dare> {
+  claim if @is_practice { result.is_empty() } else { result == dares.won_by(@latest.trip) }
+
+  if @is_practice { [] } else { dares.won_by(@latest.trip) }
 }
 
 // However two recordings were cut and added to, the same start and cues give the same trip.

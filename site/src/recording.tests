@@ -68,7 +68,7 @@ test "a trip that's cut anywhere and towed on is one that was pulled that way th
 ) {
   set_time_limit(120s)
   (discarded, added) = (cues_of([opening] + first), cues_of(second))
-  tick = discarded.size - back % (discarded.size + 1)
+  tick = discarded.size - 1 - back % discarded.size
   var made = recorded(discarded)
   made.cut(tick)
   for cue in added { _ = made.add(cue) }

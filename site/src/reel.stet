@@ -77,6 +77,7 @@ pub fn Reel.replay(edit self, lapse: Size) -> List<Noise> {
 pub fn Reel.discard_what_followed(edit self) {
   claim @is_at_latest() and @tick() == old @tick()
   claim identical(@recording.history, (old @recording.history)[..@tick() + 1])
+  claim @recording.is_practice == (old @recording.is_practice or not old @is_at_latest())
 
   past = @earlier.take() else return
   @recording.cut(past.tick)
@@ -88,6 +89,7 @@ pub fn Reel.tow(edit self, cue: Cue) -> List<Noise> {
 
   claim @is_at_latest() and @recording.cues == old @recording.cues + [cue]
   claim identical(@recording.history, old @recording.history + [@shown()])
+  claim @recording.is_practice == old @recording.is_practice
 
   @recording.add(cue)
 }

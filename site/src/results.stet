@@ -2,8 +2,9 @@
 import icons { Icon }
 import json { Json }
 import storage
+import ./recording { Recording }
 import ./rules/dares { Dare }
-import ./rules/tow { Ending, Tow }
+import ./rules/tow { Ending }
 import ./words
 
 data Trophies { won: List<Dare> = [] }
@@ -11,16 +12,15 @@ Trophies is Json
 
 live trophies = storage.slot("trophies", Trophies {})
 
-pub fn remember(trip: Tow) {
-  won = dares.won_by(trip)
+pub fn remember(won: [Dare]) {
   if won.is_empty() { return }
   @trophies.change(
     saved => saved.won = Dare.all.filter(dare => saved.won.has(dare) or won.has(dare))
   )
 }
 
-pub view Summary(trip: Tow, ending: Ending) {
-  won = dares.won_by(trip)
+pub view Summary(made: Recording, ending: Ending) {
+  trip = made.latest.trip
 
   // The card keeps to the side that the bin hasn't fallen on.
   <div class="summary" class.left={trip.bin.tilt < 0.0}>
@@ -32,9 +32,12 @@ pub view Summary(trip: Tow, ending: Ending) {
       <div><dt>"Steepest rock"</dt><dd>{words.degrees(trip.gauge.steepest())}</dd></div>
       <div><dt>"Longest waddle"</dt><dd>{trip.gauge.longest().with_noun("rock", "rocks")}</dd></div>
     </dl>
-    match ending {
-      :arrived => <p class="won">"Won: {won.map(dare => Text(dare.title)).join(", ")}"</p>
-      :toppled => <p>
+    if made.is_practice {
+      <p>"Practice wins no dare, since you went back and discarded part of this trip."</p>
+    } else if ending == :arrived {
+      <p class="won">"Won: {made.dares_won().map(dare => Text(dare.title)).join(", ")}"</p>
+    } else {
+      <p>
         "When it's growing, slow down or lower the handle. Heavy bags are safest at the bottom."
       </p>
     }

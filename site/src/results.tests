@@ -1,5 +1,5 @@
-import test_tabs { BrowserTab, becomes_true, css }
-import ./helpers { open_page, set_pull, text_of }
+import test_tabs { BrowserTab, becomes_true, css, wait }
+import ./helpers { make_the_first_trip, open_page, pick, set_pull, text_of, wait_for_the_end }
 import ./rules/pull { Pull }
 import ./rules/tow { mixed, trip }
 
@@ -46,4 +46,80 @@ test "repacking after a fall puts the bin back at the gate" {
   tow_to_the_end(tab, "Take the handle")
   tab.click(css(".bin li:first-child .bag button"))
   expect tab.count(css(".summary")) == 0 and text_of(tab, ".tally dd") == "0 | 0 of 10 | 0.0 s"
+}
+
+fn tow_on_low_from(tab: BrowserTab, step: Int) {
+  pick(tab, step)
+  tab.type("Handle height", "60")
+  tab.click("Take the handle")
+  wait_for_the_end(tab)
+}
+
+test "a trip that's towed on another way is practice, and the same pull from the start wins" {
+  set_time_limit(240s)
+  tab = make_the_first_trip()
+  tow_on_low_from(tab, 60)
+  figures = ".tally dd, .summary h2, .summary dd"
+  expect text_of(tab, figures) == "85 | 1 of 10 | 33.7 s | The bin is out | 10.6° | 19 rocks"
+  expect text_of(tab, ".mark b, .summary p")
+    == "Practice | Practice wins no dare, since you went back and discarded part of this trip."
+  expect tab.count(css(".won")) == 0 and tab.stored_keys(:local).is_empty()
+  practiced = text_of(tab, figures)
+
+  pick(tab, 50)
+  expect text_of(tab, "#clacks, #height") == "6 | 105 cm"
+  pick(tab, 70)
+  expect text_of(tab, ".mark b, #clacks, #height") == "Frozen at 7.0 s | Practice | 11 | 60 cm"
+  pick(tab, 0)
+  expect text_of(tab, "#height") == "105 cm"
+  tab.click("Take the handle")
+  wait(6s)
+  tab.type("Handle height", "60")
+  wait_for_the_end(tab)
+  expect text_of(tab, figures) == practiced and tab.count(css(".mark")) == 0
+  expect text_of(tab, ".summary p, .dares .won b") == "Won: Bins out | Bins out"
+}
+
+test "a spill that's saved at the last moment wins nothing, and half a second later is too late" {
+  set_time_limit(240s)
+  tab = make_the_first_trip()
+  if each(true, false) {
+    tow_on_low_from(tab, 115)
+    expect text_of(tab, "#clacks, #woken, .summary h2, .summary dl div:first-child dd")
+      == "67 | 3 of 10 | The bin is out | 26.9°"
+  } else {
+    tow_on_low_from(tab, 120)
+    expect text_of(tab, "#clacks, .summary h2") == "18 | Spilled at 22 m"
+  }
+
+  expect tab.count(css(".won")) == 0
+}
+
+test "looking and replaying win nothing and spoil nothing, and practice takes no dare away" {
+  set_time_limit(240s)
+  tab = open_page()
+  tab.resize(320, 260)
+  set_pull(tab, 120, 60)
+  tow_to_the_end(tab, "Take the handle")
+  won = text_of(tab, ".summary .won")
+
+  // If the replay won "Bins out" again, it would be back in the list.
+  tab.store(:local, "trophies", `{"won":["dance"]}`)
+  pick(tab, 180)
+  tab.click("Replay")
+  wait_for_the_end(tab)
+  expect won == "Won: Bins out" and text_of(tab, ".summary .won") == won
+  expect text_of(tab, ".dares .won b") == "Long dance" and tab.count(css(".practice")) == 0
+
+  // Towing on from its latest moment doesn't make a practice trip ordinary again, but Tow again
+  // does.
+  pick(tab, 180)
+  tab.click("Take the handle")
+  wait(200ms)
+  pick(tab, 181)
+  helpers.pick_latest(tab)
+  tow_to_the_end(tab, "Take the handle")
+  expect text_of(tab, ".practice, .dares .won b") == "Practice | Long dance"
+  tab.click("Tow again")
+  expect tab.count(css(".practice")) == 0
 }

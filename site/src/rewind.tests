@@ -204,5 +204,6 @@ test "Space during a replay tows on from there, and the same pull spills the sam
   expect text_of(tab, "#time, .take") == "6.0 s | Let go" and tab.attribute("Moment", "max") == "60"
   wait_for_the_end(tab)
   expect text_of(tab, ".tally dd, .summary h2") == "18 | 3 of 10 | 12.4 s | Spilled at 22 m"
-  expect clacks_heard() == 2 * 18
+  expect clacks_heard() == 2 * 18 and text_of(tab, ".mark b") == "Practice"
+  expect text_of(tab, ".summary p").starts_with("Practice wins no dare")
 }

@@ -29,6 +29,7 @@
 .remarks, .marks { display: flex; flex-direction: column; align-items: start; gap: 4px }
 .mark { display: grid; padding: 4px 14px; font-size: 0.75rem; color: var(--soft) }
 .mark b { font-size: 0.85rem; color: #bfe3ff }
+.practice b { color: #ffdcb0 }
 
 .verdict { display: grid; min-width: 11rem; color: var(--soft) }
 .verdict strong { font: 700 1.5rem / 1.2 var(--font-heading); color: white }

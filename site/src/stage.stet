@@ -29,7 +29,7 @@ pub view Stage() {
       <Tally/>
     </div>
     <div role="status">
-      if game.ending is some(ending) { <Summary trip={game.trip} ending={ending}/> }
+      if game.ending is some(ending) { <Summary made={game.reel.recording} ending={ending}/> }
     </div>
     if game.ending is none {
       <Cutaway/>
@@ -88,6 +88,7 @@ view Marks() {
     } else if game.mode == :replaying {
       <p class="mark"><b>"Replaying"</b></p>
     }
+    if game.reel.recording.is_practice { <p class="mark practice"><b>"Practice"</b></p> }
   </div>
 }
 
