@@ -20,7 +20,7 @@ main {
   display: grid;
   grid-template:
     "stage header" auto
-    "stage side" minmax(15.5rem, 1fr)
+    "stage side" minmax(16.5rem, 1fr)
     "controls side" auto
     "rewind side" auto
     "record side" auto

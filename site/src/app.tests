@@ -182,15 +182,17 @@ test "on a very narrow phone, or one held sideways, nothing covers the verdict" 
 // The smallest phones, upright and sideways, and both sides of each size where the layout changes.
 const windows: List<(Int, Int)> = [
   (320, 568), (360, 640), (568, 260), (600, 280), (601, 280), (800, 280), (601, 421), (900, 420),
-  (901, 400),
+  (901, 400), (559, 480), (560, 480), (601, 481), (900, 481),
 ]
 
 fn expect_readings_in_the_clear(tab: BrowserTab) {
   for (width, height) in windows {
     tab.resize(width, height)
     stage = tab.bounding_box(css(".stage"))
-    boxes = tab.bounding_boxes(css(".verdict, .tally, .cutaway, .ahead, .invitation, .summary"))
+    boxes =
+      tab.bounding_boxes(css(".verdict, .mark, .tally, .cutaway, .ahead, .invitation, .summary"))
     expect boxes.size >= 3 and not tab.overflows_horizontally(css("html"))
+    expect tab.count(css(".summary")) == 0 or not tab.overflows_horizontally(css(".summary"))
     for i, box in boxes {
       expect stage.x <= box.x and box.x + box.width <= stage.x + stage.width
       expect stage.y <= box.y and box.y + box.height <= stage.y + stage.height
@@ -225,6 +227,22 @@ test "in any window, the three tilts of an uneven rock are whole and cover no ot
   expect becomes_true(3s, () => text_of(tab, "#clacks") == "13")
   expect_readings_in_the_clear(tab)
   expect text_of(tab, ".verdict > *") == "Uneven | 22.7°, 9.1°, then 9.4°"
+}
+
+test "in any window, the marks of a frozen practice trip and both tries cover no other reading" {
+  set_time_limit(240s)
+  tab = helpers.make_the_first_trip()
+  helpers.pick(tab, 110)
+  tab.click("Take the handle")
+  helpers.wait_for_the_end(tab)
+  for step in [0, 100] {
+    helpers.pick(tab, step)
+    expect_readings_in_the_clear(tab)
+  }
+
+  helpers.pick_latest(tab)
+  expect tab.count(css(".mark, .summary table")) == 3
+  expect_readings_in_the_clear(tab)
 }
 
 test "random clicks and keys don't break the page" {

@@ -110,12 +110,12 @@ pub fn set_pull(chosen: Pull) {
   @pull = chosen
 
   // A trip's start has the pull that it sets off with.
-  if not @has_moved { @reel = Reel(at_gate(@bags, chosen)) }
+  if not @has_moved { @reel.start_over(at_gate(@bags, chosen)) }
   @revision += 1
 }
 
 pub fn start_over() {
-  @reel = Reel(at_gate(@bags, @pull))
+  @reel.start_over(at_gate(@bags, @pull))
   @mode = :loose
   @revision += 1
 }

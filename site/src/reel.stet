@@ -1,4 +1,4 @@
-// A recorded trip, and the moment of it that's shown.
+// A recorded trip, the moment of it that's shown, and the try before it.
 import ./recording { Recording, ticks_a_step }
 import ./sound { Noise }
 import ./still { Cue, Still }
@@ -6,7 +6,11 @@ import ./still { Cue, Still }
 data Earlier { tick: Size, still: Still }
 
 // `earlier` is none while the latest moment is shown.
-pub type Reel { pub readonly recording: Recording, earlier: Earlier? = none }
+pub type Reel {
+  pub readonly recording: Recording,
+  pub readonly try_before: Frozen<Recording>? = none,
+  earlier: Earlier? = none,
+}
   // What's shown is the trip as it was then, so nothing that came later can be in it.
   claim if @earlier is some(past) {
     past.tick < @recording.cues.size
@@ -78,9 +82,32 @@ pub fn Reel.discard_what_followed(edit self) {
   claim @is_at_latest() and @tick() == old @tick()
   claim identical(@recording.history, (old @recording.history)[..@tick() + 1])
   claim @recording.is_practice == (old @recording.is_practice or not old @is_at_latest())
+  claim if old @is_at_latest() {
+    identical(self, old self)
+  } else {
+    is_whole(@try_before, old @recording)
+  }
 
   past = @earlier.take() else return
+  @try_before = Frozen.of(@recording)
   @recording.cut(past.tick)
+}
+
+pub fn Reel.start_over(edit self, start: Still) {
+  claim identical(@recording.history, [start]) and not @recording.is_practice
+  claim if old @recording.length() == 0 {
+    identical(@try_before, old @try_before)
+  } else {
+    is_whole(@try_before, old @recording)
+  }
+
+  @earlier = none
+  ended = replace(edit @recording, Recording(start))
+  if ended.length() > 0 { @try_before = Frozen.of(ended) }
+}
+
+spec fn is_whole(kept: Frozen<Recording>?, made: Recording) -> Bool {
+  kept is some(it) and identical(it.value, made)
 }
 
 // Moves the trip on by a new tick, and returns the noises that it makes.
@@ -90,6 +117,7 @@ pub fn Reel.tow(edit self, cue: Cue) -> List<Noise> {
   claim @is_at_latest() and @recording.cues == old @recording.cues + [cue]
   claim identical(@recording.history, old @recording.history + [@shown()])
   claim @recording.is_practice == old @recording.is_practice
+  claim identical(@try_before, old @try_before)
 
   @recording.add(cue)
 }

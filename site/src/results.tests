@@ -48,6 +48,8 @@ test "repacking after a fall puts the bin back at the gate" {
   expect tab.count(css(".summary")) == 0 and text_of(tab, ".tally dd") == "0 | 0 of 10 | 0.0 s"
 }
 
+const first_trip = "Spilled at 22 m | 12.4 s | 18 | 3 | 20.8° | 18 rocks"
+
 fn tow_on_low_from(tab: BrowserTab, step: Int) {
   pick(tab, step)
   tab.type("Handle height", "60")
@@ -59,12 +61,12 @@ test "a trip that's towed on another way is practice, and the same pull from the
   set_time_limit(240s)
   tab = make_the_first_trip()
   tow_on_low_from(tab, 60)
-  figures = ".tally dd, .summary h2, .summary dd"
-  expect text_of(tab, figures) == "85 | 1 of 10 | 33.7 s | The bin is out | 10.6° | 19 rocks"
+  expect text_of(tab, ".tally dd, .summary h2") == "85 | 1 of 10 | 33.7 s | The bin is out"
+  practiced = "Arrived | 33.7 s | 85 | 1 | 10.6° | 19 rocks"
+  expect text_of(tab, ".now") == practiced and text_of(tab, ".before") == first_trip
   expect text_of(tab, ".mark b, .summary p")
     == "Practice | Practice wins no dare, since you went back and discarded part of this trip."
   expect tab.count(css(".won")) == 0 and tab.stored_keys(:local).is_empty()
-  practiced = text_of(tab, figures)
 
   pick(tab, 50)
   expect text_of(tab, "#clacks, #height") == "6 | 105 cm"
@@ -76,7 +78,8 @@ test "a trip that's towed on another way is practice, and the same pull from the
   wait(6s)
   tab.type("Handle height", "60")
   wait_for_the_end(tab)
-  expect text_of(tab, figures) == practiced and tab.count(css(".mark")) == 0
+  expect text_of(tab, ".now") == practiced and text_of(tab, ".before") == practiced
+  expect tab.count(css(".mark")) == 0
   expect text_of(tab, ".summary p, .dares .won b") == "Won: Bins out | Bins out"
 }
 
@@ -85,8 +88,8 @@ test "a spill that's saved at the last moment wins nothing, and half a second la
   tab = make_the_first_trip()
   if each(true, false) {
     tow_on_low_from(tab, 115)
-    expect text_of(tab, "#clacks, #woken, .summary h2, .summary dl div:first-child dd")
-      == "67 | 3 of 10 | The bin is out | 26.9°"
+    [ended, _, clacks, woken, steepest, _] = tab.texts(css(".now")) else panic("it has six figures")
+    expect "{ended} | {clacks} | {woken} | {steepest}" == "Arrived | 67 | 3 | 26.9°"
   } else {
     tow_on_low_from(tab, 120)
     expect text_of(tab, "#clacks, .summary h2") == "18 | Spilled at 22 m"
@@ -122,4 +125,31 @@ test "looking and replaying win nothing and spoil nothing, and practice takes no
   expect text_of(tab, ".practice, .dares .won b") == "Practice | Long dance"
   tab.click("Tow again")
   expect tab.count(css(".practice")) == 0
+}
+
+test "a trip that's started over is the try before, until one that moved replaces it, or a reload" {
+  set_time_limit(240s)
+  tab = helpers.park_at_16_meters()
+  for _ in 0..2 { tab.click("Start over") }
+  tab.click(css(".bin li:first-child .bag button"))
+  expect tab.is_disabled("Moment")
+  set_pull(tab, 120, 105)
+  tow_to_the_end(tab, "Take the handle")
+  expect text_of(tab, ".summary th")
+    == "This try | The try before | Ended | Time | Clacks | Houses woken | Steepest rock | "
+      + "Longest waddle"
+  expect text_of(tab, ".before") == "Stopped at 16 m | 11.5 s | 22 | 3 | 22.7° | 22 rocks"
+
+  // The whole of a trip is kept, even if it's started over from an earlier moment.
+  spilled = text_of(tab, ".now")
+  pick(tab, 10)
+  tab.click("Start over")
+  tow_to_the_end(tab, "Take the handle")
+  expect text_of(tab, ".before") == spilled
+
+  tab.reload()
+  expect tab.is_disabled("Moment")
+  set_pull(tab, 120, 105)
+  tow_to_the_end(tab, "Take the handle")
+  expect tab.count(css(".summary table")) == 0
 }

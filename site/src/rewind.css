@@ -7,3 +7,9 @@ input { flex: 1; width: 0 }
 
 .replay { background: var(--panel) }
 .replay[aria-pressed="true"] { background: #544b82; color: #ffdcb0 }
+
+/* On a phone the slider needs all the length that it can get, so its words go above it. */
+@media (max-width: 600px) {
+  label { flex-wrap: wrap; justify-content: space-between; gap: 4px }
+  input { flex-basis: 100%; order: 1 }
+}

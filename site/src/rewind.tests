@@ -38,7 +38,7 @@ test "each moment of the first trip shows what it did then, in silence" {
   wait(1s)
   expect text_of(tab, "#clacks, .summary h2, .take") == "18 | Spilled at 22 m | Tow again"
   expect text_of(tab, ".mark b") == "Frozen at {text_of(tab, "#moment")}"
-  expect Speaker.play.calls.size == heard
+  expect Speaker.play.calls.size == heard and tab.count(css(".summary table")) == 0
 }
 
 test "picking a moment lets go and freezes, and a pull that's set there leaves the record alone" {

@@ -26,7 +26,9 @@
   gap: 4px;
 }
 
-.remarks, .marks { display: flex; flex-direction: column; align-items: start; gap: 4px }
+.remarks, .marks { display: flex; align-items: start; gap: 4px }
+.remarks { flex-direction: column }
+.marks { flex-wrap: wrap }
 .mark { display: grid; padding: 4px 14px; font-size: 0.75rem; color: var(--soft) }
 .mark b { font-size: 0.85rem; color: #bfe3ff }
 .practice b { color: #ffdcb0 }
@@ -51,13 +53,16 @@
 .cutaway canvas { display: block; width: 8.5rem; height: 7.5rem }
 .cutaway figcaption { margin: 0; font-size: 0.75rem; color: var(--soft) }
 
+@media (max-width: 600px), (max-width: 900px) and (max-height: 480px) {
+  .mark span { display: none }
+}
+
 /* A phone, upright or sideways. */
 @media (max-width: 600px), (max-width: 900px) and (max-height: 420px) {
   .readings { inset: 8px 8px auto }
   .verdict, .tally, .ahead { padding: 6px 10px; font-size: 0.8rem }
   .mark { padding: 2px 10px }
   .mark b { font-size: 0.75rem }
-  .mark span { display: none }
   .verdict { min-width: 7rem }
   .verdict strong { font-size: 1.15rem }
   .tally { flex-direction: column; gap: 0 }

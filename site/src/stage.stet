@@ -29,7 +29,7 @@ pub view Stage() {
       <Tally/>
     </div>
     <div role="status">
-      if game.ending is some(ending) { <Summary made={game.reel.recording} ending={ending}/> }
+      if game.ending is some(ending) { <Summary reel={game.reel} ending={ending}/> }
     </div>
     if game.ending is none {
       <Cutaway/>
@@ -83,7 +83,7 @@ view Marks() {
     if game.mode == :frozen {
       <p class="mark">
         <b>"Frozen at {words.tenths(game.reel.tenths_of_a_second())} s"</b>
-        <span>"Replay, take the handle or start over"</span>
+        if game.ending is none { <span>"Replay, take the handle or start over"</span> }
       </p>
     } else if game.mode == :replaying {
       <p class="mark"><b>"Replaying"</b></p>

@@ -1,5 +1,6 @@
 // How the page words its figures.
 import ./rules/lane
+import ./rules/tow { Tow }
 import ./rules/waddle { Comparison, Tilt, Trend }
 
 // A whole number of tenths, such as 65, as "6.5".
@@ -18,6 +19,15 @@ pub table trend(it: Trend) -> Str {
 pub fn tilts(rocks: Comparison) -> Text {
   last_two = "{degrees(rocks.earlier)}, then {degrees(rocks.later)}"
   if rocks.earliest is some(tilt) { "{degrees(tilt)}, {last_two}" } else { last_two }
+}
+
+pub fn outcome(trip: Tow) -> Text {
+  meters = trip.bin.along.to_fixed(0)
+  match trip.ending() {
+    some(:arrived) => "Arrived"
+    some(:toppled) => "Spilled at {meters} m"
+    none => "Stopped at {meters} m"
+  }
 }
 
 table obstacle(it: lane.Obstacle) -> Str {
