@@ -24,6 +24,6 @@ fn paint(canvas: HTMLCanvasElement, picture: Picture) {
   match picture {
     :scene => scene.paint(pen, width, height, game.trip, game.echoes)
     :cutaway => bags.paint_cutaway(pen, width, height, game.trip.bin)
-    :chart => chart.paint(pen, width, height, game.trip)
+    :chart => chart.paint(pen, width, height, game.reel)
   }
 }

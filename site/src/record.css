@@ -6,6 +6,7 @@
   background: var(--panel);
 }
 canvas { display: block; width: 100%; height: 104px }
+.pickable { cursor: pointer }
 
 figcaption {
   display: flex;

@@ -1,6 +1,13 @@
 // The chart of the trip, and its key.
 import browser
 import ./easel
+import ./game
+import ./picture/chart
+
+fn pick_place(event: PointerEvent) {
+  along = chart.along_at(event.x, event.y, event.width, event.height)
+  game.pick(game.reel.recording.step_at(along))
+}
 
 pub view Record() {
   <figure class="record">
@@ -13,11 +20,14 @@ pub view Record() {
         <i class="bar">"first, steady or uneven"</i>
       </span>
     </figcaption>
-    <canvas
-      id="chart"
-      role="img"
-      aria-label="The lane from above, with the wheels' tracks and a bar for each rock"
-      on.mount={await easel.keep_painted(element, :chart)}
-    ></canvas>
+    // From the keyboard, the Moment slider does what a click does here.
+    <div role="presentation" class.pickable={game.has_moved} on.click={pick_place(event)}>
+      <canvas
+        id="chart"
+        role="img"
+        aria-label="The lane from above, with the wheels' tracks and a bar for each rock"
+        on.mount={await easel.keep_painted(element, :chart)}
+      ></canvas>
+    </div>
   </figure>
 }

@@ -1,6 +1,6 @@
 // These read the canvases' pixels, and compare them with a bin that's watched from outside.
 import test_tabs { BrowserTab, TestColor, becomes_true, css, wait }
-import ./helpers { Onlooker, open_page, set_pull, text_of }
+import ./helpers { Onlooker, make_the_first_trip, open_page, pick, set_pull, text_of }
 import ./picture/camera { Camera, at }
 import ./rules/bin { Bin }
 import ./rules/lane { Side }
@@ -201,5 +201,89 @@ test "in the scene, the tracks carry on over the second stretch of paving" {
       (x, y) = camera.project(at(along, across, lane.curb_height))
       expect is_ink(tab.color_at(css("#scene"), x, y), side) == is_down(peak, side)
     }
+  }
+}
+
+fn click_chart(tab: BrowserTab, x: F64, y: F64) {
+  tab.point_at(css("#chart"), x, y)
+  tab.pointer_down()
+  tab.pointer_up()
+}
+
+test "a click on the chart picks the first step at which the bin had got that far, or the latest" {
+  set_time_limit(120s)
+  tab = make_the_first_trip()
+  tab.resize(1280, 800)
+  scale = tab.bounding_box(css("#chart")).width / 66.0
+  click_chart(tab, 16.0 * scale, 52.0)
+  expect text_of(tab, ".mark b, #time") == "Frozen at 8.8 s | 8.8 s"
+  click_chart(tab, 51.0 * scale, 20.0)
+  expect text_of(tab, ".summary h2") == "Spilled at 22 m"
+  click_chart(tab, 0.5 * scale, 52.0)
+  expect text_of(tab, ".mark b") == "Frozen at 0.0 s"
+
+  // On a phone, 48 m is right under 15 m.
+  tab.resize(390, 1400)
+  box = tab.bounding_box(css("#chart"))
+  click_chart(tab, box.width * 16.0 / 33.0, box.height / 2.0 + 3.0)
+  expect text_of(tab, ".summary h2") == "Spilled at 22 m"
+  click_chart(tab, box.width * 16.0 / 33.0, box.height / 2.0 - 3.0)
+  expect text_of(tab, ".mark b") == "Frozen at 8.8 s"
+}
+
+test "a click on the chart does nothing until the bin has moved" {
+  tab = open_page()
+  tab.click(css("#chart"))
+  expect tab.count(css(".mark")) == 0
+}
+
+// The rocks of the first trip, as an onlooker sees them.
+fn first_rocks() -> List<helpers.SeenRock> {
+  var seen = Onlooker(Pull { pace: 65, handle: 105 })
+  while not seen.towed.is_flat() { seen.watch_tick() }
+  seen.rocks
+}
+
+test "at an earlier moment, the chart dims the bars and the tracks that came later" {
+  set_time_limit(120s)
+  tab = make_the_first_trip()
+  pick(tab, 60)
+  tab.resize(1280, 800)
+  wait(200ms)
+  scale = tab.bounding_box(css("#chart")).width / 66.0
+  for i, rock in first_rocks() {
+    bar = tab.color_at(
+      css("#chart"),
+      (rock.peak.along + 1.0) * scale,
+      52.0 - 18.0 * rock.peak.tilt.sign(),
+    )
+    expect if i < 8 { bar == bar_ink(rock.trend()) } else { 70 < bar.a < 85 }
+
+    // The ninth rock is under way.
+    if i == 8 { continue }
+    down: Side = if rock.peak.tilt > 0.0 { :right } else { :left }
+    (along, across) = rock.peak.wheel_place(down)
+    track = tab.color_at(css("#chart"), (along + 1.0) * scale, 52.0 - 28.0 * across)
+    expect is_ink(track, down) == (i < 8) and track.g > 70
+  }
+}
+
+test "at an earlier moment, the scene has the tracks behind the bin and none ahead of it" {
+  set_time_limit(120s)
+  tab = make_the_first_trip()
+  pick(tab, 60)
+  tab.resize(1280, 800)
+  wait(200ms)
+  var seen = Onlooker(Pull { pace: 65, handle: 105 })
+  for _ in 0..1440 { seen.watch_tick() }
+  expect seen.towed.along.round() == 10.0 and seen.towed.tilt != 0.0
+  box = tab.bounding_box(css("#scene"))
+  camera = Camera.following(seen.towed.along, box.width, box.height)
+  for (index, is_behind) in [(5, true), (6, true), (9, false)] {
+    peak = first_rocks()[index].peak
+    down: Side = if peak.tilt > 0.0 { :right } else { :left }
+    (along, across) = peak.wheel_place(down)
+    (x, y) = camera.project(at(along, across))
+    expect is_ink(tab.color_at(css("#scene"), x, y), down) == is_behind
   }
 }

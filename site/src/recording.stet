@@ -12,16 +12,20 @@ const bookmark_spacing = ticks_a_second
 pub const ticks_a_step = ticks_a_second / 10
 
 // `history` has each moment as it was when it was the latest. It exists only for the proofs.
+// `places` has how far the bin had got at each, in meters.
 pub type Recording {
   pub readonly cues: List<Cue>,
   pub readonly latest: Still,
   pub readonly is_practice: Bool = false,
   pub readonly history: ProofOnly<List<Still>>,
+  places: List<F64>,
   bookmarks: List<Frozen<Still>>,
 }
   claim @history.size == @cues.size + 1 and identical(@latest, @history[@cues.size])
   // Each moment follows from the one before it and its cue, and from nothing else.
   claim every tick, cue in @cues { identical(@history[tick + 1], @history[tick].advanced(cue)) }
+  claim @places.size == @history.size
+  claim every tick, place in @places { identical(place, @history[tick].trip.bin.along) }
   claim @bookmarks.size == @cues.size / bookmark_spacing + 1
   claim every i, bookmark in @bookmarks {
     identical(bookmark.value, @history[i * bookmark_spacing])
@@ -30,7 +34,13 @@ pub type Recording {
 pub fn Recording.new(start: Still) -> Recording {
   claim identical(result.history, [start]) and not result.is_practice
 
-  Recording { cues: [], latest: start, history: proof_only([start]), bookmarks: [Frozen.of(start)] }
+  Recording {
+    cues: [],
+    latest: start,
+    history: proof_only([start]),
+    places: [start.trip.bin.along],
+    bookmarks: [Frozen.of(start)],
+  }
 }
 
 // The latest moment, in ticks from the start.
@@ -45,6 +55,19 @@ pub fn Recording.tick_of(self, step: Size) -> Size {
   min(step * ticks_a_step, @length())
 }
 
+// The first step at which the bin had got this far, or else the last.
+pub fn Recording.step_at(self, along: F64) -> Size {
+  claim result == @last_step()
+    or (result < @last_step() and @history[result * 24].trip.bin.along >= along)
+  claim every step in 0..result { not (@history[step * 24].trip.bin.along >= along) }
+
+  for step in 0..@last_step() {
+    if @places[step * ticks_a_step] >= along { return step }
+  }
+
+  @last_step()
+}
+
 // Moves the trip on by one tick, and returns the noises that it makes.
 pub fn Recording.add(edit self, cue: Cue) -> List<Noise> {
   claim @cues == old @cues + [cue] and @is_practice == old @is_practice
@@ -52,6 +75,7 @@ pub fn Recording.add(edit self, cue: Cue) -> List<Noise> {
 
   noises = @latest.advance(cue)
   @cues.push(cue)
+  @places.push(@latest.trip.bin.along)
   @history = proof_only(@history + [@latest])
   if @cues.size % bookmark_spacing == 0 { @bookmarks.push(Frozen.of(@latest)) }
   noises
@@ -84,6 +108,7 @@ pub fn Recording.cut(edit self, tick: Size) {
   @latest = @at(tick)
   @is_practice = true
   @cues.truncate(tick)
+  @places.truncate(tick + 1)
   @bookmarks.truncate(tick / bookmark_spacing + 1)
   @history = proof_only(@history[..tick + 1])
 }

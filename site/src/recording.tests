@@ -78,3 +78,17 @@ test "a trip that's cut anywhere and towed on is one that was pulled that way th
   middle = tick + added.size / 2
   expect is_same_trip(made.at(middle).trip, towed_plainly(cues[..middle]))
 }
+
+test "a place that the bin was parked at picks the step at which it first got there" {
+  made = recorded(cues_of([
+    Spell { ..opening, ticks: 48 },
+    Spell { ..opening, is_held: false, ticks: 96 },
+    Spell { ..opening, ticks: 50 },
+  ]))
+
+  // From 0.4 m/s it takes 28 ticks to stop, which is within the fourth step.
+  parked_at = made.at(144).trip.bin.along
+  expect made.step_at(parked_at) == 4 and made.step_at(parked_at + 0.0001) == 7
+  expect made.step_at(-1.0) == 0 and made.step_at(0.0) == 0 and made.step_at(50.0) == 9
+  expect (made.tick_of(8), made.tick_of(9)) == (192, 194)
+}

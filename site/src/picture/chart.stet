@@ -1,6 +1,7 @@
 // The record of a trip: the lane from above, with both tracks, and a bar for each rock's tilt.
 import browser
 import math { tau }
+import ../reel { Reel }
 import ../rules/bin { half_track, past_saving }
 import ../rules/lane { Side }
 import ../rules/tow { Tow }
@@ -18,6 +19,9 @@ const bar_foot = lane_edge + 1.0
 const pixels_across = 28.0
 const pixels_a_degree = 0.7
 
+// What came after the moment that's shown is painted this faintly.
+const dimness = 0.3
+
 // A rock that's uneven, or has none before it to compare with, is drawn like a steady one.
 table bar_color(trend: Trend?) -> Str {
   some(:growing) => "#ff8f7d"
@@ -26,19 +30,35 @@ table bar_color(trend: Trend?) -> Str {
 }
 
 // On a tall, narrow canvas, the lane wraps into several rows, like a line of music.
-pub fn paint(pen: CanvasRenderingContext2D, width: F64, height: F64, trip: Tow) {
-  rows = (height / row_height).round().to_int_clamped(1, 4)
+pub fn paint(pen: CanvasRenderingContext2D, width: F64, height: F64, reel: Reel) {
+  rows = count_rows(height)
   chart = Chart { pen, scale: width * F64(rows) / meters }
   for row in 0..rows {
     pen.save()
     pen.translate(-width * F64(row), height * (F64(row) + 0.5) / F64(rows))
     chart.paint_lane()
-    for side in Side.all { chart.paint_track(trip, side) }
-    chart.paint_bars(trip.gauge)
-    chart.paint_dot(trip.bin.along, 0.0, 4.0, "#ffffff")
+
+    // What's shown is painted over the whole trip, which leaves only what came later dim.
+    if not reel.is_at_latest() {
+      pen.global_alpha = dimness
+      chart.paint_trip(reel.recording.latest.trip)
+      pen.global_alpha = 1
+    }
+
+    chart.paint_trip(reel.shown().trip)
+    chart.paint_dot(reel.shown().trip.bin.along, 0.0, 4.0, "#ffffff")
     pen.restore()
   }
 }
+
+// How far along the lane a point of the canvas is, in meters.
+pub fn along_at(x: F64, y: F64, width: F64, height: F64) -> F64 {
+  rows = count_rows(height)
+  row = (y / height * F64(rows)).to_int_clamped(0, rows - 1)
+  first_meter + (F64(row) + x / width) * meters / F64(rows)
+}
+
+fn count_rows(height: F64) -> Int { (height / row_height).round().to_int_clamped(1, 4) }
 
 // The pen's y is 0 down the middle of the lane. `scale` is in pixels to a meter along it.
 data Chart { pen: CanvasRenderingContext2D, scale: F64 }
@@ -79,6 +99,11 @@ fn Chart.paint_lane(self) {
 
   @paint_band(lane.length, lane.length + 0.2, "#d9c8c4")
   @paint_label(lane.length, "finish")
+}
+
+fn Chart.paint_trip(self, trip: Tow) {
+  for side in Side.all { @paint_track(trip, side) }
+  @paint_bars(trip.gauge)
 }
 
 fn Chart.paint_track(self, trip: Tow, side: Side) {
