@@ -135,7 +135,7 @@ async function watchVerdictColors() {
   await player.click(".take")
   const knocked = await player.colorOf("Knocked"), growing = await player.colorOf("Growing")
   await player.slide("Handle height", 60)
-  const key = ["growing", "fading", "left", "right"]
+  const key = ["growing", "fading", "left", "right", "pace", "handle"]
     .map(name => player.style(`.record .${name}`, "::before").backgroundColor)
   return { knocked, growing, fading: await player.colorOf("Fading"), key }
 }
@@ -278,13 +278,14 @@ async function check(inPage) {
 
   assert.deepEqual(await inPage(endEachKindOfPress), { stuck: [], hasMenuOtherwise: true })
 
-  // The chart's key has the colors that the page tests find in its bars and tracks.
+  // The chart's key has the colors that the page tests find in its bars, tracks and lines.
   const [growing, fading] = ["rgb(255, 143, 125)", "rgb(143, 232, 180)"]
   const [left, right] = ["rgb(127, 227, 240)", "rgb(255, 196, 107)"]
+  const [pace, handle] = ["rgb(127, 168, 255)", "rgb(229, 143, 224)"]
   const [white, gray] = ["rgb(255, 255, 255)", "rgb(195, 187, 220)"]
   assert.deepEqual(
     await inPage(watchVerdictColors),
-    { knocked: white, growing, fading, key: [growing, fading, left, right] },
+    { knocked: white, growing, fading, key: [growing, fading, left, right, pace, handle] },
   )
 
   assert.deepEqual(

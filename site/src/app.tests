@@ -249,3 +249,18 @@ test "random clicks and keys don't break the page" {
   set_time_limit(120s)
   open_page().run_random_steps(60)
 }
+
+test "a laptop needs no scrolling, and a phone has the picture, Moment and Replay on one screen" {
+  tab = open_page()
+  tab.resize(1280, 800)
+  expect tab.bounding_box(css("html")).height == 800.0
+  for box in tab.bounding_boxes(css(".stage, .rewind, .record, .dares")) {
+    expect box.y >= 0.0 and box.y + box.height <= 800.0
+  }
+
+  tab.resize(390, 800)
+  for target in [css("#scene"), "Moment", "Replay"] {
+    box = tab.bounding_box(target)
+    expect box.y >= 0.0 and box.y + box.height <= 800.0 and box.x + box.width <= 390.0
+  }
+}

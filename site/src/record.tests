@@ -6,7 +6,8 @@ import ./rules/bin { Bin }
 import ./rules/lane { Side }
 import ./rules/load { Load }
 import ./rules/pull { Pull }
-import ./rules/tow { mixed, trip }
+import ./rules/tow { Tow, mixed, trip }
+import ./rules/waddle { Lean }
 import ./words
 
 with test_tabs
@@ -124,11 +125,11 @@ table bar_ink(trend: Str) -> TestColor {
   else      => TestColor { r: 195, g: 187, b: 220, a: 255 }
 }
 
-// On a phone the chart has two rows, each 104 pixels high with 33 meters of the lane. `down` is in
-// pixels from the middle of a row.
+// On a phone the chart has two rows, each 160 pixels high with 33 meters of the lane. `down` is in
+// pixels from the middle of the lane.
 fn phone_chart_color(tab: BrowserTab, width: F64, along: F64, down: F64) -> TestColor {
   row = ((along + 1.0) / 33.0).floor()
-  tab.color_at(css("#chart"), ((along + 1.0) / 33.0 - row) * width, 104.0 * row + 52.0 + down)
+  tab.color_at(css("#chart"), ((along + 1.0) / 33.0 - row) * width, 160.0 * row + 52.0 + down)
 }
 
 test "on a phone the chart's two rows have the whole trip, with a gap and a bar for each rock" {
@@ -286,4 +287,93 @@ test "at an earlier moment, the scene has the tracks behind the bin and none ahe
     (x, y) = camera.project(at(along, across))
     expect is_ink(tab.color_at(css("#scene"), x, y), down) == is_behind
   }
+}
+
+// `down` is in pixels from the middle of the lane, in a window that's 1280 pixels wide.
+fn wide_chart_color(tab: BrowserTab, along: F64, down: F64, right: F64 = 0.0) -> TestColor {
+  tab.color_at(css("#chart"), (along + 1.0) * 884.0 / 66.0 + right, 52.0 + down)
+}
+
+// On a dense screen, a thin line has whole pixels of its own.
+fn widen(tab: BrowserTab) {
+  tab.resize(1280, 800, pixel_ratio: 2.0)
+  wait(100ms)
+  expect tab.bounding_box(css("#chart")).width == 884.0
+}
+
+const pale = TestColor { r: 239, g: 233, b: 245, a: 255 }
+
+// An outline is too thin to find from an onlooker's peak, which may be a few ticks after the
+// gauge's.
+fn has_outline(tab: BrowserTab, peak: Lean) -> Bool {
+  down = -peak.side.sign * (16.0 + 0.035 * F64(peak.tilt))
+  x = ((F64(peak.along) / 1000.0 + 1.0) * 884.0 / 66.0).round()
+  [-2.5, 2.5].all(right => tab.color_at(css("#chart"), x + right, 52.0 + down) == pale)
+}
+
+fn has_cross(tab: BrowserTab, along: F64) -> Bool {
+  [(-5.0, -5.0), (5.0, -5.0), (-5.0, 5.0), (5.0, 5.0)].all(
+    ((right, down)) => wide_chart_color(tab, along, down, right) == pale
+  )
+}
+
+// Which lines are at this height, over the eight pixels that make a dash and its gap.
+fn lines_at(tab: BrowserTab, along: F64, down: F64) -> List<Text> {
+  colors = List.filled_by(4, i => wide_chart_color(tab, along, down, 2.0 * F64(i)))
+  inks: List<(Text, TestColor)> = [
+    ("pace", TestColor { r: 127, g: 168, b: 255, a: 255 }),
+    ("handle", TestColor { r: 229, g: 143, b: 224, a: 255 }),
+    ("before", pale),
+  ]
+
+  inks.filter(ink => colors.has(ink.1)).map(ink => copy ink.0)
+}
+
+test "the chart has the try before's bars in outline, a cross where it spilled, and both pulls" {
+  set_time_limit(240s)
+  tab = make_the_first_trip()
+  first = trip(mixed, Pull { pace: 65, handle: 105 })
+  (rocks, spilled_at) = (first.gauge.rocks, first.bin.along)
+  pick(tab, 60)
+  widen(tab)
+  expect not has_cross(tab, spilled_at) and not has_outline(tab, rocks[17].peak)
+
+  tab.resize(320, 260)
+  set_pull(tab, 120, 60)
+  tab.click("Take the handle")
+  wait(6s)
+  widen(tab)
+  expect rocks.size == 18 and rocks.all(rock => has_outline(tab, rock.peak))
+  expect has_cross(tab, spilled_at)
+
+  // The pace runs from 73 pixels down for 3 km/h to 55 for 12, and the handle from 100 to 82.
+  expect lines_at(tab, 9.0, 66.0) == ["pace", "before"]
+  expect lines_at(tab, 9.0, 82.0) == ["handle", "before"]
+  expect lines_at(tab, 11.0, 66.0) == ["before"] and lines_at(tab, 11.0, 55.0) == ["pace"]
+  expect lines_at(tab, 11.0, 82.0) == ["before"] and lines_at(tab, 11.0, 100.0) == ["handle"]
+  expect lines_at(tab, 23.0, 66.0).is_empty() and lines_at(tab, 23.0, 55.0) == ["pace"]
+  expect lines_at(tab, 40.0, 55.0).is_empty()
+
+  // What was set later is dim.
+  pick(tab, 50)
+  expect lines_at(tab, 7.0, 82.0) == ["handle", "before"] and lines_at(tab, 11.0, 100.0).is_empty()
+  expect 70 < wide_chart_color(tab, 11.0, 100.0).r < 100
+}
+
+test "a try that was stopped stays on the chart with no cross, until the page is reloaded" {
+  set_time_limit(240s)
+  tab = helpers.park_at_16_meters()
+  for _ in 0..2 { tab.click("Start over") }
+  tab.click(css(".bin li:first-child .bag button"))
+  widen(tab)
+  brisk = Pull { pace: 75, handle: 105 }
+  var stopped = Tow(mixed, brisk)
+  for tick in 0..3000 { stopped.tick(brisk, tick < 1920) }
+  rocks = stopped.gauge.rocks
+  expect rocks.size == 22 and rocks.all(rock => has_outline(tab, rock.peak))
+  expect List.filled_by(10, i => 15.5 + 0.1 * F64(i)).all(along => not has_cross(tab, along))
+  expect lines_at(tab, 9.0, 64.0) == ["before"]
+
+  tab.reload()
+  expect not has_outline(tab, rocks[5].peak) and lines_at(tab, 9.0, 64.0).is_empty()
 }

@@ -2,6 +2,7 @@
 // running those ticks again from the nearest bookmark.
 import ./rules/bin { ticks_a_second }
 import ./rules/dares { Dare }
+import ./rules/pull { Pull }
 import ./sound { Noise }
 import ./still { Cue, Still }
 
@@ -66,6 +67,20 @@ pub fn Recording.step_at(self, along: F64) -> Size {
   }
 
   @last_step()
+}
+
+// A pull that was set at this tick, with the bin this many meters along.
+pub data Setting { tick: Size, along: F64, pull: Pull }
+
+// The pull that the trip set off with, and each change to it.
+pub fn Recording.settings(self) -> List<Setting> {
+  var found = List<Setting>()
+  for tick, cue in @cues {
+    if tick > 0 and cue.pull == @cues[tick - 1].pull { continue }
+    found.push(Setting { tick, along: @places[tick], pull: cue.pull })
+  }
+
+  found
 }
 
 // Moves the trip on by one tick, and returns the noises that it makes.

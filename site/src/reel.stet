@@ -58,8 +58,8 @@ pub fn Reel.look_at(edit self, tick: Size) {
   }
 }
 
-// Shows the record's next tick, and returns the noises that it made. The echoes fade by `lapse`, and
-// not as they first did, so that one that was followed by parked time is still seen.
+// Shows the record's next tick, and returns the noises that it made. The echoes fade by `lapse`,
+// and not as they first did, so that one that was followed by parked time is still seen.
 pub fn Reel.replay(edit self, lapse: Size) -> List<Noise> {
   require not @is_at_latest()
 

@@ -1,11 +1,14 @@
 // The record of a trip: the lane from above, with both tracks, and a bar for each rock's tilt.
+// Under the lane is the pull that was set along it. The try before is drawn in thin, pale lines.
 import browser
 import math { tau }
+import ../recording { Setting }
 import ../reel { Reel }
 import ../rules/bin { half_track, past_saving }
 import ../rules/lane { Side }
+import ../rules/pull { Pull }
 import ../rules/tow { Tow }
-import ../rules/waddle { Gauge, Tilt, Trend }
+import ../rules/waddle { Gauge, Lean, Tilt, Trend }
 import ./trails
 
 // The chart begins a little before the gate, and leaves room to stop after the finish.
@@ -13,7 +16,9 @@ const first_meter = -1.0
 const meters = 66.0
 
 // These are in pixels. Widths across the lane are stretched, so that the two tracks stand apart.
-const row_height = 104.0
+const row_height = 160.0
+const lane_height = 104.0
+const strip_height = 24.0
 const lane_edge = 15.0
 const bar_foot = lane_edge + 1.0
 const pixels_across = 28.0
@@ -21,6 +26,25 @@ const pixels_a_degree = 0.7
 
 // What came after the moment that's shown is painted this faintly.
 const dimness = 0.3
+
+const label_font = "11px system-ui, sans-serif"
+const before_ink = "#efe9f5"
+
+// Each part of the pull has a strip, whose `top` is in pixels below the middle of the lane.
+table Strip | top: F64 | ink: Str {
+  pace      | 52.0     | "#7fa8ff"
+  handle    | 79.0     | "#e58fe0"
+}
+
+// A strip spans its slider's range, and keeps its line a little way in from each edge.
+fn Strip.y(self, chosen: Pull) -> F64 {
+  share = match self {
+    :pace => F64(chosen.pace - pull.slowest) / F64(pull.fastest - pull.slowest)
+    :handle => F64(chosen.handle - pull.lowest) / F64(pull.highest - pull.lowest)
+  }
+
+  @top + 3.0 + (1.0 - share) * (strip_height - 6.0)
+}
 
 // A rock that's uneven, or has none before it to compare with, is drawn like a steady one.
 table bar_color(trend: Trend?) -> Str {
@@ -33,20 +57,29 @@ table bar_color(trend: Trend?) -> Str {
 pub fn paint(pen: CanvasRenderingContext2D, width: F64, height: F64, reel: Reel) {
   rows = count_rows(height)
   chart = Chart { pen, scale: width * F64(rows) / meters }
+  (shown, latest) = (reel.shown().trip, reel.recording.latest.trip)
+  settings = reel.recording.settings()
+  settings_before = reel.try_before?.settings() else []
   for row in 0..rows {
     pen.save()
-    pen.translate(-width * F64(row), height * (F64(row) + 0.5) / F64(rows))
+    pen.translate(-width * F64(row), height * F64(row) / F64(rows) + lane_height / 2.0)
     chart.paint_lane()
+    for strip in Strip.all { chart.paint_strip(strip) }
+    if reel.try_before is some(before) { chart.paint_outlines(before.latest.trip.gauge) }
 
     // What's shown is painted over the whole trip, which leaves only what came later dim.
     if not reel.is_at_latest() {
       pen.global_alpha = dimness
-      chart.paint_trip(reel.recording.latest.trip)
+      chart.paint_trip(latest, settings)
       pen.global_alpha = 1
     }
 
-    chart.paint_trip(reel.shown().trip)
-    chart.paint_dot(reel.shown().trip.bin.along, 0.0, 4.0, "#ffffff")
+    chart.paint_trip(shown, settings.filter(setting => setting.tick < reel.tick()))
+    if reel.try_before is some(before) {
+      chart.paint_try_before(before.latest.trip, settings_before)
+    }
+
+    chart.paint_dot(shown.bin.along, 0.0, 4.0, "#ffffff")
     pen.restore()
   }
 }
@@ -78,10 +111,10 @@ fn Chart.paint_dot(self, along: F64, across: F64, radius: F64, color: Str) {
 }
 
 fn Chart.paint_label(self, along: F64, label: Str) {
-  @pen.font = "11px system-ui, sans-serif"
+  @pen.font = label_font
   @pen.text_align = :center
   @pen.fill_style = "#a59cc6"
-  @pen.fill_text(label, @x(along), row_height / 2.0 - 6.0)
+  @pen.fill_text(label, @x(along), lane_height / 2.0 - 6.0)
 }
 
 fn Chart.paint_lane(self) {
@@ -101,9 +134,61 @@ fn Chart.paint_lane(self) {
   @paint_label(lane.length, "finish")
 }
 
-fn Chart.paint_trip(self, trip: Tow) {
+fn Chart.paint_strip(self, strip: Strip) {
+  end = @x(first_meter + meters)
+  @pen.fill_style = "#171429"
+  @pen.fill_rect(0, strip.top, end, strip_height)
+  @pen.font = label_font
+  @pen.text_align = :right
+  @pen.fill_style = strip.ink
+  @pen.fill_text(strip.name, end - 3.0, strip.top + 16.0)
+}
+
+fn Chart.paint_trip(self, trip: Tow, settings: [Setting]) {
   for side in Side.all { @paint_track(trip, side) }
   @paint_bars(trip.gauge)
+  for strip in Strip.all { @paint_pull(strip, settings, trip.bin.along, 3.0, strip.ink) }
+}
+
+// This goes over the trip, so that it's seen where the two tries were pulled alike.
+fn Chart.paint_try_before(self, trip: Tow, settings: [Setting]) {
+  @pen.set_line_dash([4.0, 4.0])
+  for strip in Strip.all {
+    @paint_pull(strip, settings, trip.bin.along, 1.5, before_ink)
+  }
+
+  @pen.set_line_dash(List<F64>())
+  if trip.ending() == :toppled { @paint_cross(trip.bin.along) }
+}
+
+// The line steps up or down where the pull was changed, and ends at `to`.
+fn Chart.paint_pull(self, strip: Strip, settings: [Setting], to: F64, width: F64, color: Str) {
+  @pen.begin_path()
+  for i, setting in settings {
+    y = strip.y(setting.pull)
+    @pen.line_to(@x(setting.along), y)
+    @pen.line_to(@x(settings.get(i + 1)?.along else to), y)
+  }
+
+  @stroke(width, color)
+}
+
+fn Chart.paint_cross(self, along: F64) {
+  @pen.begin_path()
+  for reach in [-7.0, 7.0] {
+    @pen.move_to(@x(along) - 7.0, reach)
+    @pen.line_to(@x(along) + 7.0, -reach)
+  }
+
+  @stroke(2.5, before_ink)
+}
+
+fn Chart.stroke(self, width: F64, color: Str) {
+  // A round end would reach into a track's gap, where the wheel was in the air.
+  @pen.line_cap = :butt
+  @pen.line_width = width
+  @pen.stroke_style = color
+  @pen.stroke()
 }
 
 fn Chart.paint_track(self, trip: Tow, side: Side) {
@@ -115,21 +200,34 @@ fn Chart.paint_track(self, trip: Tow, side: Side) {
     }
   }
 
-  // A round end would reach into the gap, where the wheel was in the air.
-  @pen.line_cap = :butt
-  @pen.line_width = 3
-  @pen.stroke_style = trails.ink(side)
-  @pen.stroke()
+  @stroke(3.0, trails.ink(side))
 }
 
 // Each bar stands beside the gap in the track of the wheel that was up.
 fn Chart.paint_bars(self, gauge: Gauge) {
   for index, rock in gauge.rocks {
-    length = bar_length(rock.peak.tilt)
-    top = if rock.peak.side == :left { -bar_foot - length } else { bar_foot }
+    (x, top, length) = @place_bar(rock.peak)
     @pen.fill_style = bar_color(gauge.compare(index)?.trend)
-    @pen.fill_rect(@x(F64(rock.peak.along) / 1000.0) - 1.5, top, 3, length)
+    @pen.fill_rect(x - 1.5, top, 3, length)
   }
+}
+
+// An outline is wider than a bar, so that it's seen around one that stands in the same place. Its
+// sides are put on whole pixels, or they would blur into that bar.
+fn Chart.paint_outlines(self, gauge: Gauge) {
+  @pen.begin_path()
+  for rock in gauge.rocks {
+    (x, top, length) = @place_bar(rock.peak)
+    @pen.rect(x.round() - 2.5, top, 5, length)
+  }
+
+  @stroke(1.0, before_ink)
+}
+
+fn Chart.place_bar(self, peak: Lean) -> (F64, F64, F64) {
+  length = bar_length(peak.tilt)
+  top = if peak.side == :left { -bar_foot - length } else { bar_foot }
+  (@x(F64(peak.along) / 1000.0), top, length)
 }
 
 fn bar_length(tilt: Tilt) -> F64 { 1.0 + pixels_a_degree * F64(tilt) / 10.0 }
@@ -138,5 +236,5 @@ fn bar_length(tilt: Tilt) -> F64 { 1.0 + pixels_a_degree * F64(tilt) / 10.0 }
 const steepest_rock = (10.0 * past_saving.to_degrees()).round().to_int_clamped(0, 900)
 
 claim every tilt in 1..=steepest_rock {
-  bar_length(tilt - 1) < bar_length(tilt) and bar_foot + bar_length(tilt) < row_height / 2.0
+  bar_length(tilt - 1) < bar_length(tilt) and bar_foot + bar_length(tilt) < lane_height / 2.0
 }
