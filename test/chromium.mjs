@@ -1,8 +1,8 @@
 #!/usr/bin/env node
 // Checks what a page test can't: the samples that the real speaker makes, when the browser allows
-// them, the colors that the style sheet gives, and when the browser's menu may open. It opens the
-// built site in Chromium, and hands out the frames itself, so that nothing depends on how fast the
-// machine is.
+// them, the colors that the style sheet gives, when the browser's menu may open, every pixel of a
+// moment that's gone back to, and how long going back takes. It opens the built site in Chromium,
+// and hands out the frames itself, so that only that last check depends on how fast the machine is.
 import assert from "node:assert/strict"
 import { spawn } from "node:child_process"
 import { once } from "node:events"
@@ -31,7 +31,7 @@ function takeOverPage() {
   }
 
   const find = selector => document.querySelector(selector)
-  const settle = () => new Promise(resolve => setTimeout(resolve))
+  const settle = () => scheduler.postTask(() => {}, { priority: "background" })
   const player = window.player = {
     RealAudioContext,
     landings: [],
@@ -54,15 +54,20 @@ function takeOverPage() {
       await settle()
     },
 
-    // Gives the page ten frames a second, and notes the time of each clack that its tally counts.
+    // Gives the page a frame, a tenth of a second after the last.
+    async frame() {
+      now += 100
+      const due = [...waiting.values()]
+      waiting.clear()
+      for (const callback of due) callback(now)
+      await settle()
+    },
+
+    // Notes the time of each clack that the tally counts.
     async playUntil(isDone) {
       while (!isDone()) {
         if (now > 19000) throw new Error(`never happened: ${isDone}`)
-        now += 100
-        const due = [...waiting.values()]
-        waiting.clear()
-        for (const callback of due) callback(now)
-        await settle()
+        await this.frame()
         while (this.landings.length < Number(this.text("#clacks"))) this.landings.push(now / 1000)
       }
     },
@@ -169,6 +174,59 @@ async function endEachKindOfPress() {
   }
 
   return { stuck, hasMenuOtherwise: await player.point("contextmenu", "mouse") }
+}
+
+// Tows into a waddle, changes the pull twice, and then goes back to each moment, latest first.
+async function compareEachMoment() {
+  const look = () => JSON.stringify([
+    ...["#scene", ".cutaway canvas"].map(canvas => document.querySelector(canvas).toDataURL()),
+    ...[".verdict", ".tally", ".ahead", "#pace", "#height"].map(player.text),
+  ])
+
+  const seen = []
+  await player.click(".take")
+  await player.playUntil(() => player.text("#moment") == "2.0 s")
+  for (let step = 21; step <= 70; step++) {
+    if (step == 45) await player.slide("Pace", 80)
+    if (step == 60) await player.slide("Handle height", 70)
+    await player.frame()
+    seen.unshift({ step, then: look() })
+  }
+
+  await player.frame()
+  const changed = []
+  for (const { step, then } of seen) {
+    await player.slide("Moment", step)
+    if (look() != then) changed.push(step)
+  }
+
+  return { changed, different: new Set(seen.map(it => it.then)).size }
+}
+
+// Creeps down the lane for five minutes, with a new pull at each tug, and then drags Moment about.
+// Gives the median time of a move, in milliseconds, which includes painting the canvases.
+async function dragThroughFiveMinutes() {
+  // A canvas that's hidden isn't painted, which makes the trip quick.
+  const canvases = [...document.querySelectorAll("canvas")]
+  for (const canvas of canvases) canvas.style.display = "none"
+  for (let tug = 0; parseFloat(player.text("#moment")) < 300; tug++) {
+    await player.slide("Handle height", 60 + tug % 46)
+    for (const _ of ["take", "let go"]) {
+      await player.click(".take")
+      await player.frame()
+      await player.frame()
+    }
+  }
+
+  for (const canvas of canvases) canvas.style.display = ""
+  const times = []
+  for (let step = 2999; step > 2000; step -= 30) {
+    const start = performance.now()
+    await player.slide("Moment", step)
+    times.push(performance.now() - start)
+  }
+
+  return { time: player.text("#time"), median: times.sort((a, b) => a - b)[times.length >> 1] }
 }
 
 // A sound starts within the frame in which its landing is counted.
@@ -294,6 +352,15 @@ async function check(inPage) {
   )
 }
 
+async function checkGoingBack(inPage) {
+  assert.deepEqual(await inPage(compareEachMoment), { changed: [], different: 50 })
+
+  // A move takes about 20 ms, nearly all of it painting. A tenth of a second would be felt.
+  const { time, median } = await inPage(dragThroughFiveMinutes)
+  assert.equal(time, "200.9 s")
+  assert.ok(median < 100, `moving Moment takes ${median} ms`)
+}
+
 async function serveSite() {
   const server = createServer(async (request, response) => {
     const path = new URL(request.url, "http://site").pathname.replace(/\/$/, "/index.html")
@@ -319,7 +386,7 @@ function startChromium(profile) {
   if (process.env.STET_NO_BROWSER_SANDBOX == "1") flags.push("--no-sandbox")
   return spawn(process.env.CHROME_PATH ?? process.env.CHROME ?? "chromium", flags, {
     stdio: ["ignore", "ignore", "ignore", "pipe", "pipe"],
-    timeout: 180_000,
+    timeout: 300_000,
   })
 }
 
@@ -404,7 +471,9 @@ const chromium = startChromium(profile)
 const hasQuit = once(chromium, "exit")
 try {
   const send = connect(chromium), url = `http://127.0.0.1:${server.address().port}/`
-  await check((work, argument) => runInNewTab(send, url, work, argument))
+  const inPage = (work, argument) => runInNewTab(send, url, work, argument)
+  await check(inPage)
+  await checkGoingBack(inPage)
   const openPhone = setUp => openTab(send, url, { isPhone: true, setUp })
   await checkFirstTouch(openPhone)
   await checkWhenATapIsAskedFor(openPhone)
