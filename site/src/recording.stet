@@ -12,10 +12,15 @@ const bookmark_spacing = ticks_a_second
 // A moment is picked in steps of a tenth of a second.
 pub const ticks_a_step = ticks_a_second / 10
 
+// A pull that was set at this tick, with the bin this many meters along.
+pub data Setting { tick: Size, along: F64, pull: Pull }
+
 // `history` has each moment as it was when it was the latest. It exists only for the proofs.
-// `places` has how far the bin had got at each, in meters.
+// `places` has how far the bin had got at each, in meters. `settings` has the first pull, and each
+// change to it.
 pub type Recording {
   pub readonly cues: List<Cue>,
+  pub readonly settings: List<Setting> = [],
   pub readonly latest: Still,
   pub readonly is_practice: Bool = false,
   pub readonly history: ProofOnly<List<Still>>,
@@ -69,24 +74,14 @@ pub fn Recording.step_at(self, along: F64) -> Size {
   @last_step()
 }
 
-// A pull that was set at this tick, with the bin this many meters along.
-pub data Setting { tick: Size, along: F64, pull: Pull }
-
-// The pull that the trip set off with, and each change to it.
-pub fn Recording.settings(self) -> List<Setting> {
-  var found = List<Setting>()
-  for tick, cue in @cues {
-    if tick > 0 and cue.pull == @cues[tick - 1].pull { continue }
-    found.push(Setting { tick, along: @places[tick], pull: cue.pull })
-  }
-
-  found
-}
-
 // Moves the trip on by one tick, and returns the noises that it makes.
 pub fn Recording.add(edit self, cue: Cue) -> List<Noise> {
   claim @cues == old @cues + [cue] and @is_practice == old @is_practice
   claim identical(@history, old @history + [@latest])
+
+  if @settings.last()?.pull != cue.pull {
+    @settings.push(Setting { tick: @length(), along: @latest.trip.bin.along, pull: cue.pull })
+  }
 
   noises = @latest.advance(cue)
   @cues.push(cue)
@@ -123,6 +118,7 @@ pub fn Recording.cut(edit self, tick: Size) {
   @latest = @at(tick)
   @is_practice = true
   @cues.truncate(tick)
+  @settings.retain(setting => setting.tick < tick)
   @places.truncate(tick + 1)
   @bookmarks.truncate(tick / bookmark_spacing + 1)
   @history = proof_only(@history[..tick + 1])

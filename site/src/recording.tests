@@ -75,6 +75,10 @@ test "a trip that's cut anywhere and towed on is one that was pulled that way th
 
   cues = discarded[..tick] + added
   expect made.length() == cues.size and is_same_trip(made.latest.trip, towed_plainly(cues))
+  changes =
+    List.filled_by(cues.size, i => i).filter(i => i == 0 or cues[i].pull != cues[i - 1].pull)
+  expect made.settings
+    == changes.map(i => Setting { tick: i, along: made.at(i).trip.bin.along, pull: cues[i].pull })
   middle = tick + added.size / 2
   expect is_same_trip(made.at(middle).trip, towed_plainly(cues[..middle]))
 }

@@ -2,7 +2,7 @@
 // Under the lane is the pull that was set along it. The try before is drawn in thin, pale lines.
 import browser
 import math { tau }
-import ../recording { Setting }
+import ../recording { Recording, Setting }
 import ../reel { Reel }
 import ../rules/bin { half_track, past_saving }
 import ../rules/lane { Side }
@@ -58,8 +58,7 @@ pub fn paint(pen: CanvasRenderingContext2D, width: F64, height: F64, reel: Reel)
   rows = count_rows(height)
   chart = Chart { pen, scale: width * F64(rows) / meters }
   (shown, latest) = (reel.shown().trip, reel.recording.latest.trip)
-  settings = reel.recording.settings()
-  settings_before = reel.try_before?.settings() else []
+  settings = reel.recording.settings
   for row in 0..rows {
     pen.save()
     pen.translate(-width * F64(row), height * F64(row) / F64(rows) + lane_height / 2.0)
@@ -75,10 +74,7 @@ pub fn paint(pen: CanvasRenderingContext2D, width: F64, height: F64, reel: Reel)
     }
 
     chart.paint_trip(shown, settings.filter(setting => setting.tick < reel.tick()))
-    if reel.try_before is some(before) {
-      chart.paint_try_before(before.latest.trip, settings_before)
-    }
-
+    if reel.try_before is some(before) { chart.paint_try_before(before.value) }
     chart.paint_dot(shown.bin.along, 0.0, 4.0, "#ffffff")
     pen.restore()
   }
@@ -151,10 +147,11 @@ fn Chart.paint_trip(self, trip: Tow, settings: [Setting]) {
 }
 
 // This goes over the trip, so that it's seen where the two tries were pulled alike.
-fn Chart.paint_try_before(self, trip: Tow, settings: [Setting]) {
+fn Chart.paint_try_before(self, before: Recording) {
+  trip = before.latest.trip
   @pen.set_line_dash([4.0, 4.0])
   for strip in Strip.all {
-    @paint_pull(strip, settings, trip.bin.along, 1.5, before_ink)
+    @paint_pull(strip, before.settings, trip.bin.along, 1.5, before_ink)
   }
 
   @pen.set_line_dash(List<F64>())
