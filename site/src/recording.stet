@@ -4,7 +4,7 @@ import ./rules/bin { ticks_a_second }
 import ./rules/dares { Dare }
 import ./rules/pull { Pull }
 import ./sound { Noise }
-import ./still { Cue, Still }
+import ./still { Cue, Still, towed }
 
 // There's a bookmark for each second, so going back costs the same however long the trip is.
 const bookmark_spacing = ticks_a_second
@@ -30,6 +30,10 @@ pub type Recording {
   claim @history.size == @cues.size + 1 and identical(@latest, @history[@cues.size])
   // Each moment follows from the one before it and its cue, and from nothing else.
   claim every tick, cue in @cues { identical(@history[tick + 1], @history[tick].advanced(cue)) }
+  claim every tick, cue in @cues {
+    identical(@history[tick + 1].trip, towed(@history[tick].trip, cue.pull, cue.is_held))
+      and @history[tick + 1].pull == cue.pull
+  }
   claim @places.size == @history.size
   claim every tick, place in @places { identical(place, @history[tick].trip.bin.along) }
   claim @bookmarks.size == @cues.size / bookmark_spacing + 1

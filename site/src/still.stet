@@ -21,6 +21,10 @@ pub fn Still.at_gate(bags: [Weight], chosen: Pull) -> Still {
 
 // Moves on by one tick, and returns the noises that it makes.
 pub fn Still.advance(edit self, cue: Cue) -> List<Noise> {
+  // The echoes have no say in the trip.
+  claim identical(@trip, towed(old @trip, cue.pull, cue.is_held)) and @pull == cue.pull
+  claim result.count(noise => noise is :clack(_)) == @trip.clacks() - old @trip.clacks()
+
   @echoes = faded(@echoes, cue.lapse)
   @pull = cue.pull
 
@@ -29,10 +33,17 @@ pub fn Still.advance(edit self, cue: Cue) -> List<Noise> {
   commotion.tick(edit @trip, edit @echoes, cue.pull, cue.is_held)
 }
 
-// A claim can't call a function that edits, so it calls this.
+// A claim can't call a function that edits, so it calls these two.
 pub fn Still.advanced(self, cue: Cue) -> Still {
   var next = copy self
   _ = next.advance(cue)
+  next
+}
+
+pub fn towed(trip: Tow, chosen: Pull, is_held: Bool) -> Tow {
+  var next = copy trip
+  next.rest_handle(chosen)
+  next.tick(chosen, is_held)
   next
 }
 
