@@ -180,6 +180,8 @@ fn tow_tick() -> List<Noise> {
 }
 
 fn replay_tick() -> List<Noise> {
+  claim never uses tow_tick
+
   noises = @reel.replay(replace(edit @lapse, 0))
   @pull = @reel.shown().pull
   if @reel.is_at_latest() { @mode = :frozen }
