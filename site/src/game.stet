@@ -7,15 +7,12 @@ import ./rules/load { Weight }
 import ./rules/metronome { Metronome, real_seconds }
 import ./rules/pull { Pull }
 import ./sound { Noise }
-import ./still { Cue, Still, faded }
+import ./still { Bags, Cue, PackedBag, Still, faded }
 
 // The first pull is brisk and high enough that the first curb starts a waddle that grows.
 const first_pull = Pull { pace: 65, handle: 105 }
 
-pub data PackedBag { key id: Int, weight: Weight }
-
-// The bags are listed from the top down, as the page shows them.
-const first_bags: List<PackedBag> = [
+const first_bags: Bags = [
   PackedBag { id: 3, weight: :light },
   PackedBag { id: 2, weight: :heavy },
   PackedBag { id: 1, weight: :light },
@@ -28,7 +25,7 @@ pub type Mode = loose | held | frozen | replaying
 pub var pull = first_pull
 pub var bags = first_bags
 var next_bag_id = first_bags.size
-pub var reel = Reel(at_gate(first_bags, first_pull))
+pub var reel = Reel(Still.at_gate(first_bags, first_pull))
 pub var mode = Mode.loose
 pub var is_slow = false
 
@@ -62,10 +59,6 @@ live is_moving = match @mode {
 pub live is_at_gate = @reel.tick() == 0 and not @is_moving
 pub live can_pack = @ending is not none or @is_at_gate
 pub live can_add_bag = @can_pack and @bags.size < load.max_bags
-
-fn at_gate(packed: [PackedBag], chosen: Pull) -> Still {
-  Still.at_gate(packed.reversed().map(bag => bag.weight), chosen)
-}
 
 pub fn add_bag(weight: Weight) {
   if not @can_add_bag { return }
@@ -110,12 +103,12 @@ pub fn set_pull(chosen: Pull) {
   @pull = chosen
 
   // A trip's start has the pull that it sets off with.
-  if not @has_moved { @reel.start_over(at_gate(@bags, chosen)) }
+  if not @has_moved { @reel.start_over(Still.at_gate(@bags, chosen)) }
   @revision += 1
 }
 
 pub fn start_over() {
-  @reel.start_over(at_gate(@bags, @pull))
+  @reel.start_over(Still.at_gate(@bags, @pull))
   @mode = :loose
   @revision += 1
 }

@@ -1,8 +1,9 @@
 // The panel in which the bin is packed.
 import icons { Icon }
 import extra/sortable { Sortable }
-import ./game { PackedBag }
+import ./game
 import ./rules/load { Weight }
+import ./still { PackedBag }
 
 table title(weight: Weight) -> Str {
   :heavy => "Heavy bag"

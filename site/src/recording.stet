@@ -31,8 +31,10 @@ pub type Recording {
   // Each moment follows from the one before it and its cue, and from nothing else.
   claim every tick, cue in @cues { identical(@history[tick + 1], @history[tick].advanced(cue)) }
   claim every tick, cue in @cues {
-    identical(@history[tick + 1].trip, towed(@history[tick].trip, cue.pull, cue.is_held))
-      and @history[tick + 1].pull == cue.pull
+    identical(
+      @history[tick + 1].trip,
+      towed(@history[tick].trip, cue.repacked, cue.pull, cue.is_held),
+    ) and @history[tick + 1].pull == cue.pull
   }
   claim @places.size == @history.size
   claim every tick, place in @places { identical(place, @history[tick].trip.bin.along) }

@@ -1,5 +1,7 @@
+import ./rules/load { Weight }
 import ./rules/pull { Pull }
 import ./rules/tow { Tow, mixed }
+import ./still { Bags, PackedBag }
 
 // A stretch of a trip, in which the handle is held or let go for up to three seconds.
 pub data Spell { pull: Pull, is_held: Bool, ticks: Int } where 0 <= ticks <= 720
@@ -14,6 +16,11 @@ pub fn cues_of(spells: [Spell]) -> List<Cue> {
     is_held: spell.is_held,
     lapse: 1,
   }))
+}
+
+// The page's list for these bags, which are given from the bottom up.
+pub fn packed(weights: [Weight]) -> Bags {
+  List.filled_by(weights.size, id => PackedBag { id, weight: weights[id] }).reversed()
 }
 
 // A trip that was never recorded, made as the page made one before it could rewind.
@@ -36,7 +43,7 @@ pub fn is_same_trip(a: Tow, b: Tow) -> Bool {
 }
 
 fn recorded(cues: [Cue]) -> Recording {
-  var made = Recording(Still.at_gate(mixed, opening.pull))
+  var made = Recording(Still.at_gate(packed(mixed), opening.pull))
   for cue in cues { _ = made.add(cue) }
   made
 }
@@ -95,4 +102,47 @@ test "a place that the bin was parked at picks the step at which it first got th
   expect made.step_at(parked_at) == 4 and made.step_at(parked_at + 0.0001) == 7
   expect made.step_at(-1.0) == 0 and made.step_at(0.0) == 0 and made.step_at(50.0) == 9
   expect (made.tick_of(8), made.tick_of(9)) == (192, 194)
+}
+
+const top_heavy: List<Weight> = [:light, :heavy, :heavy]
+
+// Tows into a waddle, lets go until the bin stands, and then tows on with other bags.
+fn repacked_on_the_way() -> (Recording, Size) {
+  var made = recorded(cues_of([opening]))
+  while not made.latest.trip.bin.is_at_rest() {
+    _ = made.add(Cue { pull: opening.pull, is_held: false, lapse: 1 })
+  }
+
+  parked = made.length()
+  _ = made.add(Cue { pull: opening.pull, is_held: true, lapse: 1, repacked: packed(top_heavy) })
+  for cue in cues_of([opening]) { _ = made.add(cue) }
+  (made, parked)
+}
+
+test "each moment has the bags that the bin came there with" {
+  (made, parked) = repacked_on_the_way()
+  for tick in [0, parked, parked + 1, parked + 300, made.length()] {
+    weights = if tick <= parked { mixed } else { top_heavy }
+    found = made.at(tick)
+    expect found.bags == packed(weights)
+    expect found.trip.bin.load.bags.map(bag => bag.weight) == weights
+  }
+
+  expect not made.is_practice and is_same_trip(made.at(made.length()).trip, made.latest.trip)
+}
+
+test "a repack is discarded with the rest of what followed" {
+  (whole, parked) = repacked_on_the_way()
+  var made = whole
+  made.cut(parked - each(0, 100))
+  cues = made.cues + cues_of([opening])
+  for cue in cues_of([opening]) { _ = made.add(cue) }
+  expect made.latest.bags == packed(mixed) and is_same_trip(made.latest.trip, towed_plainly(cues))
+}
+
+test "a bin that's moving keeps its bags, whatever a tick is given" {
+  cues = cues_of([opening])
+  var made = recorded(cues[..1])
+  for cue in cues[1..] { _ = made.add(Cue { ..cue, repacked: packed(top_heavy) }) }
+  expect made.latest.bags == packed(mixed) and is_same_trip(made.latest.trip, towed_plainly(cues))
 }

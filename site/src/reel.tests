@@ -1,8 +1,8 @@
-import ./recording { Spell, cues_of, opening }
+import ./recording { Spell, cues_of, opening, packed }
 import ./rules/tow { mixed }
 
 fn towed_for(ticks: Int) -> Reel {
-  var made = Reel(Still.at_gate(mixed, opening.pull))
+  var made = Reel(Still.at_gate(packed(mixed), opening.pull))
   for cue in cues_of([Spell { ..opening, ticks }]) { _ = made.tow(cue) }
   made
 }

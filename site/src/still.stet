@@ -7,26 +7,38 @@ import ./rules/pull { Pull }
 import ./rules/tow { Tow }
 import ./sound { Noise }
 
-// All that the page shows of a moment. `pull` is the one that brought the bin there.
-pub data Still { trip: Tow, pull: Pull, echoes: List<Echo> = [] }
+pub data PackedBag { key id: Int, weight: Weight }
+
+// The bags are listed from the top down, as the page shows them.
+pub type Bags = List<PackedBag>
+
+// All that the page shows of a moment. `bags` and `pull` are those that the bin came there with.
+pub data Still { trip: Tow, bags: Bags, pull: Pull, echoes: List<Echo> = [] }
 
 // All that one tick is given. `lapse` is how long the echoes have been fading since the tick
 // before, in ticks. They fade a frame at a time, and carry on while the bin is parked.
-pub data Cue { pull: Pull, is_held: Bool, lapse: Size }
+// `repacked` has the new bags, if the bin was repacked while it stood there.
+pub data Cue { pull: Pull, is_held: Bool, lapse: Size, repacked: Bags? = none }
 
-// The bags are listed from the bottom up.
-pub fn Still.at_gate(bags: [Weight], chosen: Pull) -> Still {
-  Still { trip: Tow(bags, chosen), pull: chosen }
+pub fn Still.at_gate(bags: Bags, chosen: Pull) -> Still {
+  Still { trip: Tow(from_the_bottom(bags), chosen), bags, pull: chosen }
 }
+
+fn from_the_bottom(bags: Bags) -> List<Weight> { bags.reversed().map(bag => bag.weight) }
 
 // Moves on by one tick, and returns the noises that it makes.
 pub fn Still.advance(edit self, cue: Cue) -> List<Noise> {
   // The echoes have no say in the trip.
-  claim identical(@trip, towed(old @trip, cue.pull, cue.is_held)) and @pull == cue.pull
+  claim identical(@trip, towed(old @trip, cue.repacked, cue.pull, cue.is_held))
+  claim @pull == cue.pull
   claim result.count(noise => noise is :clack(_)) == @trip.clacks() - old @trip.clacks()
 
   @echoes = faded(@echoes, cue.lapse)
   @pull = cue.pull
+  if cue.repacked is some(bags) and @trip.bin.is_at_rest() {
+    @bags = bags
+    @trip.repack(from_the_bottom(bags))
+  }
 
   // A parked bin's handle may have been moved since the tick before.
   @trip.rest_handle(cue.pull)
@@ -40,8 +52,9 @@ pub fn Still.advanced(self, cue: Cue) -> Still {
   next
 }
 
-pub fn towed(trip: Tow, chosen: Pull, is_held: Bool) -> Tow {
+pub fn towed(trip: Tow, repacked: Bags?, chosen: Pull, is_held: Bool) -> Tow {
   var next = copy trip
+  if repacked is some(bags) and trip.bin.is_at_rest() { next.repack(from_the_bottom(bags)) }
   next.rest_handle(chosen)
   next.tick(chosen, is_held)
   next

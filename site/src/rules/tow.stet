@@ -82,6 +82,13 @@ pub fn Tow.rest_handle(edit self, pull: Pull) {
   @bin.rest_handle(pull)
 }
 
+// Gives the bin new bags, which are listed from the bottom up.
+pub fn Tow.repack(edit self, bags: [Weight]) {
+  require @bin.is_at_rest()
+
+  @bin.load = Load.of(bags)
+}
+
 // Moves the trip on by one tick. `is_held` says whether the player has hold of the handle.
 pub fn Tow.tick(edit self, pull: Pull, is_held: Bool) {
   // The bin takes one step, and the tracks and the gauge are each told the truth about it, once.
