@@ -7,7 +7,7 @@ import ./rules/load { Weight }
 import ./rules/metronome { Metronome, real_seconds }
 import ./rules/pull { Pull }
 import ./sound { Noise }
-import ./still { Bags, Cue, PackedBag, Still, faded }
+import ./still { Bags, PackedBag, Still, faded }
 
 // The first pull is brisk and high enough that the first curb starts a waddle that grows.
 const first_pull = Pull { pace: 65, handle: 105 }
@@ -23,7 +23,6 @@ const first_bags: Bags = [
 pub type Mode = loose | held | frozen | replaying
 
 pub var pull = first_pull
-pub var bags = first_bags
 var next_bag_id = first_bags.size
 pub var reel = Reel(Still.at_gate(first_bags, first_pull))
 pub var mode = Mode.loose
@@ -32,7 +31,8 @@ pub var is_slow = false
 // The echoes have been fading for this many ticks since the bin last moved.
 var lapse: Size = 0
 
-pub live trip = @reel.shown().trip_with(@pull)
+pub live trip = @reel.trip_with(@pull)
+pub live bags = @reel.bags()
 pub live echoes = faded(@reel.shown().echoes, @lapse)
 
 // The echoes are those of the latest landings, one each.
@@ -57,26 +57,32 @@ live is_moving = match @mode {
 }
 
 pub live is_at_gate = @reel.tick() == 0 and not @is_moving
-pub live can_pack = @ending is not none or @is_at_gate
+live is_parked = @mode is :loose | :frozen and @reel.shown().trip.bin.is_at_rest()
+pub live can_pack = @ending is not none or @is_parked
 pub live can_add_bag = @can_pack and @bags.size < load.max_bags
 
 pub fn add_bag(weight: Weight) {
   if not @can_add_bag { return }
-  @bags.insert(0, PackedBag { id: @next_bag_id, weight })
+  pack([PackedBag { id: @next_bag_id, weight }] + @bags)
   @next_bag_id += 1
-  start_over()
 }
 
 pub fn remove_bag(id: Int) {
-  if not @can_pack { return }
-  @bags.retain(bag => bag.id != id)
-  start_over()
+  if @can_pack { pack(@bags.filter(bag => bag.id != id)) }
 }
 
+// The list reports no move for a bag that's dropped where it was lifted.
 pub fn move_bag(move: sortable.Move<Int>) {
   if not @can_pack { return }
-  move.apply(edit @bags, bag => bag.id)
-  start_over()
+  var moved = copy @bags
+  move.apply(edit moved, bag => bag.id)
+  pack(moved)
+}
+
+fn pack(packed: Bags) {
+  if @ending is not none or @is_at_gate { return start_over_with(packed) }
+  @reel.repack(packed)
+  @revision += 1
 }
 
 pub fn take_handle() {
@@ -107,8 +113,10 @@ pub fn set_pull(chosen: Pull) {
   @revision += 1
 }
 
-pub fn start_over() {
-  @reel.start_over(Still.at_gate(@bags, @pull))
+pub fn start_over() { start_over_with(@bags) }
+
+fn start_over_with(packed: Bags) {
+  @reel.start_over(Still.at_gate(packed, @pull))
   @mode = :loose
   @revision += 1
 }
@@ -163,7 +171,7 @@ fn tick(delay: F64) {
 }
 
 fn tow_tick() -> List<Noise> {
-  noises = @reel.tow(Cue { pull: @pull, is_held: @is_held, lapse: replace(edit @lapse, 0) })
+  noises = @reel.tow(@pull, @is_held, replace(edit @lapse, 0))
   if @ending is not none {
     @mode = :loose
     results.remember(@reel.recording.dares_won())

@@ -40,6 +40,22 @@ pub fn make_the_first_trip() -> BrowserTab {
   tab
 }
 
+// Lets go at 6 s, with the bags and the pull that the page starts with.
+pub fn let_go_before_10_meters() -> BrowserTab {
+  tab = open_page()
+  tab.resize(320, 260)
+  tab.click("Take the handle")
+  wait(6s)
+  tab.click("Let go")
+  tab
+}
+
+pub fn park_at_10_meters() -> BrowserTab {
+  tab = let_go_before_10_meters()
+  wait(5s)
+  tab
+}
+
 // Lets go of a lopsided waddle at 8 s, and waits until long after it has died away.
 pub fn park_at_16_meters() -> BrowserTab {
   tab = open_page()

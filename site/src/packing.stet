@@ -43,7 +43,7 @@ pub view Packing() {
     <p id="weight">"{contents.kilograms()} kg with the bin, centered {centimeters} cm up."</p>
     <p id="packing-hint">
       if not game.can_pack {
-        "Start over to repack."
+        "Park the bin to repack."
       } else if game.can_add_bag {
         "Drag bags to reorder them. Weight up high feeds the waddle."
       } else {

@@ -1,7 +1,9 @@
-import test_tabs { BrowserTab, css, wait }
-import ./helpers { open_page, text_of }
+import test_tabs { BrowserTab, TestColor, becomes_true, css, wait }
+import ./helpers { open_page, park_at_10_meters, set_pull, text_of, wait_for_the_end }
+import ./rules/load
+import ./sound { Silence, Speaker }
 
-with test_tabs
+with test_tabs, Speaker = Silence {}
 
 fn take_out_top_bag(tab: BrowserTab) { tab.click(css(".bin li:first-child .bag button")) }
 
@@ -39,15 +41,227 @@ test "an empty bin can be towed" {
   expect text_of(tab, "#clacks") != "0"
 }
 
-test "the bin can't be repacked halfway down the lane" {
+// The list, from the top down, as in "light heavy".
+fn listed(tab: BrowserTab) -> Text {
+  tab.texts(css(".bag span")).join(" ").replace(" bag", "").lower_ascii()
+}
+
+fn tally(tab: BrowserTab) -> Text { text_of(tab, ".tally dd") }
+
+fn is_locked(tab: BrowserTab) -> Bool {
+  is_inert = tab.count(css(".bin[inert]")) == 1
+  expect is_inert == (text_of(tab, "#packing-hint") == "Park the bin to repack.")
+  if is_inert {
+    expect tab.is_disabled("Add heavy") and tab.is_disabled("Add light")
+  }
+
+  is_inert
+}
+
+// The top row is number 1. Its grip has to be reached by Tab, or Space would take the handle.
+fn lift_by_keys(tab: BrowserTab, row: Int) {
+  tab.focus(css(".bin li:nth-child({row}) .bag button"))
+  for key in ["shift+tab", "space"] { tab.press(key) }
+  expect tab.count(css(".bin [aria-pressed=true]")) == 1
+}
+
+fn move_up(tab: BrowserTab, row: Int) {
+  tab.drag(css(".bin li:nth-child({row})"), css(".bin li:nth-child({row - 1})"))
+  wait(500ms)
+}
+
+fn tow_on_at(tab: BrowserTab, handle: Int) {
+  tab.type("Handle height", "{handle}")
+  tab.click("Take the handle")
+  wait_for_the_end(tab)
+}
+
+// What the cutaway of an upright bin has at each level, from the top down, this far to the left of
+// the middle. A dash is the bare wall.
+fn seen_inside(tab: BrowserTab, across: F64) -> Text {
+  (box, levels) = (tab.bounding_box(css(".cutaway canvas")), [3, 2, 1, 0])
+  scale = box.height / 1.4
+  levels
+    .map(level => {
+      x = box.width / 2.0 + across * scale
+      y = 0.95 * box.height - (0.12 + load.height_of_level(level)) * scale
+      match tab.color_at(css(".cutaway canvas"), x, y) {
+        TestColor { r: 35, g: 32, b: 51, .. } => Text("heavy")
+        TestColor { r: 239, g: 233, b: 245, .. } => "light"
+        TestColor { r: 60, g: 154, b: 112, .. } => "-"
+        else => "?"
+      }
+    })
+    .join(" ")
+}
+
+// A bag that has slid leaves the wall bare on one side, so both sides agree only if none has.
+fn cutaway(tab: BrowserTab) -> Text {
+  tab.resize(1000, 640)
+  wait(100ms)
+  (left, right) = (seen_inside(tab, 0.1), seen_inside(tab, -0.1))
+  tab.resize(320, 260)
+  if left == right { left } else { "{left} / {right}" }
+}
+
+test "packing is locked until the bin is let go and stands still, and Start over keeps the bags" {
   tab = open_page()
   take_out_top_bag(tab)
   tab.click("Take the handle")
+  expect is_locked(tab)
   wait(1s)
   tab.click("Let go")
+  wait(200ms)
+  expect is_locked(tab)
   wait(2s)
-  expect tab.is_disabled("Add light") and tab.is_visible("Start over to repack.")
-  expect tab.count(css(".bin[inert]")) == 1
+  expect not is_locked(tab) and text_of(tab, ".ahead, .invitation") == "Curb in 3 m"
+  tab.click("Add heavy")
+
+  // It's held, though it hasn't moved off yet.
+  tab.click("Take the handle")
+  expect is_locked(tab)
+  tab.click("Let go")
+  take_out_top_bag(tab)
+  take_out_top_bag(tab)
   tab.click("Start over")
-  expect tab.is_enabled("Add light") and tab.count(css(".bag")) == 3
+  expect tab.is_enabled("Add light") and listed(tab) == "light heavy"
+  expect tally(tab) == "0 | 0 of 10 | 0.0 s" and cutaway(tab) == "- - light heavy"
+}
+
+test "a parked bin that's packed low goes on with the same trip, and wins its dare" {
+  set_time_limit(240s)
+  tab = helpers.let_go_before_10_meters()
+  wait(1s)
+  expect text_of(tab, "#time") == "7.0 s" and is_locked(tab)
+  expect becomes_true(3s, () => not is_locked(tab))
+  expect tally(tab) == "21 | 1 of 10 | 8.7 s"
+
+  heard = Speaker.play.calls.size
+  move_up(tab, 3)
+  wait(1s)
+  expect listed(tab) == "light light heavy heavy" and cutaway(tab) == listed(tab)
+  expect text_of(tab, "#weight") == "30 kg with the bin, centered 35 cm up."
+  expect tally(tab) == "21 | 1 of 10 | 8.7 s" and text_of(tab, "#moment") == "8.7 s"
+  expect Speaker.play.calls.size == heard
+
+  tow_on_at(tab, 90)
+  expect tally(tab) == "120 | 1 of 10 | 36.6 s" and text_of(tab, ".dares .won b") == "Bins out"
+  expect text_of(tab, ".summary .won") == "Won: Bins out"
+  expect tab.count(css(".summary table, .practice")) == 0
+}
+
+test "a parked bin that's packed high spills, and is towed again with those bags" {
+  set_time_limit(240s)
+  tab = park_at_10_meters()
+  for row in [2, 4, 3] { move_up(tab, row) }
+  expect listed(tab) == "heavy heavy light light"
+  expect text_of(tab, "#weight") == "30 kg with the bin, centered 55 cm up."
+  tow_on_at(tab, 90)
+  expect text_of(tab, ".tally dd, .summary h2") == "46 | 3 of 10 | 20.7 s | Spilled at 32 m"
+  tab.click("Tow again")
+  expect listed(tab) == "heavy heavy light light" and cutaway(tab) == listed(tab)
+  expect text_of(tab, ".ahead") == "Curb in 4 m"
+}
+
+test "a parked bin that's emptied dances to the end, where repacking starts over" {
+  set_time_limit(240s)
+  tab = park_at_10_meters()
+  for _ in 0..4 { take_out_top_bag(tab) }
+  expect text_of(tab, "#weight") == "12 kg with the bin, centered 42 cm up."
+  expect cutaway(tab) == "- - - -"
+  tow_on_at(tab, 90)
+  expect tally(tab) == "131 | 1 of 10 | 36.6 s"
+  expect text_of(tab, ".summary dl > :last-child dd, .summary .won")
+    == "51 rocks | Won: Bins out, Long dance"
+  tab.click("Add light")
+  expect tally(tab) == "0 | 0 of 10 | 0.0 s" and listed(tab) == "light"
+  expect tab.is_disabled("Moment")
+}
+
+test "a change sets the bags that had slid back in the middle" {
+  set_time_limit(240s)
+  tab = helpers.park_at_16_meters()
+  expect text_of(tab, "#clacks") == "22"
+  expect cutaway(tab) == "light - light - / light heavy light heavy"
+  take_out_top_bag(tab)
+  expect cutaway(tab) == "- heavy light heavy"
+  tab.click("Add light")
+  tow_on_at(tab, 60)
+  expect tally(tab) == "80 | 3 of 10 | 33.1 s"
+}
+
+test "a bag that's dropped where it was lifted is no change" {
+  set_time_limit(240s)
+  tab = helpers.park_at_16_meters()
+  slid = cutaway(tab)
+  lift_by_keys(tab, 2)
+  for key in ["down", "up", "space"] { tab.press(key) }
+  tab.point_at(css(".bin li:nth-child(3)"), 80.0, 18.0)
+  tab.pointer_down()
+  tab.point_at(css(".bin li:nth-child(3)"), 120.0, 18.0)
+  expect tab.count(css(".bin [aria-pressed=true]")) == 1
+  tab.pointer_up()
+  expect cutaway(tab) == slid
+  tow_on_at(tab, 60)
+  expect tally(tab) == "84 | 3 of 10 | 33.1 s"
+}
+
+fn tow_and_park(tab: BrowserTab, time: Duration) {
+  tab.click("Take the handle")
+  wait(time)
+  tab.click("Let go")
+  wait(5s)
+}
+
+test "a bin can be filled at one stop and emptied at the next" {
+  set_time_limit(240s)
+  tab = open_page()
+  tab.resize(320, 260)
+  for _ in 0..4 { take_out_top_bag(tab) }
+  set_pull(tab, 65, 60)
+  tow_and_park(tab, 1s)
+  expect text_of(tab, "#time") == "1.5 s"
+  for _ in 0..4 { tab.click("Add heavy") }
+  expect text_of(tab, "#weight").starts_with("44 kg")
+  expect tab.is_disabled("Add heavy") and tab.is_disabled("Add light")
+
+  tow_and_park(tab, 10s)
+  expect tally(tab) == "17 | 0 of 10 | 12.0 s"
+  for _ in 0..4 { take_out_top_bag(tab) }
+  tow_on_at(tab, 60)
+  expect tally(tab) == "75 | 2 of 10 | 35.1 s"
+  expect text_of(tab, ".summary dl > :first-child dd") == "7.9°"
+}
+
+// Until a bag is dropped, the rows only slide about.
+fn has_moved_a_row_down(tab: BrowserTab) -> Bool {
+  wait(500ms)
+  rows = tab.bounding_boxes(css(".bag"))
+  rows[0].y > rows[1].y
+}
+
+test "a bag that's still lifted when the handle is taken goes back" {
+  set_time_limit(240s)
+  tab = park_at_10_meters()
+  take_out_top_bag(tab)
+  if each(true, false) {
+    lift_by_keys(tab, 1)
+    tab.press("down")
+    expect has_moved_a_row_down(tab)
+    tab.click("Take the handle")
+  } else {
+    tab.resize(1000, 640)
+    tab.point_at(css(".bin li:first-child"), 80.0, 18.0)
+    tab.pointer_down()
+    tab.point_at(css(".bin li:nth-child(2)"), 80.0, 30.0)
+    expect has_moved_a_row_down(tab)
+    tab.press("space")
+    tab.pointer_up()
+  }
+
+  expect tab.is_visible("Let go") and listed(tab) == "heavy light heavy"
+  expect cutaway(tab) == "- heavy light heavy" and not has_moved_a_row_down(tab)
+  tab.click("Let go")
+  wait(2s)
+  expect not is_locked(tab) and listed(tab) == "heavy light heavy"
 }

@@ -1,15 +1,19 @@
 // A recorded trip, the moment of it that's shown, and the try before it.
 import ./recording { Recording, ticks_a_step }
+import ./rules/pull { Pull }
+import ./rules/tow { Tow }
 import ./sound { Noise }
-import ./still { Cue, Still }
+import ./still { Bags, Cue, Still }
 
-data Earlier { tick: Size, still: Still }
+data Earlier { tick: Size, still: Still, repacked: Bags? = none }
 
-// `earlier` is none while the latest moment is shown.
+// `earlier` is none while the latest moment is shown. A repack waits beside its moment, and joins
+// the record only with the next tick that's towed from there.
 pub type Reel {
   pub readonly recording: Recording,
   pub readonly try_before: Frozen<Recording>? = none,
   earlier: Earlier? = none,
+  repacked_at_latest: Bags? = none,
 }
   // What's shown is the trip as it was then, so nothing that came later can be in it.
   claim if @earlier is some(past) {
@@ -45,6 +49,23 @@ pub fn Reel.shown(self) -> read Still {
   if @earlier is some(past) { past.still } else { @recording.latest }
 }
 
+// The new bags, if the bin has been repacked at the moment that's shown.
+fn Reel.repacked(self) -> read Bags? {
+  if @earlier is some(past) { past.repacked } else { @repacked_at_latest }
+}
+
+// The bags that the page lists.
+pub fn Reel.bags(self) -> Bags { @repacked() else @shown().bags }
+
+// The trip as the page shows it.
+pub fn Reel.trip_with(self, chosen: Pull) -> Tow { @shown().trip_with(@repacked(), chosen) }
+
+pub fn Reel.repack(edit self, bags: Bags) {
+  require @shown().trip.bin.is_at_rest()
+
+  if edit @earlier is some(past) { past.repacked = bags } else { @repacked_at_latest = bags }
+}
+
 pub fn Reel.look_at(edit self, tick: Size) {
   require tick <= @recording.length()
 
@@ -70,7 +91,7 @@ pub fn Reel.replay(edit self, lapse: Size) -> List<Noise> {
   claim result.count(noise => noise is :clack(_))
     == @shown().trip.clacks() - old @shown().trip.clacks()
 
-  Earlier { tick, still } = @earlier.take() else panic("it isn't at the latest moment")
+  Earlier { tick, still, .. } = @earlier.take() else panic("it isn't at the latest moment")
   var next = still
   noises = next.advance(Cue { ..@recording.cues[tick], lapse })
   if tick + 1 < @recording.length() { @earlier = Earlier { tick: tick + 1, still: next } }
@@ -91,6 +112,7 @@ pub fn Reel.discard_what_followed(edit self) {
   past = @earlier.take() else return
   @try_before = Frozen.of(@recording)
   @recording.cut(past.tick)
+  @repacked_at_latest = past.repacked
 }
 
 pub fn Reel.start_over(edit self, start: Still) {
@@ -102,6 +124,7 @@ pub fn Reel.start_over(edit self, start: Still) {
   }
 
   @earlier = none
+  @repacked_at_latest = none
   ended = replace(edit @recording, Recording(start))
   if ended.length() > 0 { @try_before = Frozen.of(ended) }
 }
@@ -111,13 +134,14 @@ spec fn is_whole(kept: Frozen<Recording>?, made: Recording) -> Bool {
 }
 
 // Moves the trip on by a new tick, and returns the noises that it makes.
-pub fn Reel.tow(edit self, cue: Cue) -> List<Noise> {
+pub fn Reel.tow(edit self, chosen: Pull, is_held: Bool, lapse: Size) -> List<Noise> {
   require @is_at_latest()
 
+  spec cue = Cue { pull: chosen, is_held, lapse, repacked: old @repacked_at_latest }
   claim @is_at_latest() and @recording.cues == old @recording.cues + [cue]
   claim identical(@recording.history, old @recording.history + [@shown()])
   claim @recording.is_practice == old @recording.is_practice
   claim identical(@try_before, old @try_before)
 
-  @recording.add(cue)
+  @recording.add(Cue { pull: chosen, is_held, lapse, repacked: @repacked_at_latest.take() })
 }

@@ -1,9 +1,9 @@
-import ./recording { Spell, cues_of, opening, packed }
+import ./recording { opening, packed }
 import ./rules/tow { mixed }
 
 fn towed_for(ticks: Int) -> Reel {
   var made = Reel(Still.at_gate(packed(mixed), opening.pull))
-  for cue in cues_of([Spell { ..opening, ticks }]) { _ = made.tow(cue) }
+  for _ in 0..ticks { _ = made.tow(opening.pull, true, 1) }
   made
 }
 
@@ -17,14 +17,10 @@ test "the slider is at an end only for the start or the latest moment" {
 
 test "an echo that faded while the bin was parked stays faded in a moment, but is seen in a replay" {
   var made = towed_for(700)
-  while not made.shown().trip.bin.is_at_rest() {
-    _ = made.tow(Cue { pull: opening.pull, is_held: false, lapse: 1 })
-  }
+  while not made.shown().trip.bin.is_at_rest() { _ = made.tow(opening.pull, false, 1) }
 
   (parked, fading) = (made.tick(), made.shown().echoes.size)
-  for lapse in [240, 1] {
-    _ = made.tow(Cue { pull: opening.pull, is_held: true, lapse })
-  }
+  for lapse in [240, 1] { _ = made.tow(opening.pull, true, lapse) }
 
   made.look_at(parked + 1)
   expect fading > 0 and made.shown().echoes.is_empty()

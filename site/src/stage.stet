@@ -33,7 +33,7 @@ pub view Stage() {
     </div>
     if game.ending is none {
       <Cutaway/>
-      if game.can_pack {
+      if game.is_at_gate {
         <Invitation/>
       } else {
         <p class="ahead">{words.ahead(game.trip.bin.along)}</p>

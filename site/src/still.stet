@@ -60,9 +60,12 @@ pub fn towed(trip: Tow, repacked: Bags?, chosen: Pull, is_held: Bool) -> Tow {
   next
 }
 
-// A bin that stands still is seen with its handle at the height that's chosen now.
-pub fn Still.trip_with(self, chosen: Pull) -> Tow {
+// A bin that stands still is seen with the bags and the handle's height that are chosen now.
+pub fn Still.trip_with(self, repacked: Bags?, chosen: Pull) -> Tow {
+  require repacked is none or @trip.bin.is_at_rest()
+
   var seen = copy @trip
+  if repacked is some(bags) { seen.repack(from_the_bottom(bags)) }
   seen.rest_handle(chosen)
   seen
 }
