@@ -1,5 +1,7 @@
 import test_tabs { BrowserTab, TestColor, becomes_true, css, wait }
-import ./helpers { open_page, park_at_10_meters, set_pull, text_of, wait_for_the_end }
+import ./helpers {
+  open_page, park_at_10_meters, pick, pick_latest, set_pull, text_of, wait_for_the_end,
+}
 import ./rules/load
 import ./sound { Silence, Speaker }
 
@@ -264,4 +266,87 @@ test "a bag that's still lifted when the handle is taken goes back" {
   tab.click("Let go")
   wait(2s)
   expect not is_locked(tab) and listed(tab) == "heavy light heavy"
+}
+
+const first_bags = "light heavy light heavy"
+
+test "going back shows the bags of that moment, and a repack waits at the latest" {
+  set_time_limit(240s)
+  tab = park_at_10_meters()
+  take_out_top_bag(tab)
+  pick(tab, 80)
+  expect is_locked(tab) and listed(tab) == first_bags
+  expect text_of(tab, "#weight") == "30 kg with the bin, centered 40 cm up."
+  if each(true, false) {
+    pick_latest(tab)
+  } else {
+    tab.click("Replay")
+    wait(600ms)
+    expect is_locked(tab) and listed(tab) == first_bags
+    wait(1s)
+  }
+
+  expect not is_locked(tab) and listed(tab) == "heavy light heavy"
+  tab.click("Add light")
+  move_up(tab, 3)
+  expect text_of(tab, ".mark b") == "Frozen at 8.7 s" and cutaway(tab) == "light light heavy heavy"
+  tow_on_at(tab, 90)
+  expect text_of(tab, ".tally dd, .summary .won") == "120 | 1 of 10 | 36.6 s | Won: Bins out"
+}
+
+fn spill_with_heavy_bags_on_top() -> BrowserTab {
+  tab = park_at_10_meters()
+  for row in [2, 4, 3] { move_up(tab, row) }
+  tow_on_at(tab, 90)
+  tab
+}
+
+test "a replay repacks where the trip did, and ends in the same spill" {
+  set_time_limit(240s)
+  tab = spill_with_heavy_bags_on_top()
+  pick(tab, 80)
+  tab.click("Replay")
+  expect listed(tab) == first_bags
+  wait(1s)
+  expect listed(tab) == "heavy heavy light light" and is_locked(tab)
+  expect text_of(tab, "#weight") == "30 kg with the bin, centered 55 cm up."
+  wait_for_the_end(tab)
+  expect text_of(tab, ".tally dd, .summary h2") == "46 | 3 of 10 | 20.7 s | Spilled at 32 m"
+}
+
+test "towing on or starting over from before a repack has the bags that the list shows" {
+  set_time_limit(240s)
+  tab = spill_with_heavy_bags_on_top()
+  (step, button) = each((60, "Take the handle"), (0, "Take the handle"), (60, "Start over"))
+  pick(tab, step)
+  tab.click(button)
+  if button == "Start over" { tab.click("Take the handle") }
+  wait_for_the_end(tab)
+  expect listed(tab) == first_bags
+  expect text_of(tab, ".now") == "Spilled at 22 m | 12.4 s | 18 | 3 | 20.8° | 18 rocks"
+  expect text_of(tab, ".before").starts_with("Spilled at 32 m | 20.7 s | 46 | 3")
+}
+
+// From 5 km/h the bin takes 96 ticks to stop, so it parks just at one of Moment's steps.
+test "a repack at an earlier stop discards nothing, until the handle is taken" {
+  tab = open_page()
+  set_pull(tab, 50, 105)
+  tow_and_park(tab, 1s)
+  tow_and_park(tab, 1s)
+  pick(tab, 14)
+  take_out_top_bag(tab)
+  expect listed(tab) == "heavy light heavy" and cutaway(tab) == "- heavy light heavy"
+  expect text_of(tab, ".mark b") == "Frozen at 1.4 s" and tab.attribute("Moment", "max") == "28"
+  pick_latest(tab)
+  expect listed(tab) == first_bags
+
+  // The repack at the latest moment is discarded with it.
+  for _ in 0..3 { take_out_top_bag(tab) }
+  pick(tab, 14)
+  expect listed(tab) == first_bags
+  is_repacked = each(true, false)
+  if is_repacked { take_out_top_bag(tab) }
+  tow_and_park(tab, 1s)
+  expect cutaway(tab) == (if is_repacked { "- heavy light heavy" } else { first_bags })
+  expect text_of(tab, ".mark b") == "Practice"
 }

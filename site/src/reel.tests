@@ -1,5 +1,6 @@
-import ./recording { opening, packed }
-import ./rules/tow { mixed }
+import ./recording { is_same_trip, opening, packed }
+import ./rules/load { Weight }
+import ./rules/tow { Tow, mixed }
 
 fn towed_for(ticks: Int) -> Reel {
   var made = Reel(Still.at_gate(packed(mixed), opening.pull))
@@ -27,4 +28,81 @@ test "an echo that faded while the bin was parked stays faded in a moment, but i
   made.look_at(parked)
   _ = made.replay(0)
   expect made.shown().echoes.size == fading
+}
+
+type Weights = List<Weight> where it.size <= 4
+
+// `back` and `replay` count ticks. `back_to_stop` goes to the last earlier moment that was parked.
+type Deed = tow(u8) | park | repack(Weights) | back(u8) | back_to_stop | latest | replay(u8)
+type Deeds = List<Deed> where it.size <= 12
+
+// A slow reel, which keeps every moment whole. `now` is the trip that's shown, and `last` is the
+// one that the latest moment shows.
+data Album { moments: List<Tow>, at: Size = 0, now: Tow, last: Tow, is_practice: Bool = false }
+
+fn Album.is_at_latest(self) -> Bool { @at == @moments.size - 1 }
+
+fn Album.turn_to(edit self, tick: Size) {
+  @at = tick
+  @now = if @is_at_latest() { @last } else { @moments[tick] }
+}
+
+fn Album.tow(edit self, is_held: Bool) {
+  if not @is_at_latest() { @is_practice = true }
+  @moments.truncate(@at + 1)
+  @now.tick(opening.pull, is_held)
+  @moments.push(@now)
+  @last = @now
+  @at += 1
+}
+
+fn tow_both(edit made: Reel, edit album: Album, is_held: Bool) {
+  made.discard_what_followed()
+  _ = made.tow(opening.pull, is_held, 1)
+  album.tow(is_held)
+}
+
+fn turn_both(edit made: Reel, edit album: Album, tick: Size) {
+  made.look_at(tick)
+  album.turn_to(tick)
+}
+
+fn carry_out(edit made: Reel, edit album: Album, deed: Deed) {
+  match deed {
+    :tow(ticks) => for _ in 0..ticks { tow_both(edit made, edit album, true) }
+    :park => while not album.now.bin.is_at_rest() and album.now.ending() is none {
+      tow_both(edit made, edit album, false)
+    }
+    :repack(weights) => if album.now.bin.is_at_rest() {
+      made.repack(packed(weights))
+      album.now.repack(weights)
+      if album.is_at_latest() { album.last = album.now }
+    }
+    :back(ticks) => turn_both(edit made, edit album, max(album.at - ticks, 0))
+    :back_to_stop => {
+      stop = album.moments[..album.at].find_last_where(trip => trip.bin.is_at_rest())
+      turn_both(edit made, edit album, stop else 0)
+    }
+    :latest => turn_both(edit made, edit album, album.moments.size - 1)
+    :replay(ticks) => for _ in 0..min(Int(ticks), album.moments.size - 1 - album.at) {
+      _ = made.replay(1)
+      album.turn_to(album.at + 1)
+    }
+  }
+}
+
+test "however it's repacked, rewound and towed on, the reel shows what an album would" (
+  deeds: Deeds,
+) {
+  set_time_limit(120s)
+  start = Tow(mixed, opening.pull)
+  var made = towed_for(0), album = Album { moments: [start], now: start, last: start }
+  first: List<Deed> = [:tow(100), :park, :repack([:light]), :tow(100), :park]
+  for deed in first + deeds {
+    carry_out(edit made, edit album, deed)
+    expect is_same_trip(made.trip_with(opening.pull), album.now)
+    expect made.bags() == packed(album.now.bin.load.bags.map(bag => bag.weight))
+    expect (made.tick(), made.recording.length()) == (album.at, album.moments.size - 1)
+    expect made.recording.is_practice == album.is_practice
+  }
 }
