@@ -69,6 +69,11 @@ li.won span, li.won b { color: var(--fading) }
   .both table, .both p { font-size: 0.75rem; line-height: 1.25 }
 }
 
+/* On an upright phone it stands under the picture, which stage.css shortens for it. */
+@media (max-width: 600px) and (min-height: 481px) {
+  .summary.both { position: static; border-radius: 0; background: var(--panel) }
+}
+
 /* On a phone that's held sideways, there's room to keep to one side again. */
 @media (min-width: 601px) and (max-width: 900px) and (max-height: 420px) {
   .summary { left: auto; max-width: 20rem }

@@ -85,3 +85,9 @@
 @media (min-width: 500px) and (max-width: 900px) and (max-height: 420px) {
   .remarks { flex-direction: row }
 }
+
+/* On an upright phone the card with both tries would hide the bin, so the picture makes way. */
+@media (max-width: 600px) and (min-height: 481px) {
+  .stage:has(:global(.both)) { display: flex; flex-direction: column }
+  .stage:has(:global(.both)) #scene { position: static; flex: 1; height: 0 }
+}

@@ -1,11 +1,13 @@
 // These stop the page's clock at a chosen moment, and read the scene's and the cutaway's pixels.
-import test_tabs { BrowserTab, TestColor, becomes_true, css, wait }
+import test_tabs { BoundingBox, BrowserTab, TestColor, becomes_true, css, wait }
 import ./helpers { open_page, text_of }
 import ./picture/camera { Camera, Point, at }
 import ./picture/pose { Pose }
+import ./picture/wheelie
 import ./rules/bin { Bin }
 import ./rules/load { Load }
 import ./rules/pull { Pull }
+import ./rules/tow { mixed, trip }
 
 with test_tabs
 
@@ -82,4 +84,44 @@ test "the picture is painted again to fit a new window" {
   wait(200ms)
   expect tab.attribute(css("#scene"), "width") == "476"
   expect is_yellow(scene_color(tab, 0.0, Pose.of(parked_bin(1.05)).place(at(-0.25, 0.0, 1.04))))
+}
+
+fn encloses(outer: BoundingBox, inner: BoundingBox) -> Bool {
+  outer.x <= inner.x
+    and inner.x + inner.width <= outer.x + outer.width
+    and outer.y <= inner.y
+    and inner.y + inner.height <= outer.y + outer.height
+}
+
+// The bin spills to one side, spills to the other, or arrives.
+test "on an upright phone, the bin and the card with both tries are seen together" {
+  set_time_limit(240s)
+  (pace, handle) = each((65, 105), (80, 105), (120, 60))
+  tab = helpers.make_the_first_trip()
+  helpers.set_pull(tab, pace, handle)
+  tab.click("Tow again")
+  helpers.wait_for_the_end(tab)
+  tab.resize(390, 800)
+  tab.scroll_by(css("html"), 0.0, -2000.0)
+  wait(200ms)
+
+  towed = trip(mixed, Pull { pace, handle }).bin
+  scene = tab.bounding_box(css("#scene"))
+  camera = Camera.following(towed.along, scene.width, scene.height)
+  covers = tab.bounding_boxes(css(".verdict, .tally, .summary"))
+  for corner in wheelie.outlines(Pose.of(towed)).flat_map(ring => ring) {
+    (x, y) = camera.project(corner)
+    spot = BoundingBox { x: scene.x + x, y: scene.y + y, width: 1.0, height: 1.0 }
+    expect encloses(scene, spot) and not covers.any(cover => cover.overlaps(spot))
+  }
+
+  body = scene_color(tab, towed.along, Pose.of(towed).place(at(-0.2, 0.0, 0.25)))
+  expect body.g > 2 * body.r and body.g > body.b
+
+  figures = tab.bounding_boxes(css(".now, .before"))
+  expect figures.size == 12 and figures.all(box => encloses(tab.bounding_box(css(".stage")), box))
+  screen = BoundingBox { x: 0.0, y: 0.0, width: 390.0, height: 800.0 }
+  for target in [css(".stage"), "Moment", "Replay"] {
+    expect encloses(screen, tab.bounding_box(target))
+  }
 }
