@@ -1,8 +1,9 @@
 #!/usr/bin/env node
 // Checks what a page test can't: the samples that the real speaker makes, when the browser allows
 // them, the colors that the style sheet gives, when the browser's menu may open, every pixel of a
-// moment that's gone back to, and how long going back takes. It opens the built site in Chromium,
-// and hands out the frames itself, so that only that last check depends on how fast the machine is.
+// moment that's gone back to or repacked, and how long going back takes. It opens the built site in
+// Chromium, and hands out the frames itself, so that only that last check depends on how fast the
+// machine is.
 import assert from "node:assert/strict"
 import { spawn } from "node:child_process"
 import { once } from "node:events"
@@ -203,6 +204,49 @@ async function compareEachMoment() {
   return { changed, different: new Set(seen.map(it => it.then)).size }
 }
 
+// Parks at 10 m, swaps the load for heavy bags alone, and tows on until the bin spills. Says which
+// pictures the repack changed, which bags lie in the lane, and which moments come back changed.
+async function repackAndSpill() {
+  const canvases = ["#scene", "#chart", ".cutaway canvas"]
+  const picture = canvas => document.querySelector(canvas).toDataURL()
+  const look = () => ["#scene", ".cutaway canvas"].map(picture) + player.text(".packing")
+  const seen = []
+  async function watch(frames) {
+    for (let frame = 0; frame < frames; frame++) {
+      await player.frame()
+      const step = Number(document.querySelector('[aria-label="Moment"]').value)
+      if (document.querySelector(".bin[inert]")) seen.unshift({ step, then: look() })
+    }
+  }
+
+  await player.click(".take")
+  await player.playUntil(() => player.text("#time") == "6.0 s")
+  await player.click(".take")
+  await watch(40)
+  const before = canvases.map(picture)
+  for (const _ of ["top", "third"]) await player.click(".bag-light button")
+  for (const _ of ["third", "top"]) await player.click(".add button")
+  const repainted = canvases.filter((canvas, index) => picture(canvas) != before[index])
+
+  await player.slide("Pace", 120)
+  await player.click(".take")
+  await player.playUntil(() => document.querySelector(".summary"))
+  const scene = document.querySelector("#scene")
+  const { data } = scene.getContext("2d").getImageData(0, 0, scene.width, scene.height)
+  const pixels = new Uint32Array(data.buffer)
+  const spilled = Object.entries({ heavy: 0xff332023, light: 0xfff5e9ef })
+    .filter(([, color]) => pixels.filter(pixel => pixel == color).length > 100)
+    .map(([weight]) => weight)
+
+  const changed = []
+  for (const { step, then } of seen) {
+    await player.slide("Moment", step)
+    if (look() != then) changed.push(step)
+  }
+
+  return { repainted, spilled, changed, compared: seen.length }
+}
+
 // Creeps down the lane for five minutes, with a new pull at each tug, and then drags Moment about.
 // Gives the median time of a move, in milliseconds, which includes painting the canvases.
 async function dragThroughFiveMinutes() {
@@ -354,6 +398,11 @@ async function check(inPage) {
 
 async function checkGoingBack(inPage) {
   assert.deepEqual(await inPage(compareEachMoment), { changed: [], different: 50 })
+
+  assert.deepEqual(
+    await inPage(repackAndSpill),
+    { repainted: [".cutaway canvas"], spilled: ["heavy"], changed: [], compared: 27 },
+  )
 
   // A move takes about 20 ms, nearly all of it painting. A tenth of a second would be felt.
   const { time, median } = await inPage(dragThroughFiveMinutes)
