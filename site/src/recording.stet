@@ -4,7 +4,7 @@ import ./rules/bin { ticks_a_second }
 import ./rules/dares { Dare }
 import ./rules/pull { Pull }
 import ./sound { Noise }
-import ./still { Cue, Still, towed }
+import ./still { Cue, Still, bags_after, towed }
 
 // There's a bookmark for each second, so going back costs the same however long the trip is.
 const bookmark_spacing = ticks_a_second
@@ -35,6 +35,12 @@ pub type Recording {
       @history[tick + 1].trip,
       towed(@history[tick].trip, cue.repacked, cue.pull, cue.is_held),
     ) and @history[tick + 1].pull == cue.pull
+  }
+  claim every tick, cue in @cues { @history[tick + 1].bags == bags_after(@history[tick], cue) }
+  // Said without the cues: no bag is added, taken out or reordered while the bin is moving.
+  claim every tick in 0..@cues.size {
+    @history[tick].trip.bin.is_at_rest()
+      or @history[tick + 1].trip.bin.load.weights() == @history[tick].trip.bin.load.weights()
   }
   claim @places.size == @history.size
   claim every tick, place in @places { identical(place, @history[tick].trip.bin.along) }

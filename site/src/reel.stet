@@ -3,7 +3,7 @@ import ./recording { Recording, ticks_a_step }
 import ./rules/pull { Pull }
 import ./rules/tow { Tow }
 import ./sound { Noise }
-import ./still { Bags, Cue, Still }
+import ./still { Bags, Cue, Still, is_listed }
 
 data Earlier { tick: Size, still: Still, repacked: Bags? = none }
 
@@ -20,7 +20,11 @@ pub type Reel {
     past.tick < @recording.cues.size
       and identical(past.still.trip, @recording.history[past.tick].trip)
       and past.still.pull == @recording.history[past.tick].pull
+      and past.still.bags == @recording.history[past.tick].bags
   }
+  // Only a bin that stands still has been repacked.
+  claim if @earlier is some(past) { past.repacked is none or past.still.trip.bin.is_at_rest() }
+  claim @repacked_at_latest is none or @recording.latest.trip.bin.is_at_rest()
 
 pub fn Reel.new(start: Still) -> Reel { Reel { recording: Recording(start) } }
 
@@ -55,13 +59,31 @@ fn Reel.repacked(self) -> read Bags? {
 }
 
 // The bags that the page lists.
-pub fn Reel.bags(self) -> Bags { @repacked() else @shown().bags }
+pub fn Reel.bags(self) -> Bags {
+  claim @repacked() is not none or result == @recording.history[@tick()].bags
+
+  @repacked() else @shown().bags
+}
 
 // The trip as the page shows it.
-pub fn Reel.trip_with(self, chosen: Pull) -> Tow { @shown().trip_with(@repacked(), chosen) }
+pub fn Reel.trip_with(self, chosen: Pull) -> Tow {
+  spec recorded = @shown().trip
+  claim result.differs_only_in_load_and_handle(recorded) and is_listed(result, @bags())
+  claim if @repacked() is none {
+    identical(result.bin.load, recorded.bin.load)
+  } else {
+    result.bin.load.is_centered()
+  }
+
+  @shown().trip_with(@repacked(), chosen)
+}
 
 pub fn Reel.repack(edit self, bags: Bags) {
   require @shown().trip.bin.is_at_rest()
+
+  // It leaves the record alone, so it can't make the trip practice.
+  claim @repacked() == bags and @tick() == old @tick() and identical(@shown(), old @shown())
+  claim identical(@recording, old @recording) and identical(@try_before, old @try_before)
 
   if edit @earlier is some(past) { past.repacked = bags } else { @repacked_at_latest = bags }
 }
@@ -70,6 +92,7 @@ pub fn Reel.look_at(edit self, tick: Size) {
   require tick <= @recording.length()
 
   claim @tick() == tick and identical(@shown(), @recording.history[tick])
+  claim @is_at_latest() or @repacked() is none
   claim identical(self, Reel { ..old self, earlier: @earlier })
 
   @earlier = if tick < @recording.length() {
@@ -85,6 +108,7 @@ pub fn Reel.replay(edit self, lapse: Size) -> List<Noise> {
   require not @is_at_latest()
 
   claim @tick() == old @tick() + 1
+  claim @is_at_latest() or @repacked() is none
   claim identical(self, Reel { ..old self, earlier: @earlier })
 
   // Each landing that it passes is one clack, and nothing else is.
@@ -100,7 +124,7 @@ pub fn Reel.replay(edit self, lapse: Size) -> List<Noise> {
 
 // Makes the moment that's shown the latest.
 pub fn Reel.discard_what_followed(edit self) {
-  claim @is_at_latest() and @tick() == old @tick()
+  claim @is_at_latest() and @tick() == old @tick() and @repacked() == old @repacked()
   claim identical(@recording.history, (old @recording.history)[..@tick() + 1])
   claim @recording.is_practice == (old @recording.is_practice or not old @is_at_latest())
   claim if old @is_at_latest() {
@@ -117,6 +141,7 @@ pub fn Reel.discard_what_followed(edit self) {
 
 pub fn Reel.start_over(edit self, start: Still) {
   claim identical(@recording.history, [start]) and not @recording.is_practice
+  claim @bags() == start.bags and @repacked() is none
   claim if old @recording.length() == 0 {
     identical(@try_before, old @try_before)
   } else {
@@ -141,6 +166,9 @@ pub fn Reel.tow(edit self, chosen: Pull, is_held: Bool, lapse: Size) -> List<Noi
   claim @is_at_latest() and @recording.cues == old @recording.cues + [cue]
   claim identical(@recording.history, old @recording.history + [@shown()])
   claim @recording.is_practice == old @recording.is_practice
+
+  // The bin goes on with the bags that were listed, and a repack is used just once.
+  claim @bags() == old @bags() and @repacked() is none
   claim identical(@try_before, old @try_before)
 
   @recording.add(Cue { pull: chosen, is_held, lapse, repacked: @repacked_at_latest.take() })

@@ -13,7 +13,18 @@ pub data PackedBag { key id: Int, weight: Weight }
 pub type Bags = List<PackedBag>
 
 // All that the page shows of a moment. `bags` and `pull` are those that the bin came there with.
-pub data Still { trip: Tow, bags: Bags, pull: Pull, echoes: List<Echo> = [] }
+pub type Still {
+  pub readonly trip: Tow,
+  pub readonly bags: Bags,
+  pub readonly pull: Pull,
+  pub readonly echoes: List<Echo> = [],
+}
+  claim is_listed(@trip, @bags)
+
+// Whether the list has just the bags that are in the bin, from the top down.
+pub spec fn is_listed(trip: Tow, bags: Bags) -> Bool {
+  trip.bin.load.weights() == bags.reversed().map(bag => bag.weight)
+}
 
 // All that one tick is given. `lapse` is how long the echoes have been fading since the tick
 // before, in ticks. They fade a frame at a time, and carry on while the bin is parked.
@@ -30,7 +41,7 @@ fn from_the_bottom(bags: Bags) -> List<Weight> { bags.reversed().map(bag => bag.
 pub fn Still.advance(edit self, cue: Cue) -> List<Noise> {
   // The echoes have no say in the trip.
   claim identical(@trip, towed(old @trip, cue.repacked, cue.pull, cue.is_held))
-  claim @pull == cue.pull
+  claim @pull == cue.pull and @bags == bags_after(old self, cue)
   claim result.count(noise => noise is :clack(_)) == @trip.clacks() - old @trip.clacks()
 
   @echoes = faded(@echoes, cue.lapse)
@@ -43,6 +54,11 @@ pub fn Still.advance(edit self, cue: Cue) -> List<Noise> {
   // A parked bin's handle may have been moved since the tick before.
   @trip.rest_handle(cue.pull)
   commotion.tick(edit @trip, edit @echoes, cue.pull, cue.is_held)
+}
+
+// A bin that's moving keeps its bags.
+pub spec fn bags_after(before: Still, cue: Cue) -> Bags {
+  if before.trip.bin.is_at_rest() { cue.repacked else before.bags } else { before.bags }
 }
 
 // A claim can't call a function that edits, so it calls these two.
@@ -62,7 +78,7 @@ pub fn towed(trip: Tow, repacked: Bags?, chosen: Pull, is_held: Bool) -> Tow {
 
 // A bin that stands still is seen with the bags and the handle's height that are chosen now.
 pub fn Still.trip_with(self, repacked: Bags?, chosen: Pull) -> Tow {
-  require repacked is none or @trip.bin.is_at_rest()
+  proved require repacked is none or @trip.bin.is_at_rest()
 
   var seen = copy @trip
   if repacked is some(bags) { seen.repack(from_the_bottom(bags)) }

@@ -96,6 +96,7 @@ fn Bin.steer(self) -> F64 { steer_per_meter * (@handle - neutral_handle) }
 pub fn Bin.advance(edit self, pull: Pull, is_towed: Bool = true) {
   // The lid claps only as it's seen to shut.
   claim @lid.claps == old @lid.claps or @lid_opening() == 0.0
+  claim @load.weights() == old @load.weights()
 
   from = @along
   @follow(pull, is_towed)

@@ -22,6 +22,12 @@ pub data Load { bags: List<Bag> }
 
 pub fn Load.of(weights: [Weight]) -> Load { Load { bags: weights.map(weight => Bag { weight }) } }
 
+pub spec fn Load.weights(self) -> [Weight] { @bags.map(bag => bag.weight) }
+
+pub spec fn Load.is_centered(self) -> Bool {
+  every bag in @bags { bag.offset == 0.0 and bag.speed == 0.0 }
+}
+
 // How far above the axle the middle of a bag is. The bottom bag's level is 0.
 pub fn height_of_level(level: Int) -> F64 { 0.14 + 0.22 * F64(level) }
 
@@ -44,6 +50,8 @@ pub fn Load.center_offset(self) -> F64 {
 
 // `push` is the sideways force on the bags, to the left, as a share of their weight.
 pub fn Load.slide(edit self, push: F64, seconds: F64) {
+  claim @weights() == old @weights()
+
   for edit bag in @bags { bag.slide(push, seconds) }
 }
 

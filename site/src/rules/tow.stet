@@ -31,7 +31,7 @@ pub type Tow {
 // The bags are listed from the bottom up.
 pub fn Tow.new(bags: [Weight], pull: Pull) -> Tow {
   claim result.clacks() == 0 and result.gauge.readings == [none]
-  claim rests_as_chosen(result.bin, pull)
+  claim rests_as_chosen(result.bin, pull) and result.bin.load.weights() == bags
 
   parked = Bin { load: Load.of(bags), handle: pull.handle_meters() }
   Tow {
@@ -84,7 +84,12 @@ pub fn Tow.rest_handle(edit self, pull: Pull) {
 
 // Gives the bin new bags, which are listed from the bottom up.
 pub fn Tow.repack(edit self, bags: [Weight]) {
-  require @bin.is_at_rest()
+  // No bag is added, taken out or reordered while the bin is moving.
+  proved require @bin.speed == 0.0 and @bin.tilt == 0.0 and @bin.spin == 0.0 and @bin.lid.is_shut()
+
+  // Only the load changes, so the bin's place, the tracks, the rocks and the clock don't.
+  claim identical(self, Tow { ..old self, bin: Bin { ..old @bin, load: @bin.load } })
+  claim @bin.load.weights() == bags and @bin.load.is_centered()
 
   @bin.load = Load.of(bags)
 }
@@ -120,12 +125,19 @@ pub fn Tow.tick(edit self, pull: Pull, is_held: Bool) {
   // No tick will follow one that leaves the bin at rest.
   claim rests_as_chosen(@bin, pull)
 
+  // The bags may slide, but they stay in the bin, and in order.
+  claim @bin.load.weights() == old @bin.load.weights()
+
   is_on_the_way = @bin.along < lane.length and not @bin.is_falling()
   if is_on_the_way and (is_held or not @bin.is_at_rest()) { @timed_ticks += 1 }
   @bin.advance(pull, is_towed: is_held and is_on_the_way)
   @left.record(contact(@bin, :left))
   @right.record(contact(@bin, :right))
   @gauge.observe(lean_of(@bin))
+}
+
+pub spec fn Tow.differs_only_in_load_and_handle(self, other: Tow) -> Bool {
+  identical(self, Tow { ..other, bin: Bin { ..other.bin, load: @bin.load, handle: @bin.handle } })
 }
 
 // A bin that stands still is seen with its handle at the height that the player chose.
