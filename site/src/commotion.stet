@@ -21,6 +21,7 @@ pub fn tick(edit trip: Tow, edit shown: List<Echo>, chosen: Pull, is_held: Bool)
   // A clap is heard only from a lid that's seen to be shut.
   claim if result.has(:clap) { trip.bin.lid_opening() == 0.0 }
 
+  // The bags stay in the bin, and in order.
   claim trip.bin.load.weights() == old trip.bin.load.weights()
 
   clacks = trip.clacks()
