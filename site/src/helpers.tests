@@ -41,8 +41,8 @@ pub fn make_the_first_trip() -> BrowserTab {
 }
 
 // Lets go at 6 s, with the bags and the pull that the page starts with.
-pub fn let_go_before_10_meters() -> BrowserTab {
-  tab = open_page()
+pub fn let_go_before_10_meters(has_touch_screen: Bool = false) -> BrowserTab {
+  tab = open_page(has_touch_screen: has_touch_screen)
   tab.resize(320, 260)
   tab.click("Take the handle")
   wait(6s)
@@ -50,8 +50,8 @@ pub fn let_go_before_10_meters() -> BrowserTab {
   tab
 }
 
-pub fn park_at_10_meters() -> BrowserTab {
-  tab = let_go_before_10_meters()
+pub fn park_at_10_meters(has_touch_screen: Bool = false) -> BrowserTab {
+  tab = let_go_before_10_meters(has_touch_screen: has_touch_screen)
   wait(5s)
   tab
 }
