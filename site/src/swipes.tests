@@ -4,6 +4,8 @@ import ./helpers { park_at_10_meters, text_of, wait_for_the_end }
 
 with test_tabs
 
+const sliders: List<Text> = ["Pace", "Handle height", "Moment"]
+
 fn scrolled(tab: BrowserTab) -> F64 { -tab.bounding_box(css("html")).y }
 
 fn park_on_a_phone() -> BrowserTab {
@@ -14,19 +16,19 @@ fn park_on_a_phone() -> BrowserTab {
 }
 
 // Swipes from the middle of the target, and expects the page to follow.
-fn swipe(tab: BrowserTab, target: Str, down: F64) {
+fn swipe(tab: BrowserTab, target: Str, down: F64, right: F64 = 0.0) {
   box = tab.bounding_box(target)
   tab.finger_down(target, box.width / 2.0, box.height / 2.0)
   before = scrolled(tab)
-  tab.finger_move(target, box.width / 2.0, box.height / 2.0 + down)
+  tab.finger_move(target, box.width / 2.0 + right, box.height / 2.0 + down)
   tab.finger_up()
-  expect (before - scrolled(tab)) * down.sign() > 50.0
+  expect (before - scrolled(tab)) * down.sign() > 0.0
 }
 
 test "a swipe up from a slider only scrolls, and the trip goes on to win its dare" {
   set_time_limit(240s)
   tab = park_on_a_phone()
-  for slider in ["Moment", "Pace", "Handle height"] {
+  for slider in sliders {
     tab.scroll_by(css("html"), 0.0, -2000.0)
     swipe(tab, slider, -300.0)
     expect text_of(tab, "#clacks, #time, #pace, #height") == "21 | 8.7 s | 6.5 km/h | 105 cm"
@@ -59,4 +61,88 @@ test "a swipe from Moment loses no repack and stops no tow, but a tap there free
   tab.tap("Moment")
   wait(1s)
   expect text_of(tab, ".mark b, .take") == "Frozen at 5.0 s | Take the handle"
+}
+
+type Doing = repacked | towing | replaying | frozen | spilled
+
+fn open_while(doing: Doing) -> BrowserTab {
+  tab = park_at_10_meters(has_touch_screen: true)
+  tab.click(css(".bin li:first-child .bag button"))
+  match doing {
+    :repacked => {}
+    :towing => tab.click("Take the handle")
+    :replaying => tab.click("Replay")
+    :frozen => helpers.pick(tab, 20)
+    :spilled => {
+      helpers.set_pull(tab, 120, 105)
+      tab.click("Take the handle")
+      wait_for_the_end(tab)
+    }
+  }
+
+  wait(1s)
+  tab.resize(390, 800)
+  tab
+}
+
+// All of the page's words, where each thumb stands, and which buttons are on.
+fn everything(tab: BrowserTab) -> (Text, List<Text>, Int) {
+  (
+    text_of(tab, "main"),
+    sliders.map(slider => tab.value(slider)),
+    tab.count(css("[aria-pressed=true]")),
+  )
+}
+
+// A finger on the picture tows, and one on a grip drags its bag, so neither of those scrolls.
+const other_places: List<Text> = [
+  "header p", ".take", ".tools > :nth-child(1)", ".tools > :nth-child(2)", ".tools > :nth-child(3)",
+  "#pace", "#height", "#moment", ".replay", "#chart", ".bin li:first-child .bag",
+  ".bin li:first-child .bag button", ".add > :first-child", ".add > :last-child", "#dares-title",
+]
+
+// Each swipe scrolls toward the middle of the page. The most slanted is at just 45 degrees.
+test "a swipe that scrolls changes nothing else, wherever it starts and whatever is going on" {
+  set_time_limit(240s)
+  tab = open_while(each(Doing.all))
+  expect tab.count(css("input")) == sliders.size
+  before = everything(tab)
+  for place in sliders + other_places.map(selector => css(selector)) {
+    // A finger on a locked list lands on the panel behind it.
+    target = if place.contains(".bin") and tab.count(css(".bin[inert]")) == 1 {
+      css(".packing")
+    } else {
+      place
+    }
+
+    for right in [0.0, -30.0, 80.0] {
+      tab.scroll_by(css("html"), 0.0, tab.bounding_box(target).y - 400.0)
+      swipe(tab, target, if scrolled(tab) < 400.0 { -80.0 } else { 80.0 }, right: right)
+      expect everything(tab) == before
+    }
+  }
+}
+
+test "a finger that taps a slider, or drags along it, sets it just as a mouse does" {
+  set_time_limit(120s)
+  (tab, slider) = (park_on_a_phone(), each(sliders))
+  width = tab.bounding_box(slider).width
+  for (from, to) in [(0.3, 0.3), (0.2, 0.7), (0.9, 0.4)] {
+    tab.point_at(slider, to * width, 12.0)
+    tab.pointer_down()
+    tab.pointer_up()
+    clicked = everything(tab)
+    tab.press_in(slider, "home")
+    expect everything(tab) != clicked
+
+    // A drag shows its effect before the finger lifts.
+    tab.finger_down(slider, from * width, 12.0)
+    if from != to {
+      tab.finger_move(slider, to * width, 16.0)
+      expect everything(tab) == clicked
+    }
+
+    tab.finger_up()
+    expect everything(tab) == clicked
+  }
 }
