@@ -10,7 +10,7 @@
 label { flex: 1 1 9rem; gap: 4px; font-variant-numeric: tabular-nums }
 label span { display: flex; justify-content: space-between; color: var(--soft) }
 label b { color: white }
-input { width: 100% }
+label :global(input) { width: 100% }
 
 .tools { display: flex; gap: 6px }
 .tools button { width: 2.5rem; height: 2.5rem; background: var(--panel) }

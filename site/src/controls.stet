@@ -3,6 +3,7 @@ import icons { Icon }
 import ./game
 import ./keys
 import ./rules/pull
+import ./slider { Slider }
 import ./sound
 import ./words
 
@@ -24,28 +25,26 @@ pub view Controls() {
         "Take the handle"
       }
     </button>
-    <label on.keydown={keys.keep_for_slider(event)}>
+    <label>
       <span>"Pace" <b id="pace">{pace}</b></span>
-      <input
-        type="range"
+      <Slider
         aria-label="Pace"
         aria-valuetext={pace}
         min={pull.slowest}
         max={pull.fastest}
-        value={game.pull.pace}
-        on.input={game.set_pull(pull.Pull { ..game.pull, pace: value })}
+        at={game.pull.pace}
+        on.set={game.set_pull(pull.Pull { ..game.pull, pace: value })}
       />
     </label>
-    <label on.keydown={keys.keep_for_slider(event)}>
+    <label>
       <span>"Handle height" <b id="height">{height}</b></span>
-      <input
-        type="range"
+      <Slider
         aria-label="Handle height"
         aria-valuetext={height}
         min={pull.lowest}
         max={pull.highest}
-        value={game.pull.handle}
-        on.input={game.set_pull(pull.Pull { ..game.pull, handle: value })}
+        at={game.pull.handle}
+        on.set={game.set_pull(pull.Pull { ..game.pull, handle: value })}
       />
     </label>
     <div class="tools" on.keydown={keys.keep_for_button(event)}>

@@ -15,6 +15,9 @@ pub fn open_page(has_touch_screen: Bool = false) -> BrowserTab {
 
 pub fn text_of(tab: BrowserTab, selector: Str) -> Text { tab.texts(css(selector)).join(" | ") }
 
+// This also stops a page that's still gliding after a swipe.
+pub fn scroll_to_the_top(tab: BrowserTab) { tab.scroll_by(css("html"), 0.0, -5000.0) }
+
 pub fn set_pull(tab: BrowserTab, pace: Int, handle: Int) {
   tab.type("Pace", "{pace}")
   tab.type("Handle height", "{handle}")

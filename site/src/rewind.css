@@ -3,7 +3,7 @@
 label { display: flex; flex: 1; align-items: center; gap: 10px; font-variant-numeric: tabular-nums }
 label span { color: var(--soft) }
 label b { min-width: 3.3rem; text-align: right; color: white }
-input { flex: 1; width: 0 }
+label :global(input) { flex: 1; width: 0 }
 
 .replay { background: var(--panel) }
 .replay[aria-pressed="true"] { background: #544b82; color: #ffdcb0 }
@@ -11,5 +11,5 @@ input { flex: 1; width: 0 }
 /* On a phone the slider needs all the length that it can get, so its words go above it. */
 @media (max-width: 600px) {
   label { flex-wrap: wrap; justify-content: space-between; gap: 4px }
-  input { flex-basis: 100%; order: 1 }
+  label :global(input) { flex-basis: 100%; order: 1 }
 }

@@ -2,6 +2,7 @@
 import icons { Icon }
 import ./game
 import ./keys
+import ./slider { Slider }
 import ./words
 
 pub view Rewind() {
@@ -9,17 +10,16 @@ pub view Rewind() {
   is_replaying = game.mode == :replaying
 
   <div class="rewind">
-    <label on.keydown={keys.keep_for_slider(event)}>
+    <label>
       <span>"Moment"</span>
-      <input
-        type="range"
+      <Slider
         aria-label="Moment"
         aria-valuetext={moment}
         disabled={not game.has_moved}
         min="0"
         max={game.reel.recording.last_step()}
-        value={game.reel.step()}
-        on.input={game.pick(value)}
+        at={game.reel.step()}
+        on.set={game.pick(value)}
       />
       <b id="moment">{moment}</b>
     </label>

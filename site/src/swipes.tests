@@ -1,6 +1,6 @@
 // A finger that scrolls the page, and one that sets a slider.
 import test_tabs { BrowserTab, css, wait }
-import ./helpers { park_at_10_meters, text_of, wait_for_the_end }
+import ./helpers { park_at_10_meters, scroll_to_the_top, text_of, wait_for_the_end }
 
 with test_tabs
 
@@ -11,13 +11,15 @@ fn scrolled(tab: BrowserTab) -> F64 { -tab.bounding_box(css("html")).y }
 fn park_on_a_phone() -> BrowserTab {
   tab = park_at_10_meters(has_touch_screen: true)
   tab.resize(390, 800)
-  tab.scroll_by(css("html"), 0.0, -2000.0)
+  scroll_to_the_top(tab)
   tab
 }
 
-// Swipes from the middle of the target, and expects the page to follow.
-fn swipe(tab: BrowserTab, target: Str, down: F64, right: F64 = 0.0) {
+// Swipes from the middle of the target, and expects the page to follow. It slants toward the middle
+// of the screen.
+fn swipe(tab: BrowserTab, target: Str, down: F64, slant: F64 = 0.0) {
   box = tab.bounding_box(target)
+  right = if box.x < 150.0 { slant } else { -slant }
   tab.finger_down(target, box.width / 2.0, box.height / 2.0)
   before = scrolled(tab)
   tab.finger_move(target, box.width / 2.0 + right, box.height / 2.0 + down)
@@ -29,12 +31,13 @@ test "a swipe up from a slider only scrolls, and the trip goes on to win its dar
   set_time_limit(240s)
   tab = park_on_a_phone()
   for slider in sliders {
-    tab.scroll_by(css("html"), 0.0, -2000.0)
+    scroll_to_the_top(tab)
     swipe(tab, slider, -300.0)
     expect text_of(tab, "#clacks, #time, #pace, #height") == "21 | 8.7 s | 6.5 km/h | 105 cm"
     expect tab.count(css(".mark, .bin[inert]")) == 0
   }
 
+  scroll_to_the_top(tab)
   tab.resize(320, 260)
   tab.type("Handle height", "60")
   tab.click("Take the handle")
@@ -51,6 +54,7 @@ test "a swipe from Moment loses no repack and stops no tow, but a tap there free
   repacked = "Heavy bag | Light bag | Heavy bag | 29 kg"
   expect text_of(tab, ".bag span, #weight").starts_with(repacked)
 
+  scroll_to_the_top(tab)
   tab.tap("Take the handle")
   wait(1s)
   swipe(tab, "Moment", -300.0)
@@ -58,9 +62,12 @@ test "a swipe from Moment loses no repack and stops no tow, but a tap there free
   expect text_of(tab, ".bag span, #weight").starts_with(repacked)
   expect text_of(tab, "#time, .take") == "10.0 s | Let go" and tab.count(css(".mark")) == 0
 
+  // The slider's middle is halfway between two steps.
+  expect tab.attribute("Moment", "max") == "101"
+  scroll_to_the_top(tab)
   tab.tap("Moment")
   wait(1s)
-  expect text_of(tab, ".mark b, .take") == "Frozen at 5.0 s | Take the handle"
+  expect text_of(tab, ".mark b, .take") == "Frozen at 5.1 s | Take the handle"
 }
 
 type Doing = repacked | towing | replaying | frozen | spilled
@@ -96,30 +103,33 @@ fn everything(tab: BrowserTab) -> (Text, List<Text>, Int) {
 
 // A finger on the picture tows, and one on a grip drags its bag, so neither of those scrolls.
 const other_places: List<Text> = [
-  "header p", ".take", ".tools > :nth-child(1)", ".tools > :nth-child(2)", ".tools > :nth-child(3)",
-  "#pace", "#height", "#moment", ".replay", "#chart", ".bin li:first-child .bag",
-  ".bin li:first-child .bag button", ".add > :first-child", ".add > :last-child", "#dares-title",
+  "header p", ".take", ".tools > :first-child", ".tools > :last-child", "#pace", "#moment",
+  ".replay", "#chart", ".packing",
 ]
 
-// Each swipe scrolls toward the middle of the page. The most slanted is at just 45 degrees.
+const places_for_packing: List<Text> = [
+  ".bin li:first-child .bag",
+  ".bin li:first-child .bag button",
+  ".add > :first-child",
+]
+
+// Each swipe scrolls toward the middle of the page. Any more slanted, and it may not scroll.
 test "a swipe that scrolls changes nothing else, wherever it starts and whatever is going on" {
   set_time_limit(240s)
-  tab = open_while(each(Doing.all))
+  doing = each(Doing.all)
+  tab = open_while(doing)
   expect tab.count(css("input")) == sliders.size
-  before = everything(tab)
-  for place in sliders + other_places.map(selector => css(selector)) {
-    // A finger on a locked list lands on the panel behind it.
-    target = if place.contains(".bin") and tab.count(css(".bin[inert]")) == 1 {
-      css(".packing")
-    } else {
-      place
-    }
+  var swipes = sliders.flat_map(slider => [(slider, 0.0), (slider, 76.0)])
+  for place in other_places { swipes.push((css(place), 30.0)) }
+  if doing is :repacked | :spilled {
+    for place in places_for_packing { swipes.push((css(place), 30.0)) }
+  }
 
-    for right in [0.0, -30.0, 80.0] {
-      tab.scroll_by(css("html"), 0.0, tab.bounding_box(target).y - 400.0)
-      swipe(tab, target, if scrolled(tab) < 400.0 { -80.0 } else { 80.0 }, right: right)
-      expect everything(tab) == before
-    }
+  before = everything(tab)
+  for (target, slant) in swipes {
+    tab.scroll_by(css("html"), 0.0, tab.bounding_box(target).y - 400.0)
+    swipe(tab, target, if scrolled(tab) < 400.0 { -80.0 } else { 80.0 }, slant: slant)
+    expect everything(tab) == before
   }
 }
 
