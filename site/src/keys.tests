@@ -203,3 +203,34 @@ test "Replay keeps Space when it's reached by Tab, but not after a click or a ta
   for key in ["shift+tab", "tab", "space"] { tab.press(key) }
   expect tab.is_visible("Take the handle") and tab.attribute("Replay", "aria-pressed") == "true"
 }
+
+test "after going back and towing on, Down lowers the handle, until Moment is clicked again" {
+  set_time_limit(120s)
+  tab = helpers.make_the_first_trip()
+  tab.resize(1280, 800)
+  tab.click("Moment")
+  expect text_of(tab, "#moment") == "6.5 s"
+  tab.press("left")
+  expect text_of(tab, "#moment") == "6.4 s"
+  for key in ["space", "down"] { tab.press(key) }
+  wait(1s)
+  expect text_of(tab, ".mark b, #time, .take, #height") == "Practice | 7.4 s | Let go | 100 cm"
+
+  tab.click("Moment")
+  expect text_of(tab, ".mark b") == "Frozen at 3.7 s | Practice"
+  tab.press("left")
+  expect text_of(tab, ".mark b") == "Frozen at 3.6 s | Practice"
+}
+
+test "Pace has the arrows after a click or Tab, until Space takes the handle" {
+  tab = open_page()
+  tab.resize(1280, 800)
+  tab.click("Pace")
+  if each(true, false) {
+    for key in ["shift+tab", "tab"] { tab.press(key) }
+  }
+
+  expect text_of(tab, "#pace") == "7.5 km/h"
+  for key in ["right", "space", "down"] { tab.press(key) }
+  expect text_of(tab, ".take, #pace, #height") == "Let go | 7.6 km/h | 100 cm"
+}
