@@ -234,3 +234,70 @@ test "Pace has the arrows after a click or Tab, until Space takes the handle" {
   for key in ["right", "space", "down"] { tab.press(key) }
   expect text_of(tab, ".take, #pace, #height") == "Let go | 7.6 km/h | 100 cm"
 }
+
+type Taking = space | clicked_button | tapped_button | mouse | finger | finger_while_held
+
+fn take_handle_after_clicking(tab: BrowserTab, slider: Str, way: Taking) {
+  if way == :finger_while_held { tab.click("Take the handle") }
+  tab.click(slider)
+  match way {
+    :space => tab.press("space")
+    :clicked_button => tab.click("Take the handle")
+    :tapped_button => tab.tap("Take the handle")
+    :mouse => {
+      tab.point_at(css("#scene"), 200.0, 200.0)
+      tab.pointer_down()
+    }
+    :finger | :finger_while_held => tab.finger_down(css("#scene"), 200.0, 200.0)
+  }
+
+  expect tab.is_visible("Let go")
+}
+
+fn sliders(tab: BrowserTab) -> List<Int> {
+  ["Pace", "Handle height", "Moment"].map(
+    slider => tab.value(slider).to_int() else panic("a slider has a number")
+  )
+}
+
+fn expect_arrows_to_work_the_pull(tab: BrowserTab) {
+  (before, button) = (sliders(tab), text_of(tab, ".take"))
+  for (key, pace, handle) in [("down", 0, -5), ("right", 5, -5), ("up", 5, 0), ("left", 0, 0)] {
+    tab.press(key)
+    expect sliders(tab) == [before[0] + pace, before[1] + handle, before[2]]
+  }
+
+  expect text_of(tab, ".take") == button
+}
+
+test "however the handle is taken, the arrows work the pull until a slider is chosen again" {
+  set_time_limit(120s)
+  (index, slider) = each((0, "Pace"), (1, "Handle height"), (2, "Moment"))
+  way = each(Taking.all)
+  tab = open_page()
+  helpers.set_pull(tab, 65, 80)
+  for _ in 0..2 {
+    tab.press("space")
+    wait(600ms)
+  }
+
+  take_handle_after_clicking(tab, slider, way)
+  expect_arrows_to_work_the_pull(tab)
+  wait(200ms)
+  if way == :mouse { tab.pointer_up() }
+  if way is :finger | :finger_while_held { tab.finger_up() }
+  if tab.is_visible("Let go") { tab.press("space") }
+  expect_arrows_to_work_the_pull(tab)
+
+  if way == :space {
+    tab.press("tab")
+    while not tab.is_focused(slider) { tab.press("shift+tab") }
+  } else {
+    tab.click(slider)
+  }
+
+  var expected = sliders(tab)
+  expected[index] -= 1
+  tab.press("left")
+  expect sliders(tab) == expected
+}
