@@ -59,3 +59,8 @@ pub fn keep_for_buttons_inside(event: KeyEvent) {
 pub fn keep_for_slider(event: KeyEvent) {
   if event.key != " " { event.stop_propagation() }
 }
+
+// A slider has the arrows only while it has the focus. Tab still goes on from where it was.
+pub fn take_arrows_from_slider() {
+  if document.active_element?.as<HTMLInputElement>() is some(slider) { slider.blur() }
+}
