@@ -93,6 +93,63 @@ fn encloses(outer: BoundingBox, inner: BoundingBox) -> Bool {
     and inner.y + inner.height <= outer.y + outer.height
 }
 
+// The box round the bin, with its wheels, lid and handle, in the window.
+fn box_round(tab: BrowserTab, towed: Bin) -> BoundingBox {
+  posed = Pose.of(towed)
+  lid = posed.hinged(at(0.03, 0.0, 0.98), towed.lid_opening())
+  var corners = wheelie.outlines(posed).flat_map(ring => ring)
+  for y in [-0.3, 0.3] {
+    corners.extend([lid.place(at(-0.55, y, 1.04)), lid.place(at(-0.55, y, 0.98))])
+    corners.extend([at(0.11, y, 1.06), at(0.12, y), at(-0.12, y)].map(part => posed.place(part)))
+  }
+
+  scene = tab.bounding_box(css("#scene"))
+  camera = Camera.following(towed.along, scene.width, scene.height)
+  spots = corners.map(corner => camera.project(corner))
+  var (left, top) = spots[0], (right, bottom) = spots[0]
+  for (x, y) in spots {
+    (left, top, right, bottom) = (min(left, x), min(top, y), max(right, x), max(bottom, y))
+  }
+
+  BoundingBox { x: scene.x + left, y: scene.y + top, width: right - left, height: bottom - top }
+}
+
+// Returns the screen's box.
+fn show_the_top(tab: BrowserTab, width: Int, height: Int) -> BoundingBox {
+  tab.resize(width, height)
+  if tab.bounding_box(css("html")).y != 0.0 { helpers.scroll_to_the_top(tab) }
+  BoundingBox { x: 0.0, y: 0.0, width: F64(width), height: F64(height) }
+}
+
+const overlays = ".verdict, .mark, .tally, .cutaway, .ahead, .invitation, .summary"
+
+fn is_in_view(tab: BrowserTab, towed: Bin, screen: BoundingBox) -> Bool {
+  box = box_round(tab, towed)
+  encloses(screen, box)
+    and encloses(tab.bounding_box(css("#scene")), box)
+    and not tab.bounding_boxes(css(overlays)).any(cover => cover.overlaps(box))
+}
+
+fn shows_how_to_begin(tab: BrowserTab, screen: BoundingBox) -> Bool {
+  words = tab.bounding_box(css(".invitation"))
+  encloses(screen, words)
+    and encloses(tab.bounding_box(css("#scene")), words)
+    and not tab.overflows_horizontally(css(".invitation"))
+    and tab.bounding_boxes(css(overlays)).count(cover => cover.overlaps(words)) == 1
+    and is_in_view(tab, parked_bin(1.05), screen)
+}
+
+test "a small phone opens on the bin and the words on how to begin, before a tap and after it" {
+  (width, height) = each((915, 356), (844, 340), (667, 331), (568, 260), (320, 454))
+  tab = open_page(has_touch_screen: true)
+  screen = show_the_top(tab, width, height)
+  expect text_of(tab, ".invitation") == "Tap to begin" and shows_how_to_begin(tab, screen)
+  tab.tap(css("#scene"))
+  expect tab.is_visible("Press and hold the picture to tow") and shows_how_to_begin(tab, screen)
+  expect tab.is_visible("Dragging the Bins Out")
+    and text_of(tab, "header p").starts_with("A knock lifts one wheel.")
+}
+
 // The bin spills to one side, spills to the other, or arrives.
 test "on an upright phone, the bin and the card with both tries are seen together" {
   set_time_limit(240s)
