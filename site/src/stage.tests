@@ -150,6 +150,25 @@ test "a small phone opens on the bin and the words on how to begin, before a tap
     and text_of(tab, "header p").starts_with("A knock lifts one wheel.")
 }
 
+// From the smallest windows to large ones, with both sides of each size where the layout changes.
+const windows: List<(Int, Int)> = [
+  (320, 454), (320, 480), (320, 600), (320, 601), (390, 800), (410, 454), (480, 601), (567, 454),
+  (568, 260), (568, 480), (600, 481), (601, 481), (667, 331), (700, 430), (768, 1024), (844, 390),
+  (900, 260), (900, 480), (901, 260), (901, 430), (901, 481), (901, 1100), (920, 600), (1279, 800),
+  (1280, 260), (1280, 480), (1280, 481), (1280, 800), (1280, 1100), (1920, 1080),
+]
+
+fn windows_that_fail(tab: BrowserTab, is_right: fn(BoundingBox) -> Bool) -> List<(Int, Int)> {
+  windows.filter(((width, height)) => not is_right(show_the_top(tab, width, height)))
+}
+
+test "every window opens on the whole bin, and all of the words on how to begin" {
+  set_time_limit(240s)
+  tab = open_page(has_touch_screen: true)
+  if each(false, true) { tab.tap(css("#scene")) }
+  expect windows_that_fail(tab, screen => shows_how_to_begin(tab, screen)) == []
+}
+
 // The bin spills to one side, spills to the other, or arrives.
 test "on an upright phone, the bin and the card with both tries are seen together" {
   set_time_limit(240s)
