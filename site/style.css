@@ -44,11 +44,16 @@ aside { grid-area: side; display: grid; align-content: start; gap: 16px; overflo
 /* Beside the picture it scrolls by itself, and doesn't make the page any taller. */
 @media (min-width: 901px) { aside { contain: size } }
 
+/* In a low window, stage.css gives the picture its height. */
+@media (min-width: 901px) and (max-height: 480px) {
+  main { grid-template-rows: auto 1fr auto auto auto }
+}
+
 @media (max-width: 900px) {
   main {
     grid-template:
       "header" auto
-      "stage" min(26rem, 75dvh)
+      "stage" auto
       "controls" auto
       "rewind" auto
       "record" auto
@@ -57,4 +62,9 @@ aside { grid-area: side; display: grid; align-content: start; gap: 16px; overflo
     min-height: 0;
     padding: 12px;
   }
+}
+
+/* Where the title would push the picture off the screen, it comes after the controls. */
+@media (max-width: 600px) and (max-height: 600px), (max-width: 900px) and (max-height: 480px) {
+  main { grid-template-areas: "stage" "controls" "rewind" "header" "record" "side" }
 }

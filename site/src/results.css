@@ -53,7 +53,7 @@ li {
 li span { display: flex; font-size: 1.2rem; color: #7d739f }
 li.won span, li.won b { color: var(--fading) }
 
-@media (max-width: 600px), (max-width: 900px) and (max-height: 420px) {
+@media (max-width: 600px), (max-height: 420px) {
   .summary, .summary.left, .summary.both {
     right: 8px;
     bottom: 8px;
@@ -75,7 +75,7 @@ li.won span, li.won b { color: var(--fading) }
 }
 
 /* On a phone that's held sideways, there's room to keep to one side again. */
-@media (min-width: 601px) and (max-width: 900px) and (max-height: 420px) {
+@media (min-width: 601px) and (max-height: 420px) {
   .summary { left: auto; max-width: 20rem }
   .summary.left { right: auto; left: 8px }
   .summary dl { gap: 12px }
@@ -83,7 +83,7 @@ li.won span, li.won b { color: var(--fading) }
 }
 
 /* A low picture has no room for a line for each figure, so there each try gets one. */
-@media (min-width: 560px) and (max-width: 900px) and (max-height: 480px) {
+@media (min-width: 560px) and (max-height: 480px) {
   .summary.both { right: 8px; bottom: 8px; left: 8px; gap: 0; width: auto; max-width: none }
   .summary.both { padding: 4px 10px }
   .both h2 { font-size: 1rem }

@@ -1,11 +1,15 @@
 .stage {
   grid-area: stage;
   position: relative;
+  container-type: size;
   overflow: hidden;
   border-radius: 14px;
   font-variant-numeric: tabular-nums;
   user-select: none;
 }
+
+/* A finger on the picture doesn't scroll, so it leaves some of the screen free for that. */
+@media (max-width: 900px), (max-height: 480px) { .stage { height: min(26rem, 75dvh) } }
 
 #scene { position: absolute; inset: 0; width: 100%; height: 100%; cursor: grab; touch-action: none }
 #scene.gripped { cursor: grabbing }
@@ -49,16 +53,21 @@
 .invitation > * { display: block }
 .invitation strong { font-size: 1.15em; color: #ffdcb0 }
 
+/* A wide picture has no room under the bin, so the words keep to the right of it. */
+@container (aspect-ratio > 0.95) {
+  .invitation { box-sizing: border-box; max-width: calc(50cqw - 15cqh - 12px) }
+}
+
 .cutaway { left: 12px; bottom: 12px; padding: 4px 4px 6px; text-align: center }
 .cutaway canvas { display: block; width: 8.5rem; height: 7.5rem }
 .cutaway figcaption { margin: 0; font-size: 0.75rem; color: var(--soft) }
 
-@media (max-width: 600px), (max-width: 900px) and (max-height: 480px) {
+@media (max-width: 600px), (max-height: 480px) {
   .mark span { display: none }
 }
 
-/* A phone, upright or sideways. */
-@media (max-width: 600px), (max-width: 900px) and (max-height: 420px) {
+/* A small picture, as on a phone that's upright or sideways. */
+@container (width <= 32rem) or (height <= 20rem) {
   .readings { inset: 8px 8px auto }
   .verdict, .tally, .ahead { padding: 6px 10px; font-size: 0.8rem }
   .mark { padding: 2px 10px }
@@ -82,7 +91,7 @@
 }
 
 /* Held sideways, it has more room beside the verdict than under it. */
-@media (min-width: 500px) and (max-width: 900px) and (max-height: 420px) {
+@container (width >= 30rem) and (height <= 20rem) {
   .remarks { flex-direction: row }
 }
 
