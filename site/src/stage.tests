@@ -169,6 +169,59 @@ test "every window opens on the whole bin, and all of the words on how to begin"
   expect windows_that_fail(tab, screen => shows_how_to_begin(tab, screen)) == []
 }
 
+// A table's cells have padding to part them, and the other pieces need a gap.
+fn has_its_words_apart(tab: BrowserTab) -> Bool {
+  card = tab.bounding_box(css(".summary"))
+  cells = tab.bounding_boxes(css(".summary :is(th, td)"))
+  pieces = tab.bounding_boxes(css(".summary :is(h2, dt, dd, table, p)"))
+  for i, piece in pieces {
+    widened = BoundingBox { ..piece, x: piece.x - 8.0, width: piece.width + 16.0 }
+    if pieces[..i].any(other => other.overlaps(widened)) { return false }
+  }
+
+  (cells + pieces).all(box => encloses(card, box))
+    and encloses(tab.bounding_box(css(".stage")), card)
+    and not tab.overflows_horizontally(css(".summary"))
+}
+
+fn shows_bin_and_card(tab: BrowserTab, towed: Bin, screen: BoundingBox) -> Bool {
+  is_in_view(tab, towed, screen)
+    and encloses(screen, tab.bounding_box(css(".summary h2")))
+    and has_its_words_apart(tab)
+}
+
+fn expect_bin_and_card_in_six_windows(tab: BrowserTab, pull: Pull) {
+  towed = trip(mixed, pull).bin
+  for (width, height) in [(320, 454), (320, 480), (390, 800), (667, 331), (844, 390), (920, 600)] {
+    expect shows_bin_and_card(tab, towed, show_the_top(tab, width, height))
+  }
+
+  tab.resize(1280, 800)
+  expect tab.bounding_box(css("html")).height == 800.0
+  tab.resize(320, 260)
+}
+
+test "the card leaves the bin in view after a spill, a second spill and then an arrival" {
+  set_time_limit(240s)
+  tab = helpers.make_the_first_trip()
+  expect text_of(tab, ".summary :is(h2, dt, dd)")
+    == "Spilled at 22 m | Steepest rock | 20.8° | Longest waddle | 18 rocks"
+  expect_bin_and_card_in_six_windows(tab, Pull { pace: 65, handle: 105 })
+
+  tab.click("Tow again")
+  helpers.wait_for_the_end(tab)
+  expect tab.count(css(".now, .before")) == 12
+  expect_bin_and_card_in_six_windows(tab, Pull { pace: 65, handle: 105 })
+
+  tab.click("Start over")
+  helpers.set_pull(tab, 90, 95)
+  tab.click("Take the handle")
+  helpers.wait_for_the_end(tab)
+  expect text_of(tab, "#clacks, .summary .won")
+    == "56 | Won: Bins out, Long dance, On the brink, Dawn chorus"
+  expect_bin_and_card_in_six_windows(tab, Pull { pace: 90, handle: 95 })
+}
+
 // The bin spills to one side, spills to the other, or arrives.
 test "on an upright phone, the bin and the card with both tries are seen together" {
   set_time_limit(240s)
