@@ -154,8 +154,8 @@ test "a small phone opens on the bin and the words on how to begin, before a tap
 const windows: List<(Int, Int)> = [
   (320, 454), (320, 480), (320, 600), (320, 601), (390, 800), (410, 454), (480, 601), (567, 454),
   (568, 260), (568, 480), (600, 481), (601, 481), (667, 331), (700, 430), (768, 1024), (844, 390),
-  (900, 260), (900, 480), (901, 260), (901, 430), (901, 481), (901, 1100), (920, 600), (1279, 800),
-  (1280, 260), (1280, 480), (1280, 481), (1280, 800), (1280, 1100), (1920, 1080),
+  (900, 260), (900, 480), (901, 260), (901, 430), (901, 481), (901, 1100), (920, 600), (1263, 800),
+  (1280, 260), (1264, 480), (1264, 481), (1280, 800), (1264, 1100), (1920, 1080),
 ]
 
 fn windows_that_fail(tab: BrowserTab, is_right: fn(BoundingBox) -> Bool) -> List<(Int, Int)> {
@@ -172,14 +172,13 @@ test "every window opens on the whole bin, and all of the words on how to begin"
 // A table's cells have padding to part them, and the other pieces need a gap.
 fn has_its_words_apart(tab: BrowserTab) -> Bool {
   card = tab.bounding_box(css(".summary"))
-  cells = tab.bounding_boxes(css(".summary :is(th, td)"))
   pieces = tab.bounding_boxes(css(".summary :is(h2, dt, dd, table, p)"))
   for i, piece in pieces {
     widened = BoundingBox { ..piece, x: piece.x - 8.0, width: piece.width + 16.0 }
     if pieces[..i].any(other => other.overlaps(widened)) { return false }
   }
 
-  (cells + pieces).all(box => encloses(card, box))
+  tab.bounding_boxes(css(".summary *")).all(box => encloses(card, box))
     and encloses(tab.bounding_box(css(".stage")), card)
     and not tab.overflows_horizontally(css(".summary"))
 }
@@ -220,6 +219,29 @@ test "the card leaves the bin in view after a spill, a second spill and then an 
   expect text_of(tab, "#clacks, .summary .won")
     == "56 | Won: Bins out, Long dance, On the brink, Dawn chorus"
   expect_bin_and_card_in_six_windows(tab, Pull { pace: 90, handle: 95 })
+}
+
+// The bin spills to one side, spills to the other, or arrives with its handle high or low. The
+// second try is practice and frozen, so it has the most marks.
+test "in every window, the whole bin is seen with either card, however the trip ended" {
+  set_time_limit(240s)
+  (pace, handle) = each((65, 105), (80, 105), (90, 95), (120, 60))
+  towed = trip(mixed, Pull { pace, handle }).bin
+  tab = open_page()
+  tab.resize(320, 260)
+  helpers.set_pull(tab, pace, handle)
+  tab.click("Take the handle")
+  helpers.wait_for_the_end(tab)
+  if each(false, true) {
+    helpers.pick(tab, 50)
+    tab.click("Take the handle")
+    helpers.wait_for_the_end(tab)
+    helpers.pick(tab, 50)
+    helpers.pick_latest(tab)
+    expect tab.count(css(".mark, .summary table")) == 3
+  }
+
+  expect windows_that_fail(tab, screen => shows_bin_and_card(tab, towed, screen)) == []
 }
 
 // The bin spills to one side, spills to the other, or arrives.
