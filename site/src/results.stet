@@ -45,8 +45,8 @@ pub view Summary(reel: Reel, ending: Ending) {
   trip = made.latest.trip
   has_both = reel.try_before is not none
 
-  // The card keeps to the side that the bin hasn't fallen on. With both tries it's wide enough to
-  // hide the walker, so it goes left of an upright bin too.
+  // Inside the picture, the card keeps to the side that the bin hasn't fallen on. With both tries
+  // it's wide enough to hide the walker, so it goes left of an upright bin too.
   is_left = trip.bin.tilt < 0.0 or (has_both and ending == :arrived)
 
   <div class="summary" class.left={is_left} class.both={has_both}>

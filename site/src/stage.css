@@ -1,7 +1,9 @@
+/* The picture shrinks to make way for the closing card, which stands beside it. */
 .stage {
   grid-area: stage;
   position: relative;
-  container-type: size;
+  display: grid;
+  grid-template: "picture card" 1fr / 1fr auto;
   overflow: hidden;
   border-radius: 14px;
   font-variant-numeric: tabular-nums;
@@ -9,7 +11,18 @@
 }
 
 /* A finger on the picture doesn't scroll, so it leaves some of the screen free for that. */
-@media (max-width: 900px), (max-height: 480px) { .stage { height: min(26rem, 75dvh) } }
+@media (max-width: 900px), (max-height: 480px) { .stage { min-height: min(26rem, 75dvh) } }
+
+.picture { grid-area: picture; position: absolute; inset: 0; container-type: size }
+.closing { grid-area: card; display: grid }
+
+/* On an upright phone, the card stands under it. */
+@media (max-width: 567px) {
+  .stage {
+    grid-template: "picture" minmax(12rem, 1fr) "card" auto / minmax(0, 1fr);
+    min-height: min(26rem, 100dvh - 5rem);
+  }
+}
 
 #scene { position: absolute; inset: 0; width: 100%; height: 100%; cursor: grab; touch-action: none }
 #scene.gripped { cursor: grabbing }
@@ -69,7 +82,7 @@
 /* A small picture, as on a phone that's upright or sideways. */
 @container (width <= 32rem) or (height <= 20rem) {
   .readings { inset: 8px 8px auto }
-  .verdict, .tally, .ahead { padding: 6px 10px; font-size: 0.8rem }
+  .verdict, .tally, .ahead { padding: 6px 8px; font-size: 0.8rem }
   .mark { padding: 2px 10px }
   .mark b { font-size: 0.75rem }
   .verdict { min-width: 7rem }
@@ -93,10 +106,4 @@
 /* Held sideways, it has more room beside the verdict than under it. */
 @container (width >= 30rem) and (height <= 20rem) {
   .remarks { flex-direction: row }
-}
-
-/* On an upright phone the card with both tries would hide the bin, so the picture makes way. */
-@media (max-width: 600px) and (min-height: 481px) {
-  .stage:has(:global(.both)) { display: flex; flex-direction: column }
-  .stage:has(:global(.both)) #scene { position: static; flex: 1; height: 0 }
 }

@@ -1,4 +1,4 @@
-// The picture of the lane, and the readings that float over it.
+// The picture of the lane, the readings that float over it, and the place for the closing card.
 import browser
 import ./easel
 import ./game
@@ -9,6 +9,15 @@ import ./words
 
 pub view Stage() {
   <div class="stage">
+    <Picture/>
+    <div class="closing" role="status">
+      if game.ending is some(ending) { <Summary reel={game.reel} ending={ending}/> }
+    </div>
+  </div>
+}
+
+view Picture() {
+  <div class="picture">
     <canvas
       id="scene"
       role="img"
@@ -27,9 +36,6 @@ pub view Stage() {
         <Marks/>
       </div>
       <Tally/>
-    </div>
-    <div role="status">
-      if game.ending is some(ending) { <Summary reel={game.reel} ending={ending}/> }
     </div>
     if game.ending is none {
       <Cutaway/>

@@ -152,10 +152,10 @@ test "a small phone opens on the bin and the words on how to begin, before a tap
 
 // From the smallest windows to large ones, with both sides of each size where the layout changes.
 const windows: List<(Int, Int)> = [
-  (320, 454), (320, 480), (320, 600), (320, 601), (390, 800), (410, 454), (480, 601), (567, 454),
-  (568, 260), (568, 480), (600, 481), (601, 481), (667, 331), (700, 430), (768, 1024), (844, 390),
-  (900, 260), (900, 480), (901, 260), (901, 430), (901, 481), (901, 1100), (920, 600), (1263, 800),
-  (1280, 260), (1264, 480), (1264, 481), (1280, 800), (1264, 1100), (1920, 1080),
+  (320, 454), (320, 480), (320, 600), (320, 601), (345, 454), (390, 800), (410, 454), (480, 601),
+  (567, 454), (568, 260), (568, 480), (600, 481), (601, 481), (667, 331), (700, 430), (768, 1024),
+  (844, 390), (900, 260), (900, 480), (901, 260), (901, 430), (901, 481), (901, 1100), (920, 600),
+  (1263, 800), (1264, 480), (1264, 481), (1280, 800), (1264, 1100), (1920, 1080),
 ]
 
 fn windows_that_fail(tab: BrowserTab, is_right: fn(BoundingBox) -> Bool) -> List<(Int, Int)> {
