@@ -93,8 +93,8 @@ fn encloses(outer: BoundingBox, inner: BoundingBox) -> Bool {
     and inner.y + inner.height <= outer.y + outer.height
 }
 
-// The box round the bin, with its wheels, lid and handle, in the window.
-fn box_round(tab: BrowserTab, towed: Bin) -> BoundingBox {
+// The box round the bin, with its wheels, lid and handle, in a picture that has this box.
+fn box_round(towed: Bin, picture: BoundingBox) -> BoundingBox {
   posed = Pose.of(towed)
   lid = posed.hinged(at(0.03, 0.0, 0.98), towed.lid_opening())
   var corners = wheelie.outlines(posed).flat_map(ring => ring)
@@ -103,15 +103,14 @@ fn box_round(tab: BrowserTab, towed: Bin) -> BoundingBox {
     corners.extend([at(0.11, y, 1.06), at(0.12, y), at(-0.12, y)].map(part => posed.place(part)))
   }
 
-  scene = tab.bounding_box(css("#scene"))
-  camera = Camera.following(towed.along, scene.width, scene.height)
+  camera = Camera.following(towed.along, picture.width, picture.height)
   spots = corners.map(corner => camera.project(corner))
   var (left, top) = spots[0], (right, bottom) = spots[0]
   for (x, y) in spots {
     (left, top, right, bottom) = (min(left, x), min(top, y), max(right, x), max(bottom, y))
   }
 
-  BoundingBox { x: scene.x + left, y: scene.y + top, width: right - left, height: bottom - top }
+  BoundingBox { x: picture.x + left, y: picture.y + top, width: right - left, height: bottom - top }
 }
 
 // Returns the screen's box.
@@ -124,9 +123,10 @@ fn show_the_top(tab: BrowserTab, width: Int, height: Int) -> BoundingBox {
 const overlays = ".verdict, .mark, .tally, .cutaway, .ahead, .invitation, .summary"
 
 fn is_in_view(tab: BrowserTab, towed: Bin, screen: BoundingBox) -> Bool {
-  box = box_round(tab, towed)
+  picture = tab.bounding_box(css("#scene"))
+  box = box_round(towed, picture)
   encloses(screen, box)
-    and encloses(tab.bounding_box(css("#scene")), box)
+    and encloses(picture, box)
     and not tab.bounding_boxes(css(overlays)).any(cover => cover.overlaps(box))
 }
 
@@ -274,5 +274,22 @@ test "on an upright phone, the bin and the card with both tries are seen togethe
   screen = BoundingBox { x: 0.0, y: 0.0, width: 390.0, height: 800.0 }
   for target in [css(".stage"), "Moment", "Replay"] {
     expect encloses(screen, tab.bounding_box(target))
+  }
+}
+
+test "the lid of a bin that spills toward the camera stops short of the card under the picture" {
+  set_time_limit(120s)
+  tab = open_page()
+  _ = show_the_top(tab, 390, 800)
+  helpers.set_pull(tab, 105, 75)
+  tab.click("Take the handle")
+  helpers.wait_for_the_end(tab)
+  picture = tab.bounding_box(css("#scene"))
+  for (up, has_lid) in [(20.0, true), (1.0, false)] {
+    row = List.filled_by(
+      60,
+      i => tab.color_at(css("#scene"), 70.0 + 2.0 * F64(i), picture.height - up),
+    )
+    expect row.any(color => color.r > color.b + 80) == has_lid
   }
 }
