@@ -5,7 +5,7 @@ import ./picture/camera { Camera, Point, at }
 import ./picture/pose { Pose }
 import ./picture/wheelie
 import ./rules/bin { Bin }
-import ./rules/load { Load }
+import ./rules/load { Load, Weight }
 import ./rules/pull { Pull }
 import ./rules/tow { mixed, trip }
 
@@ -98,8 +98,9 @@ fn box_round(towed: Bin, picture: BoundingBox) -> BoundingBox {
   posed = Pose.of(towed)
   lid = posed.hinged(at(0.03, 0.0, 0.98), towed.lid_opening())
   var corners = wheelie.outlines(posed).flat_map(ring => ring)
+  for y in [-0.275, 0.275] { corners.push(lid.place(at(-0.55, y, 0.98))) }
+  for y in [-0.245, 0.245] { corners.push(lid.place(at(-0.52, y, 1.04))) }
   for y in [-0.3, 0.3] {
-    corners.extend([lid.place(at(-0.55, y, 1.04)), lid.place(at(-0.55, y, 0.98))])
     corners.extend([at(0.11, y, 1.06), at(0.12, y), at(-0.12, y)].map(part => posed.place(part)))
   }
 
@@ -291,5 +292,20 @@ test "the lid of a bin that spills toward the camera stops short of the card und
       i => tab.color_at(css("#scene"), 70.0 + 2.0 * F64(i), picture.height - up),
     )
     expect row.any(color => color.r > color.b + 80) == has_lid
+  }
+}
+
+test "however a trip ends, all of the bin is in the picture, whatever the picture's shape" {
+  set_time_limit(120s)
+  loads: List<List<Weight>> = [[], mixed, [:light, :light, :heavy, :heavy]]
+  bags = each(loads)
+  for pace in 60..=120 by 15 {
+    for handle in 60..=105 by 15 {
+      towed = trip(bags, Pull { pace, handle }).bin
+      for (width, height) in [(296.0, 192.0), (366.0, 310.0), (280.0, 700.0), (1388.0, 410.0)] {
+        picture = BoundingBox { x: 0.0, y: 0.0, width, height }
+        expect encloses(picture, box_round(towed, picture))
+      }
+    }
   }
 }
