@@ -3,6 +3,7 @@ import test_tabs { BoundingBox, BrowserTab, TestColor, becomes_true, css, wait }
 import ./helpers { open_page, text_of }
 import ./picture/camera { Camera, Point, at }
 import ./picture/pose { Pose }
+import ./picture/scene { camera_on }
 import ./picture/wheelie
 import ./rules/bin { Bin }
 import ./rules/load { Load, Weight }
@@ -104,7 +105,7 @@ fn box_round(towed: Bin, picture: BoundingBox) -> BoundingBox {
     corners.extend([at(0.11, y, 1.06), at(0.12, y), at(-0.12, y)].map(part => posed.place(part)))
   }
 
-  camera = Camera.following(towed.along, picture.width, picture.height)
+  camera = camera_on(towed, picture.width, picture.height)
   spots = corners.map(corner => camera.project(corner))
   var (left, top) = spots[0], (right, bottom) = spots[0]
   for (x, y) in spots {

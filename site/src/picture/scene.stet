@@ -17,7 +17,7 @@ import ./walker { Walker }
 import ./wheelie
 
 pub fn paint(pen: CanvasRenderingContext2D, width: F64, height: F64, trip: Tow, echoes: [Echo]) {
-  brush = Brush { pen, camera: Camera.following(trip.bin.along, width, height) }
+  brush = Brush { pen, camera: camera_on(trip.bin, width, height) }
   morning = min(trip.bin.along / lane.length, 1.0)
   sky.paint(brush, morning)
   street.paint(brush)
@@ -28,6 +28,18 @@ pub fn paint(pen: CanvasRenderingContext2D, width: F64, height: F64, trip: Tow, 
   for echo in echoes { echo.paint_ripple(brush) }
   paint_towing(brush, trip.bin)
   for echo in echoes { echo.paint_word(brush) }
+}
+
+// A bin that spills toward the camera can throw its lid past the foot of the picture. The view then
+// dips just enough to keep it in.
+pub fn camera_on(towed: Bin, width: F64, height: F64) -> Camera {
+  (level, foot) = (Camera.following(towed.along, width, height), height - 2.0)
+  var dip = 0.0
+  for corner in wheelie.lid_corners(Pose.of(towed), towed.lid_opening()) {
+    dip = max(dip, level.project(corner).1 - foot)
+  }
+
+  Camera { ..level, horizon: level.horizon - dip }
 }
 
 // Paving hides a little of the tracks that lead up to it, and carries those that follow.

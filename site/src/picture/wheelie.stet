@@ -32,6 +32,15 @@ fn Slice.corners(self, pose: Pose) -> List<Point> {
 }
 
 // `opening` is the lid's angle, in radians.
+fn lid_pose(pose: Pose, opening: F64) -> Pose {
+  pose.hinged(at(mouth.back, 0.0, mouth.height), opening)
+}
+
+pub fn lid_corners(pose: Pose, opening: F64) -> List<Point> {
+  lid = lid_pose(pose, opening)
+  mouth.corners(lid) + lid_top.corners(lid)
+}
+
 pub fn paint(brush: Brush, pose: Pose, opening: F64 = 0.0, paintwork: Paintwork = green) {
   near = if (brush.camera.eye - pose.origin).dot(pose.y) > 0.0 { 1.0 } else { -1.0 }
   paint_wheel(brush, pose, -near)
@@ -39,7 +48,7 @@ pub fn paint(brush: Brush, pose: Pose, opening: F64 = 0.0, paintwork: Paintwork 
   paint_block(brush, collar.corners(pose), mouth.corners(pose), paintwork)
   brush.stick(pose.place(at(0.0, -0.2)), pose.place(at(0.0, 0.2)), 0.025, "#22303a")
   paint_face(brush, hollow.corners(pose), gloom)
-  lid = pose.hinged(at(mouth.back, 0.0, mouth.height), opening)
+  lid = lid_pose(pose, opening)
   paint_block(brush, mouth.corners(lid), lid_top.corners(lid), yellow)
   paint_wheel(brush, pose, near)
   paint_handle(brush, pose)
