@@ -301,3 +301,22 @@ test "however the handle is taken, the arrows work the pull until a slider is ch
   tab.press("left")
   expect sliders(tab) == expected
 }
+
+test "Space drops a bag that was lifted by a click, or Escape puts it back, and then Space tows" {
+  tab = open_page()
+  tab.resize(1280, 800)
+  tab.click(css(".bin li:nth-child(2) > button"))
+  (key, bags, centered) = each(
+    ("space", "Heavy bag | Light bag | Light bag | Heavy bag", 45),
+    ("escape", "Light bag | Heavy bag | Light bag | Heavy bag", 40),
+  )
+
+  tab.press("up")
+  tab.press(key)
+  wait(1s)
+  packed = "{bags} | 30 kg with the bin, centered {centered} cm up."
+  expect text_of(tab, "#time, .take, .bag span, #weight") == "0.0 s | Take the handle | {packed}"
+  tab.press("space")
+  wait(1s)
+  expect text_of(tab, "#time, .take, .bag span, #weight") == "1.0 s | Let go | {packed}"
+}
