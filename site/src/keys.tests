@@ -320,3 +320,78 @@ test "Space drops a bag that was lifted by a click, or Escape puts it back, and 
   wait(1s)
   expect text_of(tab, "#time, .take, .bag span, #weight") == "1.0 s | Let go | {packed}"
 }
+
+type Lift = keys | click | tap | mouse_on_grip | mouse_on_row | finger_on_grip | finger_on_row
+
+// Lifts the top bag, and holds it over the second bag's place.
+fn lift_and_move_down(tab: BrowserTab, way: Lift) {
+  (grip, second) = (css(".bin li:first-child > button"), css(".bin li:nth-child(2)"))
+  start = if way is :mouse_on_grip | :finger_on_grip {
+    grip
+  } else {
+    css(".bin li:first-child .bag")
+  }
+
+  match way {
+    :keys => {
+      tab.focus(css(".bin li:first-child .bag button"))
+      for key in ["shift+tab", "space"] { tab.press(key) }
+    }
+    :click => tab.click(grip)
+    :tap => tab.tap(grip)
+    :mouse_on_grip | :mouse_on_row => {
+      tab.point_at(start, 10.0, 12.0)
+      tab.pointer_down()
+      tab.point_at(second, 40.0, 30.0)
+    }
+    :finger_on_grip | :finger_on_row => {
+      tab.finger_down(start, 10.0, 12.0)
+      wait(1s)
+      tab.finger_move(second, 40.0, 30.0)
+    }
+  }
+
+  if way is :keys | :click | :tap { tab.press("down") }
+  wait(500ms)
+  expect tab.count(css(".bin [aria-pressed=true]")) == 1
+}
+
+// A drag may leave the focus where it was, which could be on a button that keeps Space.
+test "however a bag was lifted, and wherever the focus was, Space drops it and does nothing else" {
+  set_time_limit(120s)
+  (way, focused) = (each(Lift.all), each("Take the handle", "Pace"))
+  tab = open_page()
+  tab.focus(focused)
+  lift_and_move_down(tab, way)
+  tab.key_down("space")
+  if way != :keys { tab.key_repeat("space") }
+  tab.key_up("space")
+  expect tab.count(css(".bin [aria-pressed=true]")) == 0
+
+  if way is :mouse_on_grip | :mouse_on_row { tab.pointer_up() }
+  if way is :finger_on_grip | :finger_on_row { tab.finger_up() }
+  wait(1s)
+  expect text_of(tab, "#time, .take, .bag span")
+    == "0.0 s | Take the handle | Heavy bag | Light bag | Light bag | Heavy bag"
+  expect tab.count(css(".bin [aria-pressed=true]")) == 0
+}
+
+test "however a bag was lifted, taking the handle by the button or the picture puts it back" {
+  set_time_limit(120s)
+  (way, target) = (each(Lift.all), each(css(".take"), css("#scene")))
+  tab = open_page()
+  lift_and_move_down(tab, way)
+  if way is :mouse_on_grip | :mouse_on_row {
+    tab.finger_down(target, 80.0, 20.0)
+    if target == css(".take") { tab.finger_up() }
+  } else {
+    tab.point_at(target, 80.0, 20.0)
+    tab.pointer_down()
+    if target == css(".take") { tab.pointer_up() }
+  }
+
+  wait(500ms)
+  expect text_of(tab, ".take, .bag span")
+    == "Let go | Light bag | Heavy bag | Light bag | Heavy bag"
+  expect tab.count(css(".bin [aria-pressed=true]")) == 0
+}
