@@ -46,9 +46,10 @@ fn note_tab(event: KeyboardEvent) {
   if event.key == "Tab" and not event.ctrl_key { @was_clicked = false }
 }
 
-// A button that was reached by Tab keeps Space for itself, and a slider keeps the arrows.
+// A button that was reached by Tab keeps Space for itself, and a slider keeps the arrows. The
+// button isn't given repeats, which may come from a Space that has just dropped a bag.
 pub fn keep_for_button(event: KeyEvent) {
-  if event.key == " " and not @was_clicked { event.stop_propagation() }
+  if event.key == " " and not @was_clicked and not event.repeat { event.stop_propagation() }
 }
 
 // When a button is removed, its panel is left with the focus, and has no use for Space.

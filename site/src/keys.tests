@@ -126,8 +126,12 @@ fn expect_space_only_to_take_and_let_go(tab: BrowserTab) {
 test "after any button is clicked or tapped, Space takes the handle or lets go, and that's all" {
   set_time_limit(120s)
   tab = open_with_two_bags()
-  button = css(each(buttons))
+  selector = each(buttons)
+  button = css(selector)
   if each(true, false) { tab.tap(button) } else { tab.click(button) }
+
+  // A grip has lifted its bag, which has to be dropped first.
+  if selector.ends_with("child > button") { tab.press("space") }
   expect_space_only_to_take_and_let_go(tab)
 }
 
@@ -325,7 +329,7 @@ type Lift = keys | click | tap | mouse_on_grip | mouse_on_row | finger_on_grip |
 
 // Lifts the top bag, and holds it over the second bag's place.
 fn lift_and_move_down(tab: BrowserTab, way: Lift) {
-  (grip, second) = (css(".bin li:first-child > button"), css(".bin li:nth-child(2)"))
+  (grip, list) = (css(".bin li:first-child > button"), css(".bin ul"))
   start = if way is :mouse_on_grip | :finger_on_grip {
     grip
   } else {
@@ -342,12 +346,12 @@ fn lift_and_move_down(tab: BrowserTab, way: Lift) {
     :mouse_on_grip | :mouse_on_row => {
       tab.point_at(start, 10.0, 12.0)
       tab.pointer_down()
-      tab.point_at(second, 40.0, 30.0)
+      tab.point_at(list, 40.0, 70.0)
     }
     :finger_on_grip | :finger_on_row => {
       tab.finger_down(start, 10.0, 12.0)
       wait(1s)
-      tab.finger_move(second, 40.0, 30.0)
+      tab.finger_move(list, 40.0, 70.0)
     }
   }
 
@@ -364,7 +368,7 @@ test "however a bag was lifted, and wherever the focus was, Space drops it and d
   tab.focus(focused)
   lift_and_move_down(tab, way)
   tab.key_down("space")
-  if way != :keys { tab.key_repeat("space") }
+  tab.key_repeat("space")
   tab.key_up("space")
   expect tab.count(css(".bin [aria-pressed=true]")) == 0
 
@@ -394,4 +398,14 @@ test "however a bag was lifted, taking the handle by the button or the picture p
   expect text_of(tab, ".take, .bag span")
     == "Let go | Light bag | Heavy bag | Light bag | Heavy bag"
   expect tab.count(css(".bin [aria-pressed=true]")) == 0
+}
+
+test "a Space that's held down on a button that was reached by Tab presses it once" {
+  tab = open_page()
+  tab.focus("Slow motion")
+  tab.key_down("space")
+  for _ in 0..3 { tab.key_repeat("space") }
+  tab.key_up("space")
+  expect tab.is_visible("Take the handle")
+    and tab.attribute("Slow motion", "aria-pressed") == "true"
 }

@@ -1,6 +1,7 @@
 // The panel in which the bin is packed.
+import browser
 import icons { Icon }
-import extra/sortable { Sortable }
+import extra/sortable
 import ./game
 import ./rules/load { Weight }
 import ./still { PackedBag }
@@ -11,6 +12,8 @@ table title(weight: Weight) -> Str {
 }
 
 pub view Packing() {
+  var drags_ended = 0
+
   contents = game.trip.bin.load
   centimeters = (100.0 * contents.center_height()).to_fixed(0)
 
@@ -20,17 +23,9 @@ pub view Packing() {
       if game.bags.is_empty() {
         <p class="nothing">"It's empty. Add a bag, or tow it as it is."</p>
       }
-      // The list starts afresh as it's locked, so that a bag that was lifted goes back.
-      <Sortable
-        key={game.can_pack}
-        items={game.bags}
-        id={bag => bag.id}
-        name={bag => title(bag.weight)}
-        label="Bags, from the top down"
-        on.move={game.move_bag(value)}
-      >
-        view row(bag) { <BagRow bag={bag}/> }
-      </Sortable>
+      // The list starts afresh as it's locked, so that a bag that was lifted goes back. That's also
+      // how a drag is ended while the pointer is still down.
+      <BagList key={(game.can_pack, @drags_ended)} on.end_drag={@drags_ended += 1}/>
     </div>
     <div class="add">
       for weight in Weight.all {
@@ -51,6 +46,36 @@ pub view Packing() {
       }
     </p>
   </section>
+}
+
+view BagList(on.end_drag) {
+  live board = sortable.board(
+    [game.bags],
+    bag => bag.id,
+    bag => title(bag.weight),
+    on.move: game.move_bag(value),
+  )
+
+  // While a bag is lifted, this keeps Space from the rest of the page, wherever the focus is. If
+  // the bag isn't being dragged, its grip has the focus, so Space presses that and drops it.
+  fn drop_on_space(event: KeyboardEvent) {
+    move = @board.planned else return
+    if event.key != " " { return }
+    event.stop_propagation()
+    if not @board.is_pressed { return }
+    event.prevent_default()
+    if move.to != move.from { game.move_bag(move) }
+    on.end_drag()
+  }
+
+  <sortable.Column
+    board={@board}
+    index={0}
+    label="Bags, from the top down"
+    on.mount={document.on_keydown(key => drop_on_space(key), capture: true)}
+  >
+    view row(bag) { <BagRow bag={bag}/> }
+  </sortable.Column>
 }
 
 view BagRow(bag: PackedBag) {

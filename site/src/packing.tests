@@ -202,6 +202,7 @@ test "a bag that's dropped where it was lifted is no change" {
   tab.pointer_down()
   tab.point_at(css(".bin li:nth-child(3)"), 120.0, 18.0)
   expect tab.count(css(".bin [aria-pressed=true]")) == 1
+  if each(true, false) { tab.press("space") }
   tab.pointer_up()
   expect cutaway(tab) == slid
   tow_on_at(tab, 60)
@@ -257,7 +258,7 @@ test "a bag that's still lifted when the handle is taken goes back" {
     tab.pointer_down()
     tab.point_at(css(".bin li:nth-child(2)"), 80.0, 30.0)
     expect has_moved_a_row_down(tab)
-    tab.press("space")
+    tab.tap("Take the handle")
     tab.pointer_up()
   }
 
