@@ -45,7 +45,7 @@ aside { grid-area: side; display: grid; align-content: start; gap: 16px; overflo
 @media (min-width: 901px) { aside { contain: size } }
 
 /* In a low window, stage.css gives the picture its height. */
-@media (min-width: 901px) and (max-height: 480px) {
+@media (width > 900px) and (max-height: 480px) {
   main { grid-template-rows: auto 1fr auto auto auto }
 }
 

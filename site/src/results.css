@@ -25,6 +25,7 @@ th, td {
   background: none;
   font-size: inherit;
   text-align: right;
+  text-wrap: balance;
 }
 th { font-weight: 400; color: var(--soft) }
 tbody th { padding: 0; text-align: left }
@@ -51,9 +52,9 @@ li {
 li span { display: flex; font-size: 1.2rem; color: #7d739f }
 li.won span, li.won b { color: var(--fading) }
 
-/* stage.css puts the card beside the picture, or under it on an upright phone. */
-@media (min-width: 568px) { .summary { width: clamp(14.5rem, 50vw - 3.25rem, 22rem) } }
-@media (min-width: 901px) { .summary { width: clamp(14.5rem, 50vw - 13.75rem, 22rem) } }
+/* Beside the picture, it takes nearly half of the stage, which the side panel narrows past 900. */
+@media (width >= 568px) { .summary { width: clamp(14.5rem, 50vw - 3.25rem, 22rem) } }
+@media (width > 900px) { .summary { width: clamp(14.5rem, 50vw - 13.75rem, 22rem) } }
 
 @media (max-width: 600px), (max-height: 480px) {
   .summary, .summary.both { gap: 2px; padding: 6px 12px; font-size: 0.85rem }

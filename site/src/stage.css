@@ -17,7 +17,7 @@
 .closing { grid-area: card; display: grid }
 
 /* On an upright phone, the card stands under it. */
-@media (max-width: 567px) {
+@media (width < 568px) {
   .stage {
     grid-template: "picture" minmax(12rem, 1fr) "card" auto / minmax(0, 1fr);
     min-height: min(26rem, 100dvh - 5rem);
