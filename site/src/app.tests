@@ -1,10 +1,12 @@
 import test_tabs { BrowserTab, becomes_true, css, wait }
-import ./helpers { Onlooker, SeenRock, open_page, set_pull, text_of }
+import ./helpers {
+  Onlooker, SeenRock, let_go_of_a_lopsided_waddle, make_the_first_trip, open_page, pick,
+  pick_latest, set_handle, set_pull, shrink_for_speed, tally, text_of, tow_and_let_go,
+  tow_to_the_end, verdict, wait_for_the_end,
+}
 import ./rules/pull { Pull }
 
 with test_tabs
-
-fn verdict(tab: BrowserTab) -> Text { text_of(tab, ".verdict strong") }
 
 // The two tilts that are shown under the verdict.
 fn tilts(tab: BrowserTab) -> (F64, F64) {
@@ -17,12 +19,10 @@ test "the bin moves only while the handle is held, at the pace that's shown" {
   set_pull(tab, 36, 80)
   wait(1s)
   expect text_of(tab, "#pace, #height") == "3.6 km/h | 80 cm"
-  expect text_of(tab, ".tally dd") == "0 | 0 of 10 | 0.0 s" and verdict(tab) == "No waddle"
+  expect tally(tab) == "0 | 0 of 10 | 0.0 s" and verdict(tab) == "No waddle"
 
   // That's a meter a second, so the bin stops a little short of 3 meters.
-  tab.click("Take the handle")
-  wait(3s)
-  tab.click("Let go")
+  tow_and_let_go(tab, 3s)
   wait(1s)
   stopped_at = text_of(tab, "#time")
   wait(2s)
@@ -36,7 +36,7 @@ test "the first pull grows a waddle, and lowering the handle fades it, as the he
   wait(3s)
   expect verdict(tab) == "Growing" and tilts(tab).0 < tilts(tab).1
 
-  tab.type("Handle height", "60")
+  set_handle(tab, 60)
   wait(1500ms)
   expect verdict(tab) == "Fading" and tilts(tab).0 > tilts(tab).1
   expect becomes_true(3s, () => verdict(tab) == "No waddle")
@@ -50,17 +50,6 @@ test "slowing down fades it too" {
   tab.type("Pace", "30")
   wait(1500ms)
   expect verdict(tab) == "Fading"
-}
-
-// Its load has slid to one side, so the bin rocks further on one wheel than on the other.
-fn let_go_of_a_lopsided_waddle() -> BrowserTab {
-  tab = open_page()
-  tab.resize(320, 260)
-  set_pull(tab, 75, 105)
-  tab.click("Take the handle")
-  wait(8s)
-  tab.click("Let go")
-  tab
 }
 
 test "a lopsided waddle that's dying away is called uneven, and not growing" {
@@ -145,7 +134,7 @@ test "starting over in the middle of a waddle clears everything but the pull" {
   expect text_of(tab, "#clacks") != "0"
   tab.click("Start over")
   wait(1s)
-  expect text_of(tab, ".tally dd") == "0 | 0 of 10 | 0.0 s" and verdict(tab) == "No waddle"
+  expect tally(tab) == "0 | 0 of 10 | 0.0 s" and verdict(tab) == "No waddle"
   expect text_of(tab, "#pace, #height") == "8.0 km/h | 100 cm" and tab.is_visible("Take the handle")
 }
 
@@ -200,8 +189,7 @@ fn expect_readings_in_the_clear(tab: BrowserTab) {
     }
   }
 
-  // The trip is quickest in a small window.
-  tab.resize(320, 260)
+  shrink_for_speed(tab)
 }
 
 // The first trip spills, and the second wakes ten houses and wins four dares.
@@ -214,7 +202,7 @@ test "in any window, from start to end, each reading is whole and none covers an
     tab.click(button)
     expect becomes_true(4s, () => verdict(tab) == "Knocked")
     expect_readings_in_the_clear(tab)
-    expect becomes_true(40s, () => tab.is_visible("Tow again"))
+    wait_for_the_end(tab)
     expect_readings_in_the_clear(tab)
   }
 
@@ -231,16 +219,15 @@ test "in any window, the three tilts of an uneven rock are whole and cover no ot
 
 test "in any window, the marks of a frozen practice trip and both tries cover no other reading" {
   set_time_limit(240s)
-  tab = helpers.make_the_first_trip()
-  helpers.pick(tab, 110)
-  tab.click("Take the handle")
-  helpers.wait_for_the_end(tab)
+  tab = make_the_first_trip()
+  pick(tab, 110)
+  tow_to_the_end(tab)
   for step in [0, 100] {
-    helpers.pick(tab, step)
+    pick(tab, step)
     expect_readings_in_the_clear(tab)
   }
 
-  helpers.pick_latest(tab)
+  pick_latest(tab)
   expect tab.count(css(".mark, .summary table")) == 3
   expect_readings_in_the_clear(tab)
 }

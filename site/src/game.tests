@@ -1,5 +1,5 @@
 import test_tabs { becomes_true, wait }
-import ./helpers { open_page, text_of }
+import ./helpers { open_page, text_of, tow_to_the_end }
 import ./rules/tow { mixed, trip }
 import ./words
 
@@ -20,8 +20,7 @@ test "a trip ends the same way at any frame rate" {
   tab = open_page()
   tab.set_frame_rate(each(7, 13))
   helpers.set_pull(tab, 80, 105)
-  tab.click("Take the handle")
-  expect becomes_true(20s, () => tab.is_visible("Tow again"))
+  tow_to_the_end(tab, within: 20s)
   fallen = trip(mixed, Pull { pace: 80, handle: 105 })
   expect text_of(tab, "#clacks") == "{fallen.clacks()}"
   expect text_of(tab, "#time") == "{words.tenths(fallen.tenths_of_a_second())} s"

@@ -1,5 +1,5 @@
 import test_tabs { BrowserTab, css, wait }
-import ./helpers { open_page, text_of }
+import ./helpers { open_page, take_out_top_bag, text_of }
 
 with test_tabs
 
@@ -93,7 +93,7 @@ test "on a touch screen the first touch only wakes the sound, and the second tow
   tab.finger_up()
   expect text_of(tab, "#clacks, #time, #pace") == "0 | 0.0 s | 6.5 km/h"
   expect tab.is_visible(invitation)
-  tab.click(css(".bin li:first-child .bag button"))
+  take_out_top_bag(tab)
   expect tab.count(css(".bag")) == 3
 
   tab.finger_down(css("#scene"), 200.0, 200.0)

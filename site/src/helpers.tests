@@ -1,9 +1,10 @@
+// What the page tests share: ways to open, read and work the page, and trips to begin with.
 import test_tabs { BrowserTab, becomes_true, css, open_blank_tab, wait }
 import ./rules/bin { Bin }
 import ./rules/load { Load }
 import ./rules/pull { Pull }
 
-// Few frames and a small window keep a long trip quick. The bin's own ticks don't depend on either.
+// Few frames and a modest window keep a trip quick. The bin's own ticks don't depend on either.
 pub fn open_page(has_touch_screen: Bool = false) -> BrowserTab {
   tab = open_blank_tab()
   if has_touch_screen { tab.add_touch_screen() }
@@ -13,14 +14,30 @@ pub fn open_page(has_touch_screen: Bool = false) -> BrowserTab {
   tab
 }
 
-pub fn text_of(tab: BrowserTab, selector: Str) -> Text { tab.texts(css(selector)).join(" | ") }
+// Most of a long trip's time goes on painting, which is quickest in a tiny window.
+pub fn shrink_for_speed(tab: BrowserTab) { tab.resize(320, 260) }
+
+pub fn open_for_a_long_trip(has_touch_screen: Bool = false) -> BrowserTab {
+  tab = open_page(has_touch_screen: has_touch_screen)
+  shrink_for_speed(tab)
+  tab
+}
 
 // This also stops a page that's still gliding after a swipe.
 pub fn scroll_to_the_top(tab: BrowserTab) { tab.scroll_by(css("html"), 0.0, -5000.0) }
 
+pub fn text_of(tab: BrowserTab, selector: Str) -> Text { tab.texts(css(selector)).join(" | ") }
+
+// The clacks, the houses woken and the time.
+pub fn tally(tab: BrowserTab) -> Text { text_of(tab, ".tally dd") }
+
+pub fn verdict(tab: BrowserTab) -> Text { text_of(tab, ".verdict strong") }
+
+pub fn set_handle(tab: BrowserTab, handle: Int) { tab.type("Handle height", "{handle}") }
+
 pub fn set_pull(tab: BrowserTab, pace: Int, handle: Int) {
   tab.type("Pace", "{pace}")
-  tab.type("Handle height", "{handle}")
+  set_handle(tab, handle)
 }
 
 // Picks a moment, in tenths of a second.
@@ -30,43 +47,69 @@ pub fn pick_latest(tab: BrowserTab) {
   tab.type("Moment", tab.attribute("Moment", "max") else panic("a slider has an end"))
 }
 
-pub fn wait_for_the_end(tab: BrowserTab) {
-  expect becomes_true(60s, () => tab.count(css(".summary")) == 1)
+// The button that takes out the top bag.
+pub const top_bag_button = ".bin li:first-child .bag button"
+
+pub fn take_out_top_bag(tab: BrowserTab) { tab.click(css(top_bag_button)) }
+
+pub fn count_lifted_bags(tab: BrowserTab) -> Int { tab.count(css(".bin [aria-pressed=true]")) }
+
+// The top row is number 1. Its grip has to be reached by Tab, or Space would take the handle.
+pub fn lift_by_keys(tab: BrowserTab, row: Int) {
+  tab.focus(css(".bin li:nth-child({row}) .bag button"))
+  for key in ["shift+tab", "space"] { tab.press(key) }
+  expect count_lifted_bags(tab) == 1
+}
+
+pub fn wait_for_the_end(tab: BrowserTab, within: Duration = 40s) {
+  expect becomes_true(within, () => tab.count(css(".summary")) == 1)
+  expect tab.is_visible("Tow again")
+}
+
+pub fn tow_to_the_end(tab: BrowserTab, button: Str = "Take the handle", within: Duration = 40s) {
+  tab.click(button)
+  wait_for_the_end(tab, within: within)
+}
+
+pub fn tow_and_let_go(tab: BrowserTab, time: Duration) {
+  tab.click("Take the handle")
+  wait(time)
+  tab.click("Let go")
+}
+
+pub fn tow_and_park(tab: BrowserTab, time: Duration) {
+  tow_and_let_go(tab, time)
+  wait(5s)
 }
 
 // Tows with the bags and the pull that the page starts with, which spills at 22 m.
 pub fn make_the_first_trip() -> BrowserTab {
-  tab = open_page()
-  tab.resize(320, 260)
-  tab.click("Take the handle")
-  wait_for_the_end(tab)
+  tab = open_for_a_long_trip()
+  tow_to_the_end(tab)
   tab
 }
 
-// Lets go at 6 s, with the bags and the pull that the page starts with.
-pub fn let_go_before_10_meters(has_touch_screen: Bool = false) -> BrowserTab {
-  tab = open_page(has_touch_screen: has_touch_screen)
-  tab.resize(320, 260)
-  tab.click("Take the handle")
-  wait(6s)
-  tab.click("Let go")
-  tab
-}
+// What the card with both tries says of that trip.
+pub const first_trip = "Spilled at 22 m | 12.4 s | 18 | 3 | 20.8° | 18 rocks"
 
+// This has the bags and the pull that the page starts with, too.
 pub fn park_at_10_meters(has_touch_screen: Bool = false) -> BrowserTab {
-  tab = let_go_before_10_meters(has_touch_screen: has_touch_screen)
-  wait(5s)
+  tab = open_for_a_long_trip(has_touch_screen: has_touch_screen)
+  tow_and_park(tab, 6s)
   tab
 }
 
-// Lets go of a lopsided waddle at 8 s, and waits until long after it has died away.
-pub fn park_at_16_meters() -> BrowserTab {
-  tab = open_page()
-  tab.resize(320, 260)
+// Its load has slid to one side, so the bin rocks further on one wheel than on the other.
+pub fn let_go_of_a_lopsided_waddle() -> BrowserTab {
+  tab = open_for_a_long_trip()
   set_pull(tab, 75, 105)
-  tab.click("Take the handle")
-  wait(8s)
-  tab.click("Let go")
+  tow_and_let_go(tab, 8s)
+  tab
+}
+
+// Waits until long after that waddle has died away.
+pub fn park_at_16_meters() -> BrowserTab {
+  tab = let_go_of_a_lopsided_waddle()
   wait(20s)
   tab
 }

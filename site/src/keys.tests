@@ -1,5 +1,8 @@
 import test_tabs { BrowserTab, css, wait }
-import ./helpers { open_page, text_of }
+import ./helpers {
+  count_lifted_bags, lift_by_keys, make_the_first_trip, open_page, set_pull, take_out_top_bag,
+  text_of, top_bag_button,
+}
 
 with test_tabs
 
@@ -29,7 +32,7 @@ test "a control that has the focus keeps its own keys, and each acts once" {
 
 test "Space and the arrows still tow after a bag is taken out" {
   tab = open_page()
-  tab.click(css(".bin li:first-child .bag button"))
+  take_out_top_bag(tab)
   tab.press("down")
   tab.press("space")
   expect text_of(tab, ".take, #height") == "Let go | 100 cm"
@@ -67,7 +70,7 @@ fn expect_keys_to_reach_the_bin(tab: BrowserTab) {
 test "wherever packing or Tab leaves the focus, a key that no control needs reaches the bin" {
   set_time_limit(120s)
   tab = open_page()
-  take_out = css(".bin li:first-child .bag button")
+  take_out = css(top_bag_button)
   for target in [take_out, take_out, "Add heavy", "Add light", css("#dares-title"), take_out] {
     tab.click(target)
     expect_keys_to_reach_the_bin(tab)
@@ -89,14 +92,14 @@ test "wherever packing or Tab leaves the focus, a key that no control needs reac
 // bin has moved, and has its own test.
 const buttons: List<Text> = [
   ".take", ".tools > :nth-child(1)", ".tools > :nth-child(2)", ".tools > :nth-child(3)",
-  ".bin li:first-child > button", ".bin li:first-child .bag button",
+  ".bin li:first-child > button", top_bag_button,
   ".bin li:last-child > button", ".bin li:last-child .bag button",
   ".add > :first-child", ".add > :last-child",
 ]
 
 fn open_with_two_bags() -> BrowserTab {
   tab = open_page()
-  for _ in 0..2 { tab.click(css(".bin li:first-child .bag button")) }
+  for _ in 0..2 { take_out_top_bag(tab) }
   expect tab.count(css("button:not(.replay)")) == buttons.size
   tab
 }
@@ -119,7 +122,7 @@ fn expect_space_only_to_take_and_let_go(tab: BrowserTab) {
     tab.key_up("space")
     wait(200ms)
     expect tab.is_visible("Let go") != was_held
-    expect settings(tab) == before and tab.count(css(".bin [aria-pressed=true]")) == 0
+    expect settings(tab) == before and count_lifted_bags(tab) == 0
   }
 }
 
@@ -154,7 +157,7 @@ test "any button that's reached by Tab keeps Space, even after a click" {
   expect tab.is_visible("Take the handle")
 
   // Start over has nothing to undo at the gate, and a grip lifts its bag.
-  has_acted = settings(tab) != before or tab.count(css(".bin [aria-pressed=true]")) == 1
+  has_acted = settings(tab) != before or count_lifted_bags(tab) == 1
   expect has_acted == (button != ".tools > :nth-child(3)")
 }
 
@@ -210,7 +213,7 @@ test "Replay keeps Space when it's reached by Tab, but not after a click or a ta
 
 test "after going back and towing on, Down lowers the handle, until Moment is clicked again" {
   set_time_limit(120s)
-  tab = helpers.make_the_first_trip()
+  tab = make_the_first_trip()
   tab.resize(1280, 800)
   tab.click("Moment")
   expect text_of(tab, "#moment") == "6.5 s"
@@ -279,7 +282,7 @@ test "however the handle is taken, the arrows work the pull until a slider is ch
   (index, slider) = each((0, "Pace"), (1, "Handle height"), (2, "Moment"))
   way = each(Taking.all)
   tab = open_page()
-  helpers.set_pull(tab, 65, 80)
+  set_pull(tab, 65, 80)
   for _ in 0..2 {
     tab.press("space")
     wait(600ms)
@@ -337,10 +340,7 @@ fn lift_and_move_down(tab: BrowserTab, way: Lift) {
   }
 
   match way {
-    :keys => {
-      tab.focus(css(".bin li:first-child .bag button"))
-      for key in ["shift+tab", "space"] { tab.press(key) }
-    }
+    :keys => lift_by_keys(tab, 1)
     :click => tab.click(grip)
     :tap => tab.tap(grip)
     :mouse_on_grip | :mouse_on_row => {
@@ -357,7 +357,7 @@ fn lift_and_move_down(tab: BrowserTab, way: Lift) {
 
   if way is :keys | :click | :tap { tab.press("down") }
   wait(500ms)
-  expect tab.count(css(".bin [aria-pressed=true]")) == 1
+  expect count_lifted_bags(tab) == 1
 }
 
 // A drag may leave the focus where it was, which could be on a button that keeps Space.
@@ -370,14 +370,14 @@ test "however a bag was lifted, and wherever the focus was, Space drops it and d
   tab.key_down("space")
   tab.key_repeat("space")
   tab.key_up("space")
-  expect tab.count(css(".bin [aria-pressed=true]")) == 0
+  expect count_lifted_bags(tab) == 0
 
   if way is :mouse_on_grip | :mouse_on_row { tab.pointer_up() }
   if way is :finger_on_grip | :finger_on_row { tab.finger_up() }
   wait(1s)
   expect text_of(tab, "#time, .take, .bag span")
     == "0.0 s | Take the handle | Heavy bag | Light bag | Light bag | Heavy bag"
-  expect tab.count(css(".bin [aria-pressed=true]")) == 0
+  expect count_lifted_bags(tab) == 0
 }
 
 test "however a bag was lifted, taking the handle by the button or the picture puts it back" {
@@ -397,7 +397,7 @@ test "however a bag was lifted, taking the handle by the button or the picture p
   wait(500ms)
   expect text_of(tab, ".take, .bag span")
     == "Let go | Light bag | Heavy bag | Light bag | Heavy bag"
-  expect tab.count(css(".bin [aria-pressed=true]")) == 0
+  expect count_lifted_bags(tab) == 0
 }
 
 test "a Space that's held down on a button that was reached by Tab presses it once" {

@@ -1,13 +1,13 @@
 import test_tabs { BrowserTab, TestColor, becomes_true, css, wait }
 import ./helpers {
-  open_page, park_at_10_meters, pick, pick_latest, set_pull, text_of, wait_for_the_end,
+  count_lifted_bags, first_trip, lift_by_keys, open_for_a_long_trip, open_page, park_at_10_meters,
+  park_at_16_meters, pick, pick_latest, set_handle, set_pull, shrink_for_speed, take_out_top_bag,
+  tally, text_of, tow_and_let_go, tow_and_park, tow_to_the_end, wait_for_the_end,
 }
 import ./rules/load
 import ./sound { Silence, Speaker }
 
 with test_tabs, Speaker = Silence {}
-
-fn take_out_top_bag(tab: BrowserTab) { tab.click(css(".bin li:first-child .bag button")) }
 
 test "a full bin takes no more, and a bag that's added goes on top" {
   tab = open_page()
@@ -48,8 +48,6 @@ fn listed(tab: BrowserTab) -> Text {
   tab.texts(css(".bag span")).join(" ").replace(" bag", "").lower_ascii()
 }
 
-fn tally(tab: BrowserTab) -> Text { text_of(tab, ".tally dd") }
-
 fn is_locked(tab: BrowserTab) -> Bool {
   is_inert = tab.count(css(".bin[inert]")) == 1
   expect is_inert == (text_of(tab, "#packing-hint") == "Park the bin to repack.")
@@ -60,22 +58,9 @@ fn is_locked(tab: BrowserTab) -> Bool {
   is_inert
 }
 
-// The top row is number 1. Its grip has to be reached by Tab, or Space would take the handle.
-fn lift_by_keys(tab: BrowserTab, row: Int) {
-  tab.focus(css(".bin li:nth-child({row}) .bag button"))
-  for key in ["shift+tab", "space"] { tab.press(key) }
-  expect tab.count(css(".bin [aria-pressed=true]")) == 1
-}
-
 fn move_up(tab: BrowserTab, row: Int) {
   tab.drag(css(".bin li:nth-child({row})"), css(".bin li:nth-child({row - 1})"))
   wait(500ms)
-}
-
-fn tow_on_at(tab: BrowserTab, handle: Int) {
-  tab.type("Handle height", "{handle}")
-  tab.click("Take the handle")
-  wait_for_the_end(tab)
 }
 
 // What the cutaway of an upright bin has at each level, from the top down, this far to the left of
@@ -102,7 +87,7 @@ fn cutaway(tab: BrowserTab) -> Text {
   tab.resize(1000, 640)
   wait(100ms)
   (left, right) = (seen_inside(tab, 0.1), seen_inside(tab, -0.1))
-  tab.resize(320, 260)
+  shrink_for_speed(tab)
   if left == right { left } else { "{left} / {right}" }
 }
 
@@ -132,7 +117,8 @@ test "packing is locked until the bin is let go and stands still, and Start over
 
 test "a parked bin that's packed low goes on with the same trip, and wins its dare" {
   set_time_limit(240s)
-  tab = helpers.let_go_before_10_meters()
+  tab = open_for_a_long_trip()
+  tow_and_let_go(tab, 6s)
   wait(1s)
   expect text_of(tab, "#time") == "7.0 s" and is_locked(tab)
   expect becomes_true(3s, () => not is_locked(tab))
@@ -146,7 +132,8 @@ test "a parked bin that's packed low goes on with the same trip, and wins its da
   expect tally(tab) == "21 | 1 of 10 | 8.7 s" and text_of(tab, "#moment") == "8.7 s"
   expect Speaker.play.calls.size == heard
 
-  tow_on_at(tab, 90)
+  set_handle(tab, 90)
+  tow_to_the_end(tab)
   expect tally(tab) == "120 | 1 of 10 | 36.6 s" and text_of(tab, ".dares .won b") == "Bins out"
   expect text_of(tab, ".summary .won") == "Won: Bins out"
   expect tab.count(css(".summary table, .practice")) == 0
@@ -158,7 +145,8 @@ test "a parked bin that's packed high spills, and is towed again with those bags
   for row in [2, 4, 3] { move_up(tab, row) }
   expect listed(tab) == "heavy heavy light light"
   expect text_of(tab, "#weight") == "30 kg with the bin, centered 55 cm up."
-  tow_on_at(tab, 90)
+  set_handle(tab, 90)
+  tow_to_the_end(tab)
   expect text_of(tab, ".tally dd, .summary h2") == "46 | 3 of 10 | 20.7 s | Spilled at 32 m"
   tab.click("Tow again")
   expect listed(tab) == "heavy heavy light light" and cutaway(tab) == listed(tab)
@@ -171,7 +159,8 @@ test "a parked bin that's emptied dances to the end, where repacking starts over
   for _ in 0..4 { take_out_top_bag(tab) }
   expect text_of(tab, "#weight") == "12 kg with the bin, centered 42 cm up."
   expect cutaway(tab) == "- - - -"
-  tow_on_at(tab, 90)
+  set_handle(tab, 90)
+  tow_to_the_end(tab)
   expect tally(tab) == "131 | 1 of 10 | 36.6 s"
   expect text_of(tab, ".summary dl > :last-child dd, .summary .won")
     == "51 rocks | Won: Bins out, Long dance"
@@ -182,44 +171,38 @@ test "a parked bin that's emptied dances to the end, where repacking starts over
 
 test "a change sets the bags that had slid back in the middle" {
   set_time_limit(240s)
-  tab = helpers.park_at_16_meters()
+  tab = park_at_16_meters()
   expect text_of(tab, "#clacks") == "22"
   expect cutaway(tab) == "light - light - / light heavy light heavy"
   take_out_top_bag(tab)
   expect cutaway(tab) == "- heavy light heavy"
   tab.click("Add light")
-  tow_on_at(tab, 60)
+  set_handle(tab, 60)
+  tow_to_the_end(tab)
   expect tally(tab) == "80 | 3 of 10 | 33.1 s"
 }
 
 test "a bag that's dropped where it was lifted is no change" {
   set_time_limit(240s)
-  tab = helpers.park_at_16_meters()
+  tab = park_at_16_meters()
   slid = cutaway(tab)
   lift_by_keys(tab, 2)
   for key in ["down", "up", "space"] { tab.press(key) }
   tab.point_at(css(".bin li:nth-child(3)"), 80.0, 18.0)
   tab.pointer_down()
   tab.point_at(css(".bin li:nth-child(3)"), 120.0, 18.0)
-  expect tab.count(css(".bin [aria-pressed=true]")) == 1
+  expect count_lifted_bags(tab) == 1
   if each(true, false) { tab.press("space") }
   tab.pointer_up()
   expect cutaway(tab) == slid
-  tow_on_at(tab, 60)
+  set_handle(tab, 60)
+  tow_to_the_end(tab)
   expect tally(tab) == "84 | 3 of 10 | 33.1 s"
-}
-
-fn tow_and_park(tab: BrowserTab, time: Duration) {
-  tab.click("Take the handle")
-  wait(time)
-  tab.click("Let go")
-  wait(5s)
 }
 
 test "a bin can be filled at one stop and emptied at the next" {
   set_time_limit(240s)
-  tab = open_page()
-  tab.resize(320, 260)
+  tab = open_for_a_long_trip()
   for _ in 0..4 { take_out_top_bag(tab) }
   set_pull(tab, 65, 60)
   tow_and_park(tab, 1s)
@@ -231,7 +214,8 @@ test "a bin can be filled at one stop and emptied at the next" {
   tow_and_park(tab, 10s)
   expect tally(tab) == "17 | 0 of 10 | 12.0 s"
   for _ in 0..4 { take_out_top_bag(tab) }
-  tow_on_at(tab, 60)
+  set_handle(tab, 60)
+  tow_to_the_end(tab)
   expect tally(tab) == "75 | 2 of 10 | 35.1 s"
   expect text_of(tab, ".summary dl > :first-child dd") == "7.9°"
 }
@@ -291,14 +275,16 @@ test "going back shows the bags of that moment, and a repack waits at the latest
   tab.click("Add light")
   move_up(tab, 3)
   expect text_of(tab, ".mark b") == "Frozen at 8.7 s" and cutaway(tab) == "light light heavy heavy"
-  tow_on_at(tab, 90)
+  set_handle(tab, 90)
+  tow_to_the_end(tab)
   expect text_of(tab, ".tally dd, .summary .won") == "120 | 1 of 10 | 36.6 s | Won: Bins out"
 }
 
 fn spill_with_heavy_bags_on_top() -> BrowserTab {
   tab = park_at_10_meters()
   for row in [2, 4, 3] { move_up(tab, row) }
-  tow_on_at(tab, 90)
+  set_handle(tab, 90)
+  tow_to_the_end(tab)
   tab
 }
 
@@ -324,7 +310,7 @@ test "towing on or starting over from before a repack has the bags that the list
   if button == "Start over" { tab.click("Take the handle") }
   wait_for_the_end(tab)
   expect listed(tab) == first_bags
-  expect text_of(tab, ".now") == "Spilled at 22 m | 12.4 s | 18 | 3 | 20.8° | 18 rocks"
+  expect text_of(tab, ".now") == first_trip
   expect text_of(tab, ".before").starts_with("Spilled at 32 m | 20.7 s | 46 | 3")
 }
 

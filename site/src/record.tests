@@ -1,6 +1,9 @@
 // These read the canvases' pixels, and compare them with a bin that's watched from outside.
 import test_tabs { BrowserTab, TestColor, becomes_true, css, wait }
-import ./helpers { Onlooker, make_the_first_trip, open_page, pick, set_pull, text_of }
+import ./helpers {
+  Onlooker, SeenRock, make_the_first_trip, open_page, park_at_16_meters, pick, set_pull,
+  shrink_for_speed, take_out_top_bag, text_of, tow_to_the_end,
+}
 import ./picture/camera { Camera, at }
 import ./rules/bin { Bin }
 import ./rules/lane { Side }
@@ -26,11 +29,11 @@ fn watch_trip() -> (List<Bin>, Bin) {
   (peaks, towed)
 }
 
-fn make_trip() -> BrowserTab {
+// The same trip on the page, once its echoes have faded.
+fn show_watched_trip() -> BrowserTab {
   tab = open_page()
   set_pull(tab, 70, 105)
-  tab.click("Take the handle")
-  expect becomes_true(20s, () => tab.is_visible("Tow again"))
+  tow_to_the_end(tab, within: 20s)
   wait(2s)
   tab
 }
@@ -42,7 +45,7 @@ fn is_ink(color: TestColor, side: Side) -> Bool {
 fn is_down(peak: Bin, side: Side) -> Bool { (peak.tilt > 0.0) == (side == :right) }
 
 test "the chart has a gap and a bar for each rock, and the tally a clack" {
-  tab = make_trip()
+  tab = show_watched_trip()
   (peaks, _) = watch_trip()
   expect peaks.size > 5 and text_of(tab, "#clacks") == "{peaks.size}"
 
@@ -65,7 +68,7 @@ test "the chart has a gap and a bar for each rock, and the tally a clack" {
 }
 
 test "in the scene, only the wheel that was down has left a track" {
-  tab = make_trip()
+  tab = show_watched_trip()
   (peaks, fallen) = watch_trip()
   box = tab.bounding_box(css("#scene"))
   camera = Camera.following(fallen.along, box.width, box.height)
@@ -83,7 +86,7 @@ test "in the scene, only the wheel that was down has left a track" {
 }
 
 test "the houses that are woken are those where a rock reached seven degrees" {
-  tab = make_trip()
+  tab = show_watched_trip()
   loud = watch_trip().0.filter(peak => peak.tilt.abs().to_degrees() >= 6.95)
   houses = Set.of(loud.map(peak => (peak.along / 6.0).to_int_clamped()))
   expect houses.size > 0 and text_of(tab, "#woken") == "{houses.size} of 10"
@@ -106,7 +109,7 @@ test "with the handle low, the curb's first bar is plain and the next is marked 
 test "the bar of a very steep rock ends inside the chart" {
   set_time_limit(120s)
   tab = open_page()
-  for _ in 0..3 { tab.click(css(".bin li:first-child .bag button")) }
+  for _ in 0..3 { take_out_top_bag(tab) }
   set_pull(tab, 95, 100)
   tab.click("Take the handle")
   wait(10s)
@@ -137,8 +140,7 @@ test "on a phone the chart's two rows have the whole trip, with a gap and a bar 
   tab = open_page()
   tab.resize(340, 400)
   set_pull(tab, 120, 80)
-  tab.click("Take the handle")
-  expect becomes_true(30s, () => tab.is_visible("Tow again"))
+  tow_to_the_end(tab, within: 30s)
 
   // A dense screen is slow to paint, but gives the shortest gaps whole pixels of their own.
   tab.resize(390, 700, pixel_ratio: 2.0)
@@ -239,7 +241,7 @@ test "a click on the chart does nothing until the bin has moved" {
 }
 
 // The rocks of the first trip, as an onlooker sees them.
-fn first_rocks() -> List<helpers.SeenRock> {
+fn first_rocks() -> List<SeenRock> {
   var seen = Onlooker(Pull { pace: 65, handle: 105 })
   while not seen.towed.is_flat() { seen.watch_tick() }
   seen.rocks
@@ -338,7 +340,7 @@ test "the chart has the try before's bars in outline, a cross where it spilled, 
   widen(tab)
   expect not has_cross(tab, spilled_at) and not has_outline(tab, rocks[17].peak)
 
-  tab.resize(320, 260)
+  shrink_for_speed(tab)
   set_pull(tab, 120, 60)
   tab.click("Take the handle")
   wait(6s)
@@ -362,9 +364,9 @@ test "the chart has the try before's bars in outline, a cross where it spilled, 
 
 test "a try that was stopped stays on the chart with no cross, until the page is reloaded" {
   set_time_limit(240s)
-  tab = helpers.park_at_16_meters()
+  tab = park_at_16_meters()
   for _ in 0..2 { tab.click("Start over") }
-  tab.click(css(".bin li:first-child .bag button"))
+  take_out_top_bag(tab)
   widen(tab)
   brisk = Pull { pace: 75, handle: 105 }
   var stopped = Tow(mixed, brisk)

@@ -1,21 +1,20 @@
 import test_tabs { BrowserTab, becomes_true, css, wait }
-import ./helpers { make_the_first_trip, open_page, pick, set_pull, text_of, wait_for_the_end }
+import ./helpers {
+  first_trip, make_the_first_trip, open_for_a_long_trip, open_page, park_at_16_meters, pick,
+  pick_latest, set_handle, set_pull, take_out_top_bag, tally, text_of, tow_to_the_end,
+  wait_for_the_end,
+}
 import ./rules/pull { Pull }
 import ./rules/tow { mixed, trip }
 
 with test_tabs
-
-fn tow_to_the_end(tab: BrowserTab, button: Str) {
-  tab.click(button)
-  expect becomes_true(40s, () => tab.is_visible("Tow again"))
-}
 
 test "a finished trip is summed up, and its dares outlast a fall and a reload" {
   set_time_limit(120s)
   tab = open_page()
   expect tab.count(css(".dares li")) == 5 and tab.count(css(".dares .won")) == 0
   set_pull(tab, 115, 90)
-  tow_to_the_end(tab, "Take the handle")
+  tow_to_the_end(tab)
 
   // 60 m at 11.5 km/h takes 18.8 s, and getting up to speed loses 0.8 more.
   expect text_of(tab, "#woken, #time") == "10 of 10 | 19.6 s"
@@ -23,7 +22,7 @@ test "a finished trip is summed up, and its dares outlast a fall and a reload" {
   expect text_of(tab, ".summary p") == "Won: Bins out, On the brink, Dawn chorus"
 
   set_pull(tab, 80, 105)
-  tow_to_the_end(tab, "Tow again")
+  tow_to_the_end(tab, button: "Tow again")
   fallen = trip(mixed, Pull { pace: 80, handle: 105 })
   expect text_of(tab, ".summary h2") == "Spilled at 14 m"
   expect text_of(tab, "#clacks") == "{fallen.clacks()}"
@@ -36,31 +35,24 @@ test "a new dare is added to those that were saved" {
   tab = open_page()
   tab.store(:local, "trophies", `{"won":["dance"]}`)
   set_pull(tab, 115, 60)
-  tow_to_the_end(tab, "Take the handle")
+  tow_to_the_end(tab)
   expect text_of(tab, ".dares .won b") == "Bins out | Long dance"
 }
 
 test "repacking after a fall puts the bin back at the gate" {
   tab = open_page()
   set_pull(tab, 80, 105)
-  tow_to_the_end(tab, "Take the handle")
-  tab.click(css(".bin li:first-child .bag button"))
-  expect tab.count(css(".summary")) == 0 and text_of(tab, ".tally dd") == "0 | 0 of 10 | 0.0 s"
-}
-
-const first_trip = "Spilled at 22 m | 12.4 s | 18 | 3 | 20.8° | 18 rocks"
-
-fn tow_on_low_from(tab: BrowserTab, step: Int) {
-  pick(tab, step)
-  tab.type("Handle height", "60")
-  tab.click("Take the handle")
-  wait_for_the_end(tab)
+  tow_to_the_end(tab)
+  take_out_top_bag(tab)
+  expect tab.count(css(".summary")) == 0 and tally(tab) == "0 | 0 of 10 | 0.0 s"
 }
 
 test "a trip that's towed on another way is practice, and the same pull from the start wins" {
   set_time_limit(240s)
   tab = make_the_first_trip()
-  tow_on_low_from(tab, 60)
+  pick(tab, 60)
+  set_handle(tab, 60)
+  tow_to_the_end(tab)
   expect text_of(tab, ".tally dd, .summary h2") == "85 | 1 of 10 | 33.7 s | The bin is out"
   practiced = "Arrived | 33.7 s | 85 | 1 | 10.6° | 19 rocks"
   expect text_of(tab, ".now") == practiced and text_of(tab, ".before") == first_trip
@@ -76,7 +68,7 @@ test "a trip that's towed on another way is practice, and the same pull from the
   expect text_of(tab, "#height") == "105 cm"
   tab.click("Take the handle")
   wait(6s)
-  tab.type("Handle height", "60")
+  set_handle(tab, 60)
   wait_for_the_end(tab)
   expect text_of(tab, ".now") == practiced and text_of(tab, ".before") == practiced
   expect tab.count(css(".mark")) == 0
@@ -86,12 +78,14 @@ test "a trip that's towed on another way is practice, and the same pull from the
 test "a spill that's saved at the last moment wins nothing, and half a second later is too late" {
   set_time_limit(240s)
   tab = make_the_first_trip()
-  if each(true, false) {
-    tow_on_low_from(tab, 115)
+  is_in_time = each(true, false)
+  pick(tab, if is_in_time { 115 } else { 120 })
+  set_handle(tab, 60)
+  tow_to_the_end(tab)
+  if is_in_time {
     [ended, _, clacks, woken, steepest, _] = tab.texts(css(".now")) else panic("it has six figures")
     expect "{ended} | {clacks} | {woken} | {steepest}" == "Arrived | 67 | 3 | 26.9°"
   } else {
-    tow_on_low_from(tab, 120)
     expect text_of(tab, "#clacks, .summary h2") == "18 | Spilled at 22 m"
   }
 
@@ -100,10 +94,9 @@ test "a spill that's saved at the last moment wins nothing, and half a second la
 
 test "looking and replaying win nothing and spoil nothing, and practice takes no dare away" {
   set_time_limit(240s)
-  tab = open_page()
-  tab.resize(320, 260)
+  tab = open_for_a_long_trip()
   set_pull(tab, 120, 60)
-  tow_to_the_end(tab, "Take the handle")
+  tow_to_the_end(tab)
   won = text_of(tab, ".summary .won")
 
   // If the replay won "Bins out" again, it would be back in the list.
@@ -120,8 +113,8 @@ test "looking and replaying win nothing and spoil nothing, and practice takes no
   tab.click("Take the handle")
   wait(200ms)
   pick(tab, 181)
-  helpers.pick_latest(tab)
-  tow_to_the_end(tab, "Take the handle")
+  pick_latest(tab)
+  tow_to_the_end(tab)
   expect text_of(tab, ".practice, .dares .won b") == "Practice | Long dance"
   tab.click("Tow again")
   expect tab.count(css(".practice")) == 0
@@ -129,12 +122,12 @@ test "looking and replaying win nothing and spoil nothing, and practice takes no
 
 test "a trip that's started over is the try before, until one that moved replaces it, or a reload" {
   set_time_limit(240s)
-  tab = helpers.park_at_16_meters()
+  tab = park_at_16_meters()
   for _ in 0..2 { tab.click("Start over") }
-  tab.click(css(".bin li:first-child .bag button"))
+  take_out_top_bag(tab)
   expect tab.is_disabled("Moment")
   set_pull(tab, 120, 105)
-  tow_to_the_end(tab, "Take the handle")
+  tow_to_the_end(tab)
   expect text_of(tab, ".summary th")
     == "This try | The try before | Ended | Time | Clacks | Houses woken | Steepest rock | "
       + "Longest waddle"
@@ -144,12 +137,12 @@ test "a trip that's started over is the try before, until one that moved replace
   spilled = text_of(tab, ".now")
   pick(tab, 10)
   tab.click("Start over")
-  tow_to_the_end(tab, "Take the handle")
+  tow_to_the_end(tab)
   expect text_of(tab, ".before") == spilled
 
   tab.reload()
   expect tab.is_disabled("Moment")
   set_pull(tab, 120, 105)
-  tow_to_the_end(tab, "Take the handle")
+  tow_to_the_end(tab)
   expect tab.count(css(".summary table")) == 0
 }

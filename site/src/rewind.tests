@@ -1,12 +1,11 @@
 import test_tabs { BrowserTab, css, wait }
 import ./helpers {
-  make_the_first_trip, open_page, pick, pick_latest, set_pull, text_of, wait_for_the_end,
+  make_the_first_trip, open_for_a_long_trip, open_page, park_at_16_meters, pick, pick_latest,
+  set_handle, set_pull, take_out_top_bag, tally, text_of, tow_to_the_end, wait_for_the_end,
 }
 import ./sound { Silence, Speaker }
 
 with test_tabs, Speaker = Silence {}
-
-fn tally(tab: BrowserTab) -> Text { text_of(tab, ".tally dd") }
 
 test "Moment is dead until the bin has moved, and then keeps up with it" {
   tab = open_page()
@@ -59,22 +58,20 @@ test "picking a moment lets go and freezes, and a pull that's set there leaves t
   pick_latest(tab)
   wait(1s)
   expect text_of(tab, ".mark b, #time") == "Frozen at 10.0 s | 10.0 s"
-  tab.click("Take the handle")
-  wait_for_the_end(tab)
+  tow_to_the_end(tab)
   expect tally(tab) == "18 | 3 of 10 | 12.4 s" and tab.count(css(".mark")) == 0
   expect text_of(tab, ".summary h2, .summary dd") == "Spilled at 22 m | 20.8° | 18 rocks"
 }
 
 test "parked time is left out, and a parked trip carries on from its latest moment" {
   set_time_limit(120s)
-  tab = helpers.park_at_16_meters()
+  tab = park_at_16_meters()
   expect text_of(tab, "#clacks, #time, #moment") == "22 | 11.5 s | 11.5 s"
   pick(tab, 100)
   expect text_of(tab, ".verdict > *, #clacks") == "Uneven | 22.7°, 9.1°, then 9.4° | 13"
   pick_latest(tab)
-  tab.type("Handle height", "60")
-  tab.click("Take the handle")
-  wait_for_the_end(tab)
+  set_handle(tab, 60)
+  tow_to_the_end(tab)
   expect tally(tab) == "84 | 3 of 10 | 33.1 s" and text_of(tab, ".dares .won b") == "Bins out"
 }
 
@@ -96,15 +93,15 @@ test "the button, Space and the picture each tow on from the moment shown, and d
 test "the start shows the pull that the trip set off with, and is open for packing" {
   tab = open_page()
   tab.click("Take the handle")
-  tab.type("Handle height", "90")
+  set_handle(tab, 90)
   wait(1s)
-  tab.type("Handle height", "70")
+  set_handle(tab, 70)
   wait(1s)
   pick(tab, 1)
   expect tab.count(css(".bin[inert]")) == 1
   pick(tab, 0)
   expect text_of(tab, ".mark b, #height") == "Frozen at 0.0 s | 90 cm"
-  tab.click(css(".bin li:first-child .bag button"))
+  take_out_top_bag(tab)
   expect tab.count(css(".bag")) == 3 and tab.is_disabled("Moment") and tab.count(css(".mark")) == 0
 }
 
@@ -145,8 +142,7 @@ test "a replay plays each noise that it passes once, and freezes at the same car
 
 test "a replay takes four times as long in slow motion, and is silent with the sound off" {
   set_time_limit(120s)
-  tab = open_page()
-  tab.resize(320, 260)
+  tab = open_for_a_long_trip()
   tab.click("Take the handle")
   wait(7s)
   pick(tab, 50)

@@ -1,5 +1,5 @@
 import test_tabs { becomes_true, wait }
-import ./helpers { Onlooker, open_page, set_pull, text_of }
+import ./helpers { Onlooker, open_for_a_long_trip, open_page, set_pull, text_of, tow_to_the_end }
 import ./rules/pull { Pull }
 import ./rules/tow { mixed, trip }
 
@@ -29,8 +29,7 @@ test "at any speed and frame rate, a clack is heard as far into its frame as its
     with test_tabs, Speaker = Silence {} {
   set_time_limit(120s)
   (frames, slowing) = (each(10, 20), each(1, 4))
-  tab = open_page()
-  tab.resize(320, 260)
+  tab = open_for_a_long_trip()
   tab.set_frame_rate(frames)
   tab.click("Take the handle")
 
@@ -60,7 +59,6 @@ test "nothing is heard with the sound off" with test_tabs, Speaker = Silence {} 
 test "the lid doesn't clap once a fall has thrown it open" with test_tabs, Speaker = Silence {} {
   tab = open_page()
   set_pull(tab, 75, 100)
-  tab.click("Take the handle")
-  expect becomes_true(30s, () => tab.is_visible("Tow again"))
+  tow_to_the_end(tab, within: 30s)
   expect Speaker.play.calls.last()?.args.noise == :crash
 }

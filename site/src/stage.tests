@@ -1,6 +1,9 @@
 // These stop the page's clock at a chosen moment, and read the scene's and the cutaway's pixels.
 import test_tabs { BoundingBox, BrowserTab, TestColor, becomes_true, css, wait }
-import ./helpers { open_page, text_of }
+import ./helpers {
+  make_the_first_trip, open_for_a_long_trip, open_page, pick, pick_latest, scroll_to_the_top,
+  set_handle, set_pull, shrink_for_speed, text_of, tow_to_the_end,
+}
 import ./picture/camera { Camera, Point, at }
 import ./picture/pose { Pose }
 import ./picture/scene { camera_on }
@@ -74,7 +77,7 @@ test "a parked bin leans over as its handle is lowered" {
   tab = open_page()
   lid = Pose.of(parked_bin(0.6)).place(at(-0.1, 0.15, 1.04))
   expect not is_yellow(scene_color(tab, 0.0, lid))
-  tab.type("Handle height", "60")
+  set_handle(tab, 60)
   wait(200ms)
   expect is_yellow(scene_color(tab, 0.0, lid))
 }
@@ -118,7 +121,7 @@ fn box_round(towed: Bin, picture: BoundingBox) -> BoundingBox {
 // Returns the screen's box.
 fn show_the_top(tab: BrowserTab, width: Int, height: Int) -> BoundingBox {
   tab.resize(width, height)
-  if tab.bounding_box(css("html")).y != 0.0 { helpers.scroll_to_the_top(tab) }
+  if tab.bounding_box(css("html")).y != 0.0 { scroll_to_the_top(tab) }
   BoundingBox { x: 0.0, y: 0.0, width: F64(width), height: F64(height) }
 }
 
@@ -199,25 +202,23 @@ fn expect_bin_and_card_in_six_windows(tab: BrowserTab, pull: Pull) {
 
   tab.resize(1280, 800)
   expect tab.bounding_box(css("html")).height == 800.0
-  tab.resize(320, 260)
+  shrink_for_speed(tab)
 }
 
 test "the card leaves the bin in view after a spill, a second spill and then an arrival" {
   set_time_limit(240s)
-  tab = helpers.make_the_first_trip()
+  tab = make_the_first_trip()
   expect text_of(tab, ".summary :is(h2, dt, dd)")
     == "Spilled at 22 m | Steepest rock | 20.8° | Longest waddle | 18 rocks"
   expect_bin_and_card_in_six_windows(tab, Pull { pace: 65, handle: 105 })
 
-  tab.click("Tow again")
-  helpers.wait_for_the_end(tab)
+  tow_to_the_end(tab, button: "Tow again")
   expect tab.count(css(".now, .before")) == 12
   expect_bin_and_card_in_six_windows(tab, Pull { pace: 65, handle: 105 })
 
   tab.click("Start over")
-  helpers.set_pull(tab, 90, 95)
-  tab.click("Take the handle")
-  helpers.wait_for_the_end(tab)
+  set_pull(tab, 90, 95)
+  tow_to_the_end(tab)
   expect text_of(tab, "#clacks, .summary .won")
     == "56 | Won: Bins out, Long dance, On the brink, Dawn chorus"
   expect_bin_and_card_in_six_windows(tab, Pull { pace: 90, handle: 95 })
@@ -229,17 +230,14 @@ test "in every window, the whole bin is seen with either card, however the trip 
   set_time_limit(240s)
   (pace, handle) = each((65, 105), (80, 105), (90, 95), (120, 60))
   towed = trip(mixed, Pull { pace, handle }).bin
-  tab = open_page()
-  tab.resize(320, 260)
-  helpers.set_pull(tab, pace, handle)
-  tab.click("Take the handle")
-  helpers.wait_for_the_end(tab)
+  tab = open_for_a_long_trip()
+  set_pull(tab, pace, handle)
+  tow_to_the_end(tab)
   if each(false, true) {
-    helpers.pick(tab, 50)
-    tab.click("Take the handle")
-    helpers.wait_for_the_end(tab)
-    helpers.pick(tab, 50)
-    helpers.pick_latest(tab)
+    pick(tab, 50)
+    tow_to_the_end(tab)
+    pick(tab, 50)
+    pick_latest(tab)
     expect tab.count(css(".mark, .summary table")) == 3
   }
 
@@ -250,10 +248,9 @@ test "in every window, the whole bin is seen with either card, however the trip 
 test "on an upright phone, the bin and the card with both tries are seen together" {
   set_time_limit(240s)
   (pace, handle) = each((65, 105), (80, 105), (120, 60))
-  tab = helpers.make_the_first_trip()
-  helpers.set_pull(tab, pace, handle)
-  tab.click("Tow again")
-  helpers.wait_for_the_end(tab)
+  tab = make_the_first_trip()
+  set_pull(tab, pace, handle)
+  tow_to_the_end(tab, button: "Tow again")
   tab.resize(390, 800)
   tab.scroll_by(css("html"), 0.0, -2000.0)
   wait(200ms)
@@ -283,9 +280,8 @@ test "the lid of a bin that spills toward the camera stops short of the card und
   set_time_limit(120s)
   tab = open_page()
   _ = show_the_top(tab, 390, 800)
-  helpers.set_pull(tab, 105, 75)
-  tab.click("Take the handle")
-  helpers.wait_for_the_end(tab)
+  set_pull(tab, 105, 75)
+  tow_to_the_end(tab)
   picture = tab.bounding_box(css("#scene"))
   for (up, has_lid) in [(20.0, true), (1.0, false)] {
     row = List.filled_by(

@@ -1,6 +1,9 @@
 // A finger that scrolls the page, and one that sets a slider.
 import test_tabs { BrowserTab, css, wait }
-import ./helpers { park_at_10_meters, scroll_to_the_top, text_of, wait_for_the_end }
+import ./helpers {
+  park_at_10_meters, pick, scroll_to_the_top, set_handle, set_pull, shrink_for_speed,
+  take_out_top_bag, text_of, top_bag_button, tow_to_the_end,
+}
 
 with test_tabs
 
@@ -38,10 +41,9 @@ test "a swipe up from a slider only scrolls, and the trip goes on to win its dar
   }
 
   scroll_to_the_top(tab)
-  tab.resize(320, 260)
-  tab.type("Handle height", "60")
-  tab.click("Take the handle")
-  wait_for_the_end(tab)
+  shrink_for_speed(tab)
+  set_handle(tab, 60)
+  tow_to_the_end(tab)
   expect text_of(tab, ".tally dd, .summary .won") == "86 | 1 of 10 | 36.6 s | Won: Bins out"
   expect tab.count(css(".summary table")) == 0
 }
@@ -49,7 +51,7 @@ test "a swipe up from a slider only scrolls, and the trip goes on to win its dar
 test "a swipe from Moment loses no repack and stops no tow, but a tap there freezes the trip" {
   set_time_limit(120s)
   tab = park_on_a_phone()
-  tab.tap(css(".bin li:first-child .bag button"))
+  tab.tap(css(top_bag_button))
   swipe(tab, "Moment", 300.0)
   repacked = "Heavy bag | Light bag | Heavy bag | 29 kg"
   expect text_of(tab, ".bag span, #weight").starts_with(repacked)
@@ -74,16 +76,15 @@ type Doing = repacked | towing | replaying | frozen | spilled
 
 fn open_while(doing: Doing) -> BrowserTab {
   tab = park_at_10_meters(has_touch_screen: true)
-  tab.click(css(".bin li:first-child .bag button"))
+  take_out_top_bag(tab)
   match doing {
     :repacked => {}
     :towing => tab.click("Take the handle")
     :replaying => tab.click("Replay")
-    :frozen => helpers.pick(tab, 20)
+    :frozen => pick(tab, 20)
     :spilled => {
-      helpers.set_pull(tab, 120, 105)
-      tab.click("Take the handle")
-      wait_for_the_end(tab)
+      set_pull(tab, 120, 105)
+      tow_to_the_end(tab)
     }
   }
 
@@ -109,7 +110,7 @@ const other_places: List<Text> = [
 
 const places_for_packing: List<Text> = [
   ".bin li:first-child .bag",
-  ".bin li:first-child .bag button",
+  top_bag_button,
   ".add > :first-child",
 ]
 
