@@ -1,10 +1,8 @@
 // These stop the page's clock soon after a landing, and look for its echo in the scene's pixels.
 import test_tabs { BrowserTab, TestColor, becomes_true, css }
-import ./helpers { open_page, set_pull, text_of }
+import ./helpers { bin_at_the_gate, open_page, set_pull, text_of }
 import ./picture/camera { Camera, Point, at }
-import ./rules/bin { Bin }
 import ./rules/lane { Side }
-import ./rules/load { Load }
 import ./words
 
 with test_tabs
@@ -16,7 +14,7 @@ data Landing { tab: BrowserTab, camera: Camera, place: Point, degrees: F64 }
 
 // Tows until a wheel first lands, as an onlooker sees it, and then for some more frames.
 fn watch_landing(side: Side, more_frames: Int) -> Landing {
-  var towed = Bin { load: Load.of([:heavy, :light, :heavy, :light]), handle: 0.85 }
+  var towed = bin_at_the_gate(0.85)
   var peak = 0.0, ticks = 0
   while peak == 0.0 or towed.tilt != 0.0 {
     towed.advance(brisk)

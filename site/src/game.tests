@@ -1,6 +1,7 @@
 import test_tabs { becomes_true, wait }
 import ./helpers { open_page, text_of, tow_to_the_end }
-import ./rules/tow { mixed, trip }
+import ./rules/load { first_load }
+import ./rules/tow { trip }
 import ./words
 
 with test_tabs
@@ -21,7 +22,7 @@ test "a trip ends the same way at any frame rate" {
   tab.set_frame_rate(each(7, 13))
   helpers.set_pull(tab, 80, 105)
   tow_to_the_end(tab, within: 20s)
-  fallen = trip(mixed, Pull { pace: 80, handle: 105 })
+  fallen = trip(first_load, Pull { pace: 80, handle: 105 })
   expect text_of(tab, "#clacks") == "{fallen.clacks()}"
   expect text_of(tab, "#time") == "{words.tenths(fallen.tenths_of_a_second())} s"
 }

@@ -1,7 +1,7 @@
 // What the page tests share: ways to open, read and work the page, and trips to begin with.
 import test_tabs { BrowserTab, becomes_true, css, open_blank_tab, wait }
 import ./rules/bin { Bin }
-import ./rules/load { Load }
+import ./rules/load { Load, first_load }
 import ./rules/pull { Pull }
 
 // Few frames and a modest window keep a trip quick. The bin's own ticks don't depend on either.
@@ -114,6 +114,9 @@ pub fn park_at_16_meters() -> BrowserTab {
   tab
 }
 
+// The handle's height is in meters.
+pub fn bin_at_the_gate(handle: F64) -> Bin { Bin { load: Load.of(first_load), handle } }
+
 // A rock as an onlooker saw it: the bin at its top, and the tilt there in tenths of a degree.
 // `earlier` is the tilt of the rock before it in the same waddle, and `earliest` of the one before
 // that.
@@ -130,7 +133,7 @@ pub fn SeenRock.trend(self) -> Str {
 pub data Onlooker { towed: Bin, pull: Pull, peak: Bin, rocks: List<SeenRock>, in_waddle: Int }
 
 pub fn Onlooker.new(pull: Pull) -> Onlooker {
-  towed = Bin { load: Load.of([:heavy, :light, :heavy, :light]), handle: pull.handle_meters() }
+  towed = bin_at_the_gate(pull.handle_meters())
   Onlooker { towed, pull, peak: towed, rocks: [], in_waddle: 0 }
 }
 

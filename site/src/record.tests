@@ -1,15 +1,15 @@
 // These read the canvases' pixels, and compare them with a bin that's watched from outside.
 import test_tabs { BrowserTab, TestColor, becomes_true, css, wait }
 import ./helpers {
-  Onlooker, SeenRock, make_the_first_trip, open_page, park_at_16_meters, pick, set_pull,
-  shrink_for_speed, take_out_top_bag, text_of, tow_to_the_end,
+  Onlooker, SeenRock, bin_at_the_gate, make_the_first_trip, open_page, park_at_16_meters, pick,
+  set_pull, shrink_for_speed, take_out_top_bag, text_of, tow_to_the_end,
 }
 import ./picture/camera { Camera, at }
 import ./rules/bin { Bin }
 import ./rules/lane { Side }
-import ./rules/load { Load }
+import ./rules/load { first_load }
 import ./rules/pull { Pull }
-import ./rules/tow { Tow, mixed, trip }
+import ./rules/tow { Tow, trip }
 import ./rules/waddle { Lean }
 import ./words
 
@@ -18,7 +18,7 @@ with test_tabs
 // The bin at the top of each rock that it comes back from, on a trip that ends with a fall. Then
 // the bin as it lies.
 fn watch_trip() -> (List<Bin>, Bin) {
-  var towed = Bin { load: Load.of([:heavy, :light, :heavy, :light]), handle: 1.05 }
+  var towed = bin_at_the_gate(1.05)
   var peaks = List<Bin>(), peak = copy towed
   while not towed.is_flat() {
     towed.advance(Pull { pace: 70, handle: 105 })
@@ -98,7 +98,7 @@ test "with the handle low, the curb's first bar is plain and the next is marked 
   tab.click("Take the handle")
   wait(4s)
   scale = tab.bounding_box(css("#chart")).width / 66.0
-  rocks = trip(mixed, Pull { pace: 100, handle: 60 }).gauge.rocks
+  rocks = trip(first_load, Pull { pace: 100, handle: 60 }).gauge.rocks
   places = rocks.map(rock => (F64(rock.peak.along) / 1000.0 + 1.0) * scale)
   expect tab.color_at(css("#chart"), places[0], 34.0)
     == TestColor { r: 195, g: 187, b: 220, a: 255 }
@@ -334,7 +334,7 @@ fn lines_at(tab: BrowserTab, along: F64, down: F64) -> List<Text> {
 test "the chart has the try before's bars in outline, a cross where it spilled, and both pulls" {
   set_time_limit(240s)
   tab = make_the_first_trip()
-  first = trip(mixed, Pull { pace: 65, handle: 105 })
+  first = trip(first_load, Pull { pace: 65, handle: 105 })
   (rocks, spilled_at) = (first.gauge.rocks, first.bin.along)
   pick(tab, 60)
   widen(tab)
@@ -369,7 +369,7 @@ test "a try that was stopped stays on the chart with no cross, until the page is
   take_out_top_bag(tab)
   widen(tab)
   brisk = Pull { pace: 75, handle: 105 }
-  var stopped = Tow(mixed, brisk)
+  var stopped = Tow(first_load, brisk)
   for tick in 0..3000 { stopped.tick(brisk, tick < 1920) }
   rocks = stopped.gauge.rocks
   expect rocks.size == 22 and rocks.all(rock => has_outline(tab, rock.peak))

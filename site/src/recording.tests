@@ -1,11 +1,7 @@
-import ./rules/load { Weight }
+import ./rules/load { Weight, first_load }
 import ./rules/pull { Pull }
-import ./rules/tow { Tow, mixed }
+import ./rules/tow { Spell, Spells, Tow }
 import ./still { Bags, PackedBag }
-
-// A stretch of a trip, in which the handle is held or let go for up to three seconds.
-pub data Spell { pull: Pull, is_held: Bool, ticks: Int } where 0 <= ticks <= 720
-pub type Spells = List<Spell> where it.size <= 4
 
 // This gets a waddle going, so that the spells after it have something to change.
 pub const opening = Spell { pull: Pull { pace: 80, handle: 100 }, is_held: true, ticks: 700 }
@@ -25,7 +21,7 @@ pub fn packed(weights: [Weight]) -> Bags {
 
 // A trip that was never recorded, made as the page made one before it could rewind.
 fn towed_plainly(cues: [Cue]) -> Tow {
-  var plain = Tow(mixed, opening.pull), chosen = opening.pull
+  var plain = Tow(first_load, opening.pull), chosen = opening.pull
   for cue in cues {
     if cue.pull != chosen { plain.rest_handle(cue.pull) }
     chosen = cue.pull
@@ -43,7 +39,7 @@ pub fn is_same_trip(a: Tow, b: Tow) -> Bool {
 }
 
 fn recorded(cues: [Cue]) -> Recording {
-  var made = Recording(Still.at_gate(packed(mixed), opening.pull))
+  var made = Recording(Still.at_gate(packed(first_load), opening.pull))
   for cue in cues { _ = made.add(cue) }
   made
 }
@@ -122,7 +118,7 @@ fn repacked_on_the_way() -> (Recording, Size) {
 test "each moment has the bags that the bin came there with" {
   (made, parked) = repacked_on_the_way()
   for tick in [0, parked, parked + 1, parked + 300, made.length()] {
-    weights = if tick <= parked { mixed } else { top_heavy }
+    weights = if tick <= parked { first_load } else { top_heavy }
     found = made.at(tick)
     expect found.bags == packed(weights)
     expect found.trip.bin.load.bags.map(bag => bag.weight) == weights
@@ -137,12 +133,14 @@ test "a repack is discarded with the rest of what followed" {
   made.cut(parked - each(0, 100))
   cues = made.cues + cues_of([opening])
   for cue in cues_of([opening]) { _ = made.add(cue) }
-  expect made.latest.bags == packed(mixed) and is_same_trip(made.latest.trip, towed_plainly(cues))
+  expect made.latest.bags == packed(first_load)
+    and is_same_trip(made.latest.trip, towed_plainly(cues))
 }
 
 test "a bin that's moving keeps its bags, whatever a tick is given" {
   cues = cues_of([opening])
   var made = recorded(cues[..1])
   for cue in cues[1..] { _ = made.add(Cue { ..cue, repacked: packed(top_heavy) }) }
-  expect made.latest.bags == packed(mixed) and is_same_trip(made.latest.trip, towed_plainly(cues))
+  expect made.latest.bags == packed(first_load)
+    and is_same_trip(made.latest.trip, towed_plainly(cues))
 }

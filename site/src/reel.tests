@@ -1,9 +1,9 @@
 import ./recording { is_same_trip, opening, packed }
-import ./rules/load { Weight }
-import ./rules/tow { Tow, mixed }
+import ./rules/load { Weight, first_load }
+import ./rules/tow { Tow }
 
 fn towed_for(ticks: Int) -> Reel {
-  var made = Reel(Still.at_gate(packed(mixed), opening.pull))
+  var made = Reel(Still.at_gate(packed(first_load), opening.pull))
   for _ in 0..ticks { _ = made.tow(opening.pull, true, 1) }
   made
 }
@@ -95,7 +95,7 @@ test "however it's repacked, rewound and towed on, the reel shows what an album 
   deeds: Deeds,
 ) {
   set_time_limit(120s)
-  start = Tow(mixed, opening.pull)
+  start = Tow(first_load, opening.pull)
   var made = towed_for(0), album = Album { moments: [start], now: start, last: start }
   first: List<Deed> = [:tow(100), :park, :repack([:light]), :tow(100), :park]
   for deed in first + deeds {

@@ -4,8 +4,9 @@ import ./helpers {
   pick_latest, set_handle, set_pull, take_out_top_bag, tally, text_of, tow_to_the_end,
   wait_for_the_end,
 }
+import ./rules/load { first_load }
 import ./rules/pull { Pull }
-import ./rules/tow { mixed, trip }
+import ./rules/tow { trip }
 
 with test_tabs
 
@@ -23,7 +24,7 @@ test "a finished trip is summed up, and its dares outlast a fall and a reload" {
 
   set_pull(tab, 80, 105)
   tow_to_the_end(tab, button: "Tow again")
-  fallen = trip(mixed, Pull { pace: 80, handle: 105 })
+  fallen = trip(first_load, Pull { pace: 80, handle: 105 })
   expect text_of(tab, ".summary h2") == "Spilled at 14 m"
   expect text_of(tab, "#clacks") == "{fallen.clacks()}"
   tab.reload()

@@ -1,7 +1,8 @@
 import test_tabs { becomes_true, wait }
 import ./helpers { Onlooker, open_for_a_long_trip, open_page, set_pull, text_of, tow_to_the_end }
+import ./rules/load { first_load }
 import ./rules/pull { Pull }
-import ./rules/tow { mixed, trip }
+import ./rules/tow { trip }
 
 pub data Silence {}
 
@@ -19,7 +20,7 @@ test "each clack that's counted is heard once, and a fall is one crash"
   expect heard.has(:clap) and heard.count(noise => noise == :crash) == 1
 
   // Each is the clack of its own rock, and each clap is one that the lid made.
-  fallen = trip(mixed, Pull { pace: 65, handle: 105 })
+  fallen = trip(first_load, Pull { pace: 65, handle: 105 })
   expect heard.filter(noise => noise is :clack(_))
     == fallen.gauge.rocks.map(rock => Noise.clack(rock.peak))
   expect heard.count(noise => noise == :clap) == fallen.bin.lid.claps

@@ -1,27 +1,23 @@
 // These stop the page's clock at a chosen moment, and read the scene's and the cutaway's pixels.
 import test_tabs { BoundingBox, BrowserTab, TestColor, becomes_true, css, wait }
 import ./helpers {
-  make_the_first_trip, open_for_a_long_trip, open_page, pick, pick_latest, scroll_to_the_top,
-  set_handle, set_pull, shrink_for_speed, text_of, tow_to_the_end,
+  bin_at_the_gate, make_the_first_trip, open_for_a_long_trip, open_page, pick, pick_latest,
+  scroll_to_the_top, set_handle, set_pull, shrink_for_speed, text_of, tow_to_the_end,
 }
 import ./picture/camera { Camera, Point, at }
 import ./picture/pose { Pose }
 import ./picture/scene { camera_on }
 import ./picture/wheelie
 import ./rules/bin { Bin }
-import ./rules/load { Load, Weight }
+import ./rules/load { Weight, first_load }
 import ./rules/pull { Pull }
-import ./rules/tow { mixed, trip }
+import ./rules/tow { trip }
 
 with test_tabs
 
-fn parked_bin(handle: F64) -> Bin {
-  Bin { load: Load.of([:heavy, :light, :heavy, :light]), handle }
-}
-
 // Tows until the bin leans well to the left with its lid wide open, and returns it as it is then.
 fn tow_into_a_waddle(tab: BrowserTab) -> Bin {
-  var towed = parked_bin(1.05), tenths = 0
+  var towed = bin_at_the_gate(1.05), tenths = 0
   while towed.tilt > -0.25 or towed.lid.angle < 0.6 or towed.load.bags[3].offset < 0.06 {
     for _ in 0..24 { towed.advance(Pull { pace: 65, handle: 105 }) }
     tenths += 1
@@ -75,7 +71,7 @@ test "the windows are lit in the house beside a loud waddle, and dark where it w
 
 test "a parked bin leans over as its handle is lowered" {
   tab = open_page()
-  lid = Pose.of(parked_bin(0.6)).place(at(-0.1, 0.15, 1.04))
+  lid = Pose.of(bin_at_the_gate(0.6)).place(at(-0.1, 0.15, 1.04))
   expect not is_yellow(scene_color(tab, 0.0, lid))
   set_handle(tab, 60)
   wait(200ms)
@@ -87,7 +83,7 @@ test "the picture is painted again to fit a new window" {
   tab.resize(500, 800)
   wait(200ms)
   expect tab.attribute(css("#scene"), "width") == "476"
-  expect is_yellow(scene_color(tab, 0.0, Pose.of(parked_bin(1.05)).place(at(-0.25, 0.0, 1.04))))
+  expect is_yellow(scene_color(tab, 0.0, Pose.of(bin_at_the_gate(1.05)).place(at(-0.25, 0.0, 1.04))))
 }
 
 fn encloses(outer: BoundingBox, inner: BoundingBox) -> Bool {
@@ -141,7 +137,7 @@ fn shows_how_to_begin(tab: BrowserTab, screen: BoundingBox) -> Bool {
     and encloses(tab.bounding_box(css("#scene")), words)
     and not tab.overflows_horizontally(css(".invitation"))
     and tab.bounding_boxes(css(overlays)).count(cover => cover.overlaps(words)) == 1
-    and is_in_view(tab, parked_bin(1.05), screen)
+    and is_in_view(tab, bin_at_the_gate(1.05), screen)
 }
 
 test "a small phone opens on the bin and the words on how to begin, before a tap and after it" {
@@ -195,7 +191,7 @@ fn shows_bin_and_card(tab: BrowserTab, towed: Bin, screen: BoundingBox) -> Bool 
 }
 
 fn expect_bin_and_card_in_six_windows(tab: BrowserTab, pull: Pull) {
-  towed = trip(mixed, pull).bin
+  towed = trip(first_load, pull).bin
   for (width, height) in [(320, 454), (320, 480), (390, 800), (667, 331), (844, 390), (920, 600)] {
     expect shows_bin_and_card(tab, towed, show_the_top(tab, width, height))
   }
@@ -229,7 +225,7 @@ test "the card leaves the bin in view after a spill, a second spill and then an 
 test "in every window, the whole bin is seen with either card, however the trip ended" {
   set_time_limit(240s)
   (pace, handle) = each((65, 105), (80, 105), (90, 95), (120, 60))
-  towed = trip(mixed, Pull { pace, handle }).bin
+  towed = trip(first_load, Pull { pace, handle }).bin
   tab = open_for_a_long_trip()
   set_pull(tab, pace, handle)
   tow_to_the_end(tab)
@@ -255,7 +251,7 @@ test "on an upright phone, the bin and the card with both tries are seen togethe
   tab.scroll_by(css("html"), 0.0, -2000.0)
   wait(200ms)
 
-  towed = trip(mixed, Pull { pace, handle }).bin
+  towed = trip(first_load, Pull { pace, handle }).bin
   scene = tab.bounding_box(css("#scene"))
   camera = Camera.following(towed.along, scene.width, scene.height)
   covers = tab.bounding_boxes(css(".verdict, .tally, .summary"))
@@ -294,7 +290,7 @@ test "the lid of a bin that spills toward the camera stops short of the card und
 
 test "however a trip ends, all of the bin is in the picture, whatever the picture's shape" {
   set_time_limit(120s)
-  loads: List<List<Weight>> = [[], mixed, [:light, :light, :heavy, :heavy]]
+  loads: List<List<Weight>> = [[], first_load, [:light, :light, :heavy, :heavy]]
   bags = each(loads)
   for pace in 60..=120 by 15 {
     for handle in 60..=105 by 15 {

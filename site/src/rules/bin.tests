@@ -1,11 +1,9 @@
 import ./lane { Bump }
-import ./load { Load, Weight }
+import ./load { Load, Weight, first_load }
 import ./pull { Pull }
 
-const mixed: List<Weight> = [:heavy, :light, :heavy, :light]
-
 // A bin that's up to speed on the clear asphalt beyond the lane's end.
-fn rolling(pull: Pull, weights: [Weight] = mixed) -> Bin {
+fn rolling(pull: Pull, weights: [Weight] = first_load) -> Bin {
   Bin {
     load: Load.of(weights),
     handle: pull.handle_meters(),
@@ -15,7 +13,7 @@ fn rolling(pull: Pull, weights: [Weight] = mixed) -> Bin {
 }
 
 // The peak of the fifth rock, in degrees, after the bin is let go at a tilt of eight.
-fn fifth_rock(pull: Pull, weights: [Weight] = mixed, is_towed: Bool = true) -> F64 {
+fn fifth_rock(pull: Pull, weights: [Weight] = first_load, is_towed: Bool = true) -> F64 {
   var bin = Bin { ..rolling(pull, weights), tilt: 8.0.to_radians() }, rocks = 1, peak = 0.0
   if not is_towed { bin.speed = 0.0 }
   while rocks <= 5 and not bin.is_falling() {

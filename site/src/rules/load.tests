@@ -1,3 +1,6 @@
+// The bags that the page starts with, from the bottom up.
+pub const first_load: List<Weight> = [:heavy, :light, :heavy, :light]
+
 test "heavy bags on top raise the center of mass" {
   low = Load.of([:heavy, :heavy, :light, :light])
   high = Load.of([:light, :light, :heavy, :heavy])

@@ -1,8 +1,6 @@
 import math
-import ./load { Weight }
+import ./load { Weight, first_load }
 import ./pull { Pull }
-
-pub const mixed: List<Weight> = [:heavy, :light, :heavy, :light]
 
 // A whole trip that's made with one pull.
 pub fn trip(bags: [Weight], pull: Pull) -> Tow {
@@ -12,7 +10,7 @@ pub fn trip(bags: [Weight], pull: Pull) -> Tow {
 }
 
 test "a stroll arrives, in the time that its pace gives" {
-  tow = trip(mixed, Pull { pace: 36, handle: 80 })
+  tow = trip(first_load, Pull { pace: 36, handle: 80 })
 
   // That's 60 meters at a meter a second, and a quarter of a second that's lost in getting going.
   // There are 240 ticks to a second.
@@ -20,14 +18,14 @@ test "a stroll arrives, in the time that its pace gives" {
 }
 
 test "a dash with the handle up ends on its side, and the wheel that never lands doesn't clack" {
-  tow = trip(mixed, Pull { pace: 80, handle: 105 })
+  tow = trip(first_load, Pull { pace: 80, handle: 105 })
   expect tow.ending() == :toppled and tow.gauge.rising?.tilt == 900
   expect tow.gauge.steepest() < 400 and tow.clacks() == tow.gauge.rocks.size
 }
 
 test "a bin that's let go stops, settles and stops the clock" {
   pull = Pull { pace: 70, handle: 105 }
-  var tow = Tow(mixed, pull)
+  var tow = Tow(first_load, pull)
   while tow.bin.along < 8.0 { tow.tick(pull, true) }
   expect tow.gauge.verdict() is :measured(_)
   for _ in 0..2400 { tow.tick(pull, false) }
@@ -37,7 +35,7 @@ test "a bin that's let go stops, settles and stops the clock" {
 
 test "the clock runs on while a bin that's let go is still rolling" {
   pull = Pull { pace: 36, handle: 80 }
-  var tow = Tow(mixed, pull)
+  var tow = Tow(first_load, pull)
   for tick in 0..960 { tow.tick(pull, tick < 240) }
 
   // It's held for a second, and takes 2/7 s more to stop from a meter a second.
@@ -46,7 +44,7 @@ test "the clock runs on while a bin that's let go is still rolling" {
 
 test "a handle that's lowered just as the bin stops gets all the way down" {
   (high, low) = (Pull { pace: 36, handle: 105 }, Pull { pace: 36, handle: 60 })
-  var tow = Tow(mixed, high)
+  var tow = Tow(first_load, high)
   for _ in 0..240 { tow.tick(high, true) }
   while not tow.bin.is_at_rest() { tow.tick(low, false) }
   expect tow.bin.handle == 0.6
@@ -77,8 +75,8 @@ test "however it's towed, the trip ends, and the records agree with an onlooker'
 }
 
 // A stretch of a trip, in which the handle is held or let go for up to four seconds.
-data Spell { pull: Pull, is_held: Bool, ticks: Int } where 0 <= ticks <= 960
-type Spells = List<Spell> where it.size <= 6
+pub data Spell { pull: Pull, is_held: Bool, ticks: Int } where 0 <= ticks <= 960
+pub type Spells = List<Spell> where it.size <= 6
 
 // The onlooker keeps the peaks of the waddle that's going on, in tenths of a degree.
 test "however it's towed and let go, the verdict is an onlooker's at every tick" (
@@ -86,7 +84,7 @@ test "however it's towed and let go, the verdict is an onlooker's at every tick"
   spells: Spells,
 ) {
   set_time_limit(120s)
-  var tow = Tow(mixed, first), peaks = List<F64>(), peak = 0.0
+  var tow = Tow(first_load, first), peaks = List<F64>(), peak = 0.0
   while tow.bin.along < 3.99 { tow.tick(first, true) }
   for spell in [Spell { pull: first, is_held: true, ticks: 480 }] + spells {
     for _ in 0..spell.ticks {
