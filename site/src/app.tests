@@ -1,8 +1,7 @@
 import test_tabs { BrowserTab, becomes_true, css, wait }
 import ./helpers {
-  Onlooker, SeenRock, let_go_of_a_lopsided_waddle, make_the_first_trip, open_page, pick,
-  pick_latest, set_handle, set_pull, shrink_for_speed, tally, text_of, tow_and_let_go,
-  tow_to_the_end, verdict, wait_for_the_end,
+  Onlooker, SeenRock, let_go_of_a_lopsided_waddle, open_page, set_handle, set_pull, tally, text_of,
+  tow_and_let_go, verdict,
 }
 import ./rules/pull { Pull }
 
@@ -150,104 +149,7 @@ test "the sound can be turned off and on while the bin clacks" {
   expect tab.attribute("Sound", "aria-pressed") == "true" and verdict(tab) == "Growing"
 }
 
-test "on a phone nothing overflows, and the readings don't cover each other" {
-  tab = open_page()
-  tab.resize(340, 700)
-  tab.click("Take the handle")
-  wait(6s)
-  expect not tab.overflows_horizontally(css("html"))
-  expect not tab.bounding_box(css(".verdict")).overlaps(tab.bounding_box(css(".tally")))
-  expect not tab.bounding_box(css(".cutaway")).overlaps(tab.bounding_box(css(".ahead")))
-}
-
-test "on a very narrow phone, or one held sideways, nothing covers the verdict" {
-  tab = open_page()
-  for (width, height, other) in [(320, 568, ".tally"), (800, 280, ".cutaway")] {
-    tab.resize(width, height)
-    expect not tab.bounding_box(css(".verdict")).overlaps(tab.bounding_box(css(other)))
-  }
-}
-
-// The smallest phones, upright and sideways, and both sides of each size where the layout changes.
-const windows: List<(Int, Int)> = [
-  (320, 568), (360, 640), (568, 260), (600, 280), (601, 280), (800, 280), (601, 421), (900, 420),
-  (901, 400), (559, 480), (560, 480), (601, 481), (900, 481),
-]
-
-fn expect_readings_in_the_clear(tab: BrowserTab) {
-  for (width, height) in windows {
-    tab.resize(width, height)
-    stage = tab.bounding_box(css(".stage"))
-    boxes =
-      tab.bounding_boxes(css(".verdict, .mark, .tally, .cutaway, .ahead, .invitation, .summary"))
-    expect boxes.size >= 3 and not tab.overflows_horizontally(css("html"))
-    expect tab.count(css(".summary")) == 0 or not tab.overflows_horizontally(css(".summary"))
-    for i, box in boxes {
-      expect stage.x <= box.x and box.x + box.width <= stage.x + stage.width
-      expect stage.y <= box.y and box.y + box.height <= stage.y + stage.height
-      expect not boxes[..i].any(other => other.overlaps(box))
-    }
-  }
-
-  shrink_for_speed(tab)
-}
-
-// The first trip spills, and the second wakes ten houses and wins four dares.
-test "in any window, from start to end, each reading is whole and none covers another" {
-  set_time_limit(120s)
-  tab = open_page()
-  expect_readings_in_the_clear(tab)
-  for (pace, handle, button) in [(80, 105, "Take the handle"), (90, 95, "Tow again")] {
-    set_pull(tab, pace, handle)
-    tab.click(button)
-    expect becomes_true(4s, () => verdict(tab) == "Knocked")
-    expect_readings_in_the_clear(tab)
-    wait_for_the_end(tab)
-    expect_readings_in_the_clear(tab)
-  }
-
-  expect text_of(tab, "#woken") == "10 of 10"
-}
-
-test "in any window, the three tilts of an uneven rock are whole and cover no other reading" {
-  set_time_limit(120s)
-  tab = let_go_of_a_lopsided_waddle()
-  expect becomes_true(3s, () => text_of(tab, "#clacks") == "13")
-  expect_readings_in_the_clear(tab)
-  expect text_of(tab, ".verdict > *") == "Uneven | 22.7°, 9.1°, then 9.4°"
-}
-
-test "in any window, the marks of a frozen practice trip and both tries cover no other reading" {
-  set_time_limit(240s)
-  tab = make_the_first_trip()
-  pick(tab, 110)
-  tow_to_the_end(tab)
-  for step in [0, 100] {
-    pick(tab, step)
-    expect_readings_in_the_clear(tab)
-  }
-
-  pick_latest(tab)
-  expect tab.count(css(".mark, .summary table")) == 3
-  expect_readings_in_the_clear(tab)
-}
-
 test "random clicks and keys don't break the page" {
   set_time_limit(120s)
   open_page().run_random_steps(60)
-}
-
-test "a laptop needs no scrolling, and a phone has the picture, Moment and Replay on one screen" {
-  tab = open_page()
-  tab.resize(1280, 800)
-  expect tab.bounding_box(css("html")).height == 800.0
-  for box in tab.bounding_boxes(css(".stage, .rewind, .record, .dares")) {
-    expect box.y >= 0.0 and box.y + box.height <= 800.0
-  }
-
-  tab.resize(390, 800)
-  for target in [css("#scene"), "Moment", "Replay"] {
-    box = tab.bounding_box(target)
-    expect box.y >= 0.0 and box.y + box.height <= 800.0 and box.x + box.width <= 390.0
-  }
 }

@@ -1,5 +1,6 @@
 // What the page tests share: ways to open, read and work the page, and trips to begin with.
-import test_tabs { BrowserTab, becomes_true, css, open_blank_tab, wait }
+import test_tabs { BrowserTab, TestColor, becomes_true, css, open_blank_tab, wait }
+import ./picture/camera { Camera, Point }
 import ./rules/bin { Bin }
 import ./rules/load { Load, first_load }
 import ./rules/pull { Pull }
@@ -32,6 +33,13 @@ pub fn text_of(tab: BrowserTab, selector: Str) -> Text { tab.texts(css(selector)
 pub fn tally(tab: BrowserTab) -> Text { text_of(tab, ".tally dd") }
 
 pub fn verdict(tab: BrowserTab) -> Text { text_of(tab, ".verdict strong") }
+
+// The color of a point in the lane, while the bin is this many meters along.
+pub fn scene_color(tab: BrowserTab, along: F64, point: Point) -> TestColor {
+  box = tab.bounding_box(css("#scene"))
+  (x, y) = Camera.following(along, box.width, box.height).project(point)
+  tab.color_at(css("#scene"), x, y)
+}
 
 pub fn set_handle(tab: BrowserTab, handle: Int) { tab.type("Handle height", "{handle}") }
 
