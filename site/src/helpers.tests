@@ -15,6 +15,12 @@ pub fn open_page(has_touch_screen: Bool = false) -> BrowserTab {
   tab
 }
 
+pub fn open_on_a_laptop() -> BrowserTab {
+  tab = open_page()
+  tab.resize(1280, 800)
+  tab
+}
+
 // Most of a long trip's time goes on painting, which is quickest in a tiny window.
 pub fn shrink_for_speed(tab: BrowserTab) { tab.resize(320, 260) }
 
@@ -60,9 +66,15 @@ pub const top_bag_button = ".bin li:first-child .bag button"
 
 pub fn take_out_top_bag(tab: BrowserTab) { tab.click(css(top_bag_button)) }
 
+// The top row is number 1.
+pub fn move_up(tab: BrowserTab, row: Int) {
+  tab.drag(css(".bin li:nth-child({row})"), css(".bin li:nth-child({row - 1})"))
+  wait(500ms)
+}
+
 pub fn count_lifted_bags(tab: BrowserTab) -> Int { tab.count(css(".bin [aria-pressed=true]")) }
 
-// The top row is number 1. Its grip has to be reached by Tab, or Space would take the handle.
+// The grip has to be reached by Tab, or Space would take the handle.
 pub fn lift_by_keys(tab: BrowserTab, row: Int) {
   tab.focus(css(".bin li:nth-child({row}) .bag button"))
   for key in ["shift+tab", "space"] { tab.press(key) }

@@ -1,7 +1,7 @@
 import test_tabs { BrowserTab, css, wait }
 import ./helpers {
-  count_lifted_bags, lift_by_keys, make_the_first_trip, open_page, set_pull, take_out_top_bag,
-  text_of, top_bag_button,
+  count_lifted_bags, lift_by_keys, make_the_first_trip, open_on_a_laptop, open_page, set_pull,
+  take_out_top_bag, text_of, top_bag_button,
 }
 
 with test_tabs
@@ -16,6 +16,30 @@ test "Space takes the handle and lets go, and the arrows change the pull" {
   expect text_of(tab, "#pace, #height") == "7.0 km/h | 95 cm"
   tab.press("space")
   expect tab.is_visible("Take the handle")
+}
+
+test "the arrows stop at the pull's limits, and don't move the bin" {
+  tab = open_on_a_laptop()
+  for _ in 0..8 { tab.press("left") }
+  tab.press("up")
+  expect text_of(tab, "#pace, #height") == "3.0 km/h | 105 cm"
+  tab.press("right")
+  expect text_of(tab, "#pace") == "3.5 km/h"
+  for _ in 0..10 { tab.press("down") }
+  expect text_of(tab, "#height") == "60 cm"
+  tab.press("up")
+  wait(1s)
+  expect text_of(tab, "#time, #height") == "0.0 s | 65 cm" and tab.is_disabled("Moment")
+}
+
+test "after Space takes the handle from Pace, Tab goes on to Handle height" {
+  tab = open_on_a_laptop()
+  for _ in 0..2 { tab.press("tab") }
+  expect tab.is_focused("Pace")
+  for key in ["space", "tab"] { tab.press(key) }
+  expect tab.is_focused("Handle height")
+  tab.press("left")
+  expect text_of(tab, ".take, #pace, #height") == "Let go | 6.5 km/h | 104 cm"
 }
 
 test "a control that has the focus keeps its own keys, and each acts once" {
@@ -230,8 +254,7 @@ test "after going back and towing on, Down lowers the handle, until Moment is cl
 }
 
 test "Pace has the arrows after a click or Tab, until Space takes the handle" {
-  tab = open_page()
-  tab.resize(1280, 800)
+  tab = open_on_a_laptop()
   tab.click("Pace")
   if each(true, false) {
     for key in ["shift+tab", "tab"] { tab.press(key) }
@@ -310,8 +333,7 @@ test "however the handle is taken, the arrows work the pull until a slider is ch
 }
 
 test "Space drops a bag that was lifted by a click, or Escape puts it back, and then Space tows" {
-  tab = open_page()
-  tab.resize(1280, 800)
+  tab = open_on_a_laptop()
   tab.click(css(".bin li:nth-child(2) > button"))
   (key, bags, centered) = each(
     ("space", "Heavy bag | Light bag | Light bag | Heavy bag", 45),

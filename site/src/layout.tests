@@ -60,6 +60,38 @@ fn windows_that_fail(tab: BrowserTab, is_right: fn(BoundingBox) -> Bool) -> List
   windows.filter(((width, height)) => not is_right(show_the_top(tab, width, height)))
 }
 
+fn place_of_card(tab: BrowserTab, width: Int, height: Int) -> Str {
+  tab.resize(width, height)
+  (picture, card) = (tab.bounding_box(css("#scene")), tab.bounding_box(css(".summary")))
+  if encloses(picture, card) { return "inside" }
+  if card.x >= picture.x + picture.width { return "beside" }
+  if card.y >= picture.y + picture.height { "under" } else { "across its edge" }
+}
+
+fn place_of_title(tab: BrowserTab, width: Int, height: Int) -> Str {
+  tab.resize(width, height)
+  (title, controls) = (tab.bounding_box(css("h1")), tab.bounding_box(css(".controls")))
+  if title.y + title.height <= tab.bounding_box(css("#scene")).y { return "before the picture" }
+  if title.y >= controls.y + controls.height { "after the controls" } else { "between" }
+}
+
+test "the card and the title change places just at the sizes that are given for them" {
+  set_time_limit(120s)
+  tab = make_the_first_trip()
+  expect place_of_card(tab, 1264, 800) == "inside"
+  expect place_of_card(tab, 1264, 481) == "inside"
+  expect place_of_card(tab, 1263, 800) == "beside"
+  expect place_of_card(tab, 1264, 480) == "beside"
+  expect place_of_card(tab, 568, 800) == "beside"
+  expect place_of_card(tab, 567, 800) == "under"
+
+  expect place_of_title(tab, 600, 600) == "after the controls"
+  expect place_of_title(tab, 900, 480) == "after the controls"
+  expect place_of_title(tab, 600, 601) == "before the picture"
+  expect place_of_title(tab, 601, 600) == "before the picture"
+  expect place_of_title(tab, 900, 481) == "before the picture"
+}
+
 test "a laptop needs no scrolling, and a phone has the picture, Moment and Replay on one screen" {
   tab = open_page()
   laptop = show_the_top(tab, 1280, 800)

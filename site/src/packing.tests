@@ -1,8 +1,8 @@
 import test_tabs { BrowserTab, TestColor, becomes_true, css, wait }
 import ./helpers {
-  count_lifted_bags, first_trip, lift_by_keys, open_for_a_long_trip, open_page, park_at_10_meters,
-  park_at_16_meters, pick, pick_latest, set_handle, set_pull, shrink_for_speed, take_out_top_bag,
-  tally, text_of, tow_and_let_go, tow_and_park, tow_to_the_end, wait_for_the_end,
+  count_lifted_bags, first_trip, lift_by_keys, move_up, open_for_a_long_trip, open_page,
+  park_at_10_meters, park_at_16_meters, pick, pick_latest, set_handle, set_pull, shrink_for_speed,
+  take_out_top_bag, tally, text_of, tow_and_let_go, tow_and_park, tow_to_the_end, wait_for_the_end,
 }
 import ./rules/load
 import ./sound { Silence, Speaker }
@@ -56,11 +56,6 @@ fn is_locked(tab: BrowserTab) -> Bool {
   }
 
   is_inert
-}
-
-fn move_up(tab: BrowserTab, row: Int) {
-  tab.drag(css(".bin li:nth-child({row})"), css(".bin li:nth-child({row - 1})"))
-  wait(500ms)
 }
 
 // What the cutaway of an upright bin has at each level, from the top down, this far to the left of

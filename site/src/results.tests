@@ -1,8 +1,8 @@
 import test_tabs { BrowserTab, becomes_true, css, wait }
 import ./helpers {
-  first_trip, make_the_first_trip, open_for_a_long_trip, open_page, park_at_16_meters, pick,
-  pick_latest, set_handle, set_pull, take_out_top_bag, tally, text_of, tow_to_the_end,
-  wait_for_the_end,
+  first_trip, make_the_first_trip, move_up, open_for_a_long_trip, open_on_a_laptop, open_page,
+  park_at_16_meters, pick, pick_latest, set_handle, set_pull, shrink_for_speed, take_out_top_bag,
+  tally, text_of, tow_to_the_end, wait_for_the_end,
 }
 import ./rules/load { first_load }
 import ./rules/pull { Pull }
@@ -29,6 +29,33 @@ test "a finished trip is summed up, and its dares outlast a fall and a reload" {
   expect text_of(tab, "#clacks") == "{fallen.clacks()}"
   tab.reload()
   expect text_of(tab, ".dares .won b") == "Bins out | On the brink | Dawn chorus"
+}
+
+test "a bin that's packed low and towed low wakes nobody, and wins Tiptoe" {
+  set_time_limit(240s)
+  tab = open_on_a_laptop()
+  move_up(tab, 3)
+  expect text_of(tab, ".bag span") == "Light bag | Light bag | Heavy bag | Heavy bag"
+  set_pull(tab, 90, 60)
+  tow_to_the_end(tab)
+  expect tally(tab) == "76 | 0 of 10 | 24.6 s"
+  expect text_of(tab, ".summary :is(h2, dd, p)")
+    == "The bin is out | 6.1° | 16 rocks | Won: Bins out, Tiptoe"
+}
+
+test "saved dares that can't be read count as none, and the next one is saved" {
+  set_time_limit(240s)
+  tab = open_on_a_laptop()
+  tab.store(:local, "trophies", "not json")
+  tab.reload()
+  expect tab.count(css(".dares li")) == 5 and tab.count(css(".dares .won")) == 0
+  shrink_for_speed(tab)
+  set_pull(tab, 120, 60)
+  tow_to_the_end(tab)
+  expect tally(tab) == "58 | 3 of 10 | 18.8 s" and text_of(tab, ".summary .won") == "Won: Bins out"
+  expect tab.stored(:local, "trophies") == `{"won":["deliver"]}`
+  tab.reload()
+  expect text_of(tab, ".dares .won b") == "Bins out"
 }
 
 test "a new dare is added to those that were saved" {

@@ -1,7 +1,8 @@
 import test_tabs { BrowserTab, css, wait }
 import ./helpers {
-  make_the_first_trip, open_for_a_long_trip, open_page, park_at_16_meters, pick, pick_latest,
-  set_handle, set_pull, take_out_top_bag, tally, text_of, tow_to_the_end, wait_for_the_end,
+  first_trip, make_the_first_trip, open_for_a_long_trip, open_page, park_at_16_meters, pick,
+  pick_latest, set_handle, set_pull, shrink_for_speed, take_out_top_bag, tally, text_of,
+  tow_to_the_end, wait_for_the_end,
 }
 import ./sound { Silence, Speaker }
 
@@ -202,4 +203,24 @@ test "Space during a replay tows on from there, and the same pull spills the sam
   expect text_of(tab, ".tally dd, .summary h2") == "18 | 3 of 10 | 12.4 s | Spilled at 22 m"
   expect clacks_heard() == 2 * 18 and text_of(tab, ".mark b") == "Practice"
   expect text_of(tab, ".summary p").starts_with("Practice wins no dare")
+}
+
+test "Start over during a slow replay leaves only Slow motion on, and keeps the whole try" {
+  set_time_limit(240s)
+  tab = make_the_first_trip()
+  tab.resize(1280, 800)
+  for button in ["Slow motion", "Replay"] { tab.click(button) }
+  wait(1s)
+  expect text_of(tab, ".mark b") == "Replaying"
+  tab.click("Start over")
+  wait(1s)
+  expect text_of(tab, "#clacks, #time") == "0 | 0.0 s" and tab.count(css(".mark")) == 0
+  expect tab.count(css(".invitation")) == 1
+  expect tab.is_disabled("Moment") and tab.is_disabled("Replay")
+  expect tab.attribute("Slow motion", "aria-pressed") == "true"
+
+  tab.click("Slow motion")
+  shrink_for_speed(tab)
+  tow_to_the_end(tab)
+  expect text_of(tab, ".now") == first_trip and text_of(tab, ".before") == first_trip
 }

@@ -72,6 +72,18 @@ test "a swipe from Moment loses no repack and stops no tow, but a tap there free
   expect text_of(tab, ".mark b, .take") == "Frozen at 5.1 s | Take the handle"
 }
 
+test "a slanting finger scrolls if it goes more up than along Pace, and otherwise sets it" {
+  set_time_limit(120s)
+  (right, up, pace, scrolls) = each((100.0, 140.0, "6.5", true), (140.0, 100.0, "12.0", false))
+  tab = park_on_a_phone()
+  box = tab.bounding_box("Pace")
+  (x, y) = (box.width / 2.0 - 30.0, box.height / 2.0)
+  tab.finger_down("Pace", x, y)
+  tab.finger_move("Pace", x + right, y - up)
+  tab.finger_up()
+  expect text_of(tab, "#pace") == "{pace} km/h" and (scrolled(tab) > 0.0) == scrolls
+}
+
 type Doing = repacked | towing | replaying | frozen | spilled
 
 fn open_while(doing: Doing) -> BrowserTab {
