@@ -1,6 +1,7 @@
 // Dragging the Bins Out: tow a bin down a bumpy lane at dawn, and see it waddle.
 import ./commotion
 import ./controls { Controls }
+import ./focus
 import ./game
 import ./keys
 import ./packing { Packing }
@@ -28,7 +29,7 @@ claim never uses game.tow_tick except [game.tick]
 claim never uses Speaker except [game.tick]
 
 view Page() {
-  <main class="dark" on.mount={keys.watch_for_clicks()} on.keydown={keys.press(event)}>
+  <main class="dark" on.mount={focus.watch()} on.keydown={keys.press(event)}>
     <header>
       <h1>"Dragging the Bins Out"</h1>
       <p>
@@ -40,7 +41,9 @@ view Page() {
     <Controls/>
     <Rewind/>
     <Record/>
-    <aside on.keydown={keys.keep_for_buttons_inside(event)}>
+    // When a bag goes with the focus, Stet gives that to the nearest element with a key handler. So
+    // this empty one lets Tab go on from here, and not from the top of the page.
+    <aside on.keydown={}>
       <Packing/>
       <Dares/>
     </aside>

@@ -1,7 +1,6 @@
 // The buttons and sliders for towing.
 import icons { Icon }
 import ./game
-import ./keys
 import ./rules/pull
 import ./slider { Slider }
 import ./sound
@@ -12,11 +11,7 @@ pub view Controls() {
   height = "{game.pull.handle} cm"
 
   <div class="controls">
-    <button
-      class="primary take"
-      on.keydown={keys.keep_for_button(event)}
-      on.click={game.take_or_let_go()}
-    >
+    <button class="primary take" on.click={game.take_or_let_go()}>
       if game.ending is not none {
         "Tow again"
       } else if game.is_held {
@@ -47,7 +42,7 @@ pub view Controls() {
         on.set={game.set_pull(pull.Pull { ..game.pull, handle: value })}
       />
     </label>
-    <div class="tools" on.keydown={keys.keep_for_button(event)}>
+    <div class="tools">
       <button
         class="icon"
         aria-label="Slow motion"

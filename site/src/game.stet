@@ -1,6 +1,6 @@
 // The page's state, and the loop that moves it on.
 import extra/sortable
-import ./keys
+import ./focus
 import ./picture/echoes { lifetime }
 import ./reel { Reel }
 import ./results
@@ -91,7 +91,7 @@ pub fn take_handle() {
   if @ending is not none or @reel.tick() == 0 { start_over() }
   @reel.discard_what_followed()
   sound.wake()
-  keys.take_arrows_from_slider()
+  focus.leave_slider()
   @mode = :held
   @revision += 1
 }

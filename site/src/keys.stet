@@ -1,7 +1,40 @@
-// Towing from the keyboard.
+// Who gets a key. It goes to the first of these that has a use for it:
+//
+// 1. A lifted bag. Space drops it, wherever the focus is. extra/sortable sees to its other keys.
+// 2. The control that has the focus, as `is_for_control` says.
+// 3. The tow, by `commands`.
+//
+// Taking the handle takes the focus from a slider, so that the arrows go to the tow again.
 import browser
 import widgets/shortcuts { Command }
+import ./focus { Focus }
 import ./game
+
+// Keeps Space from the rest of the page while a bag is lifted, and drops the bag.
+pub helper space_drops_bag(is_lifted: Bool, is_dragged: Bool, on.drop_dragged) {
+  task listen {
+    // This comes ahead of the controls, and lasts as long as the task does.
+    document.on_keydown(event => hear(event), capture: true)
+    await until false
+  }
+
+  fn hear(event: KeyboardEvent) {
+    if not is_lifted or event.key != " " { return }
+    event.stop_propagation()
+
+    // If the bag isn't being dragged, its grip has the focus, so Space presses that and drops it.
+    if not is_dragged { return }
+    event.prevent_default()
+    on.drop_dragged()
+  }
+}
+
+// A button isn't given repeats, which may come from a Space that has just dropped a bag.
+table is_for_control(focused: Focus, is_space: Bool, is_repeat: Bool) -> Bool {
+  :slider        | false | _     => true
+  :tabbed_button | true  | false => true
+  _              | _     | _     => false
+}
 
 type Order = grip | faster | slower | raise | lower
 
@@ -15,7 +48,9 @@ const commands: List<Command<Order>> = [
 
 var listener = shortcuts.Listener()
 
+// Hears each key that a lifted bag hasn't taken.
 pub fn press(event: KeyEvent) {
+  if is_for_control(focus.at(event), event.key == " ", event.repeat) { return }
   order = @listener.press(event, commands) else return
   match order {
     :grip => if not event.repeat { game.take_or_let_go() }
@@ -24,44 +59,4 @@ pub fn press(event: KeyEvent) {
     :raise => game.set_pull(game.pull.changed(handle: 5))
     :lower => game.set_pull(game.pull.changed(handle: -5))
   }
-}
-
-// This is true from a pointer's press on a button until Tab next moves the focus.
-var was_clicked = false
-
-// These listen ahead of the controls, which keep some events to themselves. When Tab comes in from
-// the browser's own bar, the page hears only its release.
-pub fn watch_for_clicks() {
-  document.on_pointerdown(event => note_click(event.target), capture: true)
-  document.on_keydown(event => note_tab(event), capture: true)
-  document.on_keyup(event => note_tab(event), capture: true)
-}
-
-fn note_click(target: EventTarget?) {
-  if target?.as<Element>()?.closest("button") is not none { @was_clicked = true }
-}
-
-// With Ctrl, it goes from one of the browser's tabs to another.
-fn note_tab(event: KeyboardEvent) {
-  if event.key == "Tab" and not event.ctrl_key { @was_clicked = false }
-}
-
-// A button that was reached by Tab keeps Space for itself, and a slider keeps the arrows. The
-// button isn't given repeats, which may come from a Space that has just dropped a bag.
-pub fn keep_for_button(event: KeyEvent) {
-  if event.key == " " and not @was_clicked and not event.repeat { event.stop_propagation() }
-}
-
-// When a button is removed, its panel is left with the focus, and has no use for Space.
-pub fn keep_for_buttons_inside(event: KeyEvent) {
-  if not event.target_is_self { keep_for_button(event) }
-}
-
-pub fn keep_for_slider(event: KeyEvent) {
-  if event.key != " " { event.stop_propagation() }
-}
-
-// A slider has the arrows only while it has the focus. Tab still goes on from where it was.
-pub fn take_arrows_from_slider() {
-  if document.active_element?.as<HTMLInputElement>() is some(slider) { slider.blur() }
 }

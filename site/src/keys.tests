@@ -62,6 +62,13 @@ test "Space and the arrows still tow after a bag is taken out" {
   expect text_of(tab, ".take, #height") == "Let go | 100 cm"
 }
 
+test "after a bag is taken out, Tab goes on from the packing, and not from the top of the page" {
+  tab = open_page()
+  take_out_top_bag(tab)
+  tab.press("tab")
+  expect tab.is_focused(css(".bin li:first-child > button"))
+}
+
 test "Space tows after a click on Start over, and lets go after a click on Slow motion" {
   tab = open_page()
   tab.press("space")

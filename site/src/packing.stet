@@ -1,8 +1,8 @@
 // The panel in which the bin is packed.
-import browser
 import icons { Icon }
 import extra/sortable
 import ./game
+import ./keys
 import ./rules/load { Weight }
 import ./still { PackedBag }
 
@@ -12,8 +12,6 @@ table title(weight: Weight) -> Str {
 }
 
 pub view Packing() {
-  var drags_ended = 0
-
   contents = game.trip.bin.load
   centimeters = (100.0 * contents.center_height()).to_fixed(0)
 
@@ -23,9 +21,7 @@ pub view Packing() {
       if game.bags.is_empty() {
         <p class="nothing">"It's empty. Add a bag, or tow it as it is."</p>
       }
-      // The list starts afresh as it's locked, so that a bag that was lifted goes back. That's also
-      // how a drag is ended while the pointer is still down.
-      <BagList key={(game.can_pack, @drags_ended)} on.end_drag={@drags_ended += 1}/>
+      <BagList/>
     </div>
     <div class="add">
       for weight in Weight.all {
@@ -48,7 +44,15 @@ pub view Packing() {
   </section>
 }
 
-view BagList(on.end_drag) {
+// extra/sortable can't be told to let go of a bag, so the list is made afresh instead: when it's
+// locked, which puts a lifted bag back, and when a bag is dropped with the pointer still down.
+view BagList() {
+  var early_drops = 0
+
+  <SortableBags key={(game.can_pack, @early_drops)} on.early_drop={@early_drops += 1}/>
+}
+
+view SortableBags(on.early_drop) {
   live board = sortable.board(
     [game.bags],
     bag => bag.id,
@@ -56,24 +60,18 @@ view BagList(on.end_drag) {
     on.move: game.move_bag(value),
   )
 
-  // While a bag is lifted, this keeps Space from the rest of the page, wherever the focus is. If
-  // the bag isn't being dragged, its grip has the focus, so Space presses that and drops it.
-  fn drop_on_space(event: KeyboardEvent) {
-    move = @board.planned else return
-    if event.key != " " { return }
-    event.stop_propagation()
-    if not @board.is_pressed { return }
-    event.prevent_default()
-    if move.to != move.from { game.move_bag(move) }
-    on.end_drag()
+  live _space = keys.space_drops_bag(
+    @board.planned is not none,
+    @board.is_pressed,
+    on.drop_dragged: drop_early(),
+  )
+
+  fn drop_early() {
+    if @board.planned is some(move) and move.to != move.from { game.move_bag(move) }
+    on.early_drop()
   }
 
-  <sortable.Column
-    board={@board}
-    index={0}
-    label="Bags, from the top down"
-    on.mount={document.on_keydown(key => drop_on_space(key), capture: true)}
-  >
+  <sortable.Column board={@board} index={0} label="Bags, from the top down">
     view row(bag) { <BagRow bag={bag}/> }
   </sortable.Column>
 }

@@ -1,7 +1,6 @@
 // The controls for going back in a trip.
 import icons { Icon }
 import ./game
-import ./keys
 import ./slider { Slider }
 import ./words
 
@@ -27,7 +26,6 @@ pub view Rewind() {
       class="replay"
       aria-pressed={is_replaying}
       disabled={not game.has_moved}
-      on.keydown={keys.keep_for_button(event)}
       on.click={game.replay_or_freeze()}
     >
       <Icon name={if is_replaying { icons.pause } else { icons.play }}/>

@@ -5,7 +5,6 @@
 // browser scrolls, it sends that finger's touch events but no more of its pointer events, so
 // neither of those is ever heard.
 import browser
-import ./keys
 
 // By the time that a finger has moved this many pixels, a browser has decided whether to scroll.
 const least_slide = 16.0
@@ -41,7 +40,6 @@ pub view Slider(at: Int, on.set: Int, ...input) {
     on.pointerup={trust()}
     on.touchend={@unsure = none}
     on.touchcancel={@unsure = none}
-    on.keydown={keys.keep_for_slider(event)}
     ...
   />
 }
