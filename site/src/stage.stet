@@ -22,7 +22,7 @@ view Picture() {
       id="scene"
       role="img"
       aria-label="Someone in a bathrobe tows a bin along a lane at dawn"
-      class.gripped={hand.is_dragging}
+      class.gripped={hand.is_pressed}
       on.mount={await easel.keep_painted(element, :scene)}
       on.pointerdown={hand.press(event)}
       on.pointermove={hand.move(event)}
