@@ -18,7 +18,7 @@ import ./still { Still }
 with Speaker = WebAudio {}
 
 // No handler or task can move the trip on, or make an echo or a noise, except by way of a tick.
-// Looking back and replaying run old ticks again, but only towing adds to the record or wins a
+// Looking back and replaying run old ticks again, but only towing adds to the recording or wins a
 // dare.
 claim never uses Tow.tick except [commotion.tick]
 claim never uses Echo.of except [commotion.tick]

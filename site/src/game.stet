@@ -57,7 +57,7 @@ live is_moving = match @mode {
   :frozen => false
 }
 
-pub live is_at_gate = @reel.tick() == 0 and not @is_moving
+pub live is_at_gate = @reel.moment() == 0 and not @is_moving
 live is_parked = @mode is :loose | :frozen and @reel.shown().trip.bin.is_at_rest()
 pub live can_pack = @ending is not none or @is_parked
 pub live can_add_bag = @can_pack and @bags.size < load.max_bags
@@ -88,7 +88,7 @@ fn pack(packed: Bags) {
 
 pub fn take_handle() {
   // Towing on from the very start begins an ordinary trip.
-  if @ending is not none or @reel.tick() == 0 { start_over() }
+  if @ending is not none or @reel.moment() == 0 { start_over() }
   @reel.discard_what_followed()
   sound.wake()
   focus.leave_slider()
@@ -107,7 +107,7 @@ pub fn take_or_let_go() {
 pub fn toggle_slow_motion() { @is_slow = not @is_slow }
 
 pub fn set_pull(chosen: Pull) {
-  if @mode == :replaying { freeze_at(@reel.tick()) }
+  if @mode == :replaying { freeze_at(@reel.moment()) }
   @pull = chosen
 
   // A trip's start has the pull that it sets off with.
@@ -124,15 +124,15 @@ fn start_over_with(packed: Bags) {
 }
 
 pub fn pick(step: Size) {
-  if @has_moved { freeze_at(@reel.recording.tick_of(step)) }
+  if @has_moved { freeze_at(@reel.recording.moment_of(step)) }
 }
 
 pub fn replay_or_freeze() {
   if not @has_moved { return }
   if @mode == :replaying {
-    freeze_at(@reel.tick())
+    freeze_at(@reel.moment())
   } else {
-    freeze_at(if @reel.is_at_latest() { 0 } else { @reel.tick() })
+    freeze_at(if @reel.is_at_latest() { 0 } else { @reel.moment() })
     sound.wake()
     @mode = :replaying
   }

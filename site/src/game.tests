@@ -24,7 +24,7 @@ test "a trip ends the same way at any frame rate" {
   tow_to_the_end(tab, within: 20s)
   fallen = trip(first_load, Pull { pace: 80, handle: 105 })
   expect text_of(tab, "#clacks") == "{fallen.clacks()}"
-  expect text_of(tab, "#time") == "{words.tenths(fallen.tenths_of_a_second())} s"
+  expect text_of(tab, "#time") == "{words.tenths(fallen.time_in_tenths())} s"
 }
 
 test "the bin waits while the tab is hidden, and carries on from where it was" {

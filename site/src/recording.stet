@@ -1,5 +1,8 @@
-// The record of a trip. It keeps what each tick was given, and works out an earlier moment by
+// The recording of a trip. It keeps what each tick was given, and works out an earlier moment by
 // running those ticks again from the nearest bookmark.
+//
+// A tick moves the trip on from one moment to the next. A moment is numbered by how many ticks came
+// before it.
 import ./rules/bin { ticks_a_second }
 import ./rules/dares { Dare }
 import ./rules/pull { Pull }
@@ -12,8 +15,8 @@ const bookmark_spacing = ticks_a_second
 // A moment is picked in steps of a tenth of a second.
 pub const ticks_a_step = ticks_a_second / 10
 
-// A pull that was set at this tick, with the bin this many meters along.
-pub data Setting { tick: Size, along: F64, pull: Pull }
+// A pull that was set at this moment, with the bin this many meters along.
+pub data Setting { moment: Size, along: F64, pull: Pull }
 
 // `history` has each moment as it was when it was the latest. It exists only for the proofs.
 // `places` has how far the bin had got at each, in meters. `settings` has the first pull, and each
@@ -43,7 +46,7 @@ pub type Recording {
       or @history[tick + 1].trip.bin.load.weights() == @history[tick].trip.bin.load.weights()
   }
   claim @places.size == @history.size
-  claim every tick, place in @places { identical(place, @history[tick].trip.bin.along) }
+  claim every moment, place in @places { identical(place, @history[moment].trip.bin.along) }
   claim @bookmarks.size == @cues.size / bookmark_spacing + 1
   claim every i, bookmark in @bookmarks {
     identical(bookmark.value, @history[i * bookmark_spacing])
@@ -67,7 +70,7 @@ pub fn Recording.length(self) -> Size { @cues.size }
 // The last step is the latest moment, so it may be a short one.
 pub fn Recording.last_step(self) -> Size { @length().ceil_div(ticks_a_step) }
 
-pub fn Recording.tick_of(self, step: Size) -> Size {
+pub fn Recording.moment_of(self, step: Size) -> Size {
   claim result == (if step < @last_step() { step * 24 } else { @length() })
 
   min(step * ticks_a_step, @length())
@@ -92,7 +95,7 @@ pub fn Recording.add(edit self, cue: Cue) -> List<Noise> {
   claim identical(@history, old @history + [@latest])
 
   if @settings.last()?.pull != cue.pull {
-    @settings.push(Setting { tick: @length(), along: @latest.trip.bin.along, pull: cue.pull })
+    @settings.push(Setting { moment: @length(), along: @latest.trip.bin.along, pull: cue.pull })
   }
 
   noises = @latest.advance(cue)
@@ -103,15 +106,15 @@ pub fn Recording.add(edit self, cue: Cue) -> List<Noise> {
   noises
 }
 
-// The trip as it was after this many ticks.
-pub fn Recording.at(self, tick: Size) -> Still {
-  require tick <= @cues.size
+// The trip as it was at this moment.
+pub fn Recording.at(self, moment: Size) -> Still {
+  require moment <= @cues.size
 
-  claim identical(result, @history[tick])
+  claim identical(result, @history[moment])
 
-  nearest = tick / bookmark_spacing
+  nearest = moment / bookmark_spacing
   var found = copy @bookmarks[nearest].value
-  for passed in nearest * bookmark_spacing..tick {
+  for passed in nearest * bookmark_spacing..moment {
     invariant identical(found, @history[passed])
 
     _ = found.advance(@cues[passed])
@@ -120,20 +123,20 @@ pub fn Recording.at(self, tick: Size) -> Still {
   found
 }
 
-// Discards all that followed this tick, which makes the trip practice.
-pub fn Recording.cut(edit self, tick: Size) {
-  require tick < @cues.size
+// Discards all that followed this moment, which makes the trip practice.
+pub fn Recording.cut(edit self, moment: Size) {
+  require moment < @cues.size
 
-  claim @cues == (old @cues)[..tick] and @is_practice
-  claim identical(@history, (old @history)[..tick + 1])
+  claim @cues == (old @cues)[..moment] and @is_practice
+  claim identical(@history, (old @history)[..moment + 1])
 
-  @latest = @at(tick)
+  @latest = @at(moment)
   @is_practice = true
-  @cues.truncate(tick)
-  @settings.retain(setting => setting.tick < tick)
-  @places.truncate(tick + 1)
-  @bookmarks.truncate(tick / bookmark_spacing + 1)
-  @history = proof_only(@history[..tick + 1])
+  @cues.truncate(moment)
+  @settings.retain(setting => setting.moment < moment)
+  @places.truncate(moment + 1)
+  @bookmarks.truncate(moment / bookmark_spacing + 1)
+  @history = proof_only(@history[..moment + 1])
 }
 
 pub fn Recording.dares_won(self) -> List<Dare> {
@@ -143,11 +146,11 @@ pub fn Recording.dares_won(self) -> List<Dare> {
 }
 
 // However two recordings were cut and added to, the same start and cues give the same trip.
-pub proof fn same_pulling_gives_the_same_trip(first: Recording, second: Recording, tick: Size) {
+pub proof fn same_pulling_gives_the_same_trip(first: Recording, second: Recording, moment: Size) {
   require identical(first.history[0], second.history[0])
-  require tick <= first.cues.size and tick <= second.cues.size
-  require first.cues[..tick] == second.cues[..tick]
-  claim identical(first.history[tick], second.history[tick])
+  require moment <= first.cues.size and moment <= second.cues.size
+  require first.cues[..moment] == second.cues[..moment]
+  claim identical(first.history[moment], second.history[moment])
 
-  if tick > 0 { same_pulling_gives_the_same_trip(first, second, tick - 1) }
+  if moment > 0 { same_pulling_gives_the_same_trip(first, second, moment - 1) }
 }

@@ -35,7 +35,7 @@ pub fn is_same_trip(a: Tow, b: Tow) -> Bool {
   a.bin == b.bin
     and (a.left.marks, a.right.marks) == (b.left.marks, b.right.marks)
     and (a.gauge.rocks, a.gauge.verdict()) == (b.gauge.rocks, b.gauge.verdict())
-    and (a.clacks(), a.tenths_of_a_second()) == (b.clacks(), b.tenths_of_a_second())
+    and (a.clacks(), a.time_in_tenths()) == (b.clacks(), b.time_in_tenths())
 }
 
 fn recorded(cues: [Cue]) -> Recording {
@@ -53,7 +53,7 @@ test "a moment on either side of a bookmark is as it was, echoes and all" {
   if tick == 720 { expect not found.echoes.is_empty() }
 }
 
-test "a handle that was moved while the bin was parked is moved in the record too" {
+test "a handle that was moved while the bin was parked is moved in the recording too" {
   (high, low) = (Pull { pace: 30, handle: 105 }, Pull { pace: 30, handle: 60 })
   made = recorded(cues_of([
     Spell { pull: high, is_held: true, ticks: 10 },
@@ -81,7 +81,7 @@ test "a trip that's cut anywhere and towed on is one that was pulled that way th
   changes =
     List.filled_by(cues.size, i => i).filter(i => i == 0 or cues[i].pull != cues[i - 1].pull)
   expect made.settings
-    == changes.map(i => Setting { tick: i, along: made.at(i).trip.bin.along, pull: cues[i].pull })
+    == changes.map(i => Setting { moment: i, along: made.at(i).trip.bin.along, pull: cues[i].pull })
   middle = tick + added.size / 2
   expect is_same_trip(made.at(middle).trip, towed_plainly(cues[..middle]))
 }
@@ -97,7 +97,7 @@ test "a place that the bin was parked at picks the step at which it first got th
   parked_at = made.at(144).trip.bin.along
   expect made.step_at(parked_at) == 4 and made.step_at(parked_at + 0.0001) == 7
   expect made.step_at(-1.0) == 0 and made.step_at(0.0) == 0 and made.step_at(50.0) == 9
-  expect (made.tick_of(8), made.tick_of(9)) == (192, 194)
+  expect (made.moment_of(8), made.moment_of(9)) == (192, 194)
 }
 
 const top_heavy: List<Weight> = [:light, :heavy, :heavy]

@@ -5,10 +5,10 @@ import ./rules/tow { Tow }
 import ./sound { Noise }
 import ./still { Bags, Cue, Still, is_listed }
 
-data Earlier { tick: Size, still: Still, repacked: Bags? = none }
+data Earlier { moment: Size, still: Still, repacked: Bags? = none }
 
 // `earlier` is none while the latest moment is shown. A repack waits beside its moment, and joins
-// the record only with the next tick that's towed from there.
+// the recording only with the next tick that's towed from there.
 pub type Reel {
   pub readonly recording: Recording,
   pub readonly try_before: Frozen<Recording>? = none,
@@ -17,10 +17,10 @@ pub type Reel {
 }
   // What's shown is the trip as it was then, so nothing that came later can be in it.
   claim if @earlier is some(past) {
-    past.tick < @recording.cues.size
-      and identical(past.still.trip, @recording.history[past.tick].trip)
-      and past.still.pull == @recording.history[past.tick].pull
-      and past.still.bags == @recording.history[past.tick].bags
+    past.moment < @recording.cues.size
+      and identical(past.still.trip, @recording.history[past.moment].trip)
+      and past.still.pull == @recording.history[past.moment].pull
+      and past.still.bags == @recording.history[past.moment].bags
   }
   // Only a bin that stands still has been repacked.
   claim if @earlier is some(past) { past.repacked is none or past.still.trip.bin.is_at_rest() }
@@ -29,10 +29,11 @@ pub type Reel {
 pub fn Reel.new(start: Still) -> Reel { Reel { recording: Recording(start) } }
 
 // The moment that's shown, in ticks from the start.
-pub fn Reel.tick(self) -> Size { @earlier?.tick else @recording.length() }
+pub fn Reel.moment(self) -> Size { @earlier?.moment else @recording.length() }
 
-// The moment that's shown, in tenths of a second. It's rounded as the clock is.
-pub fn Reel.tenths_of_a_second(self) -> Size { (@tick() + ticks_a_step / 2) / ticks_a_step }
+// The moment that's shown, in tenths of a second. It's rounded as `Tow.time_in_tenths` is, but it
+// carries on after that clock has stopped, while the bin falls or settles.
+pub fn Reel.moment_in_tenths(self) -> Size { (@moment() + ticks_a_step / 2) / ticks_a_step }
 
 // Where the slider stands. A moment that's only near an end stands a step away, so that the end can
 // still be picked.
@@ -41,14 +42,14 @@ pub fn Reel.step(self) -> Size {
 
   last = @recording.last_step()
   if @is_at_latest() { return last }
-  if @tick() == 0 { 0 } else { min(max(@tenths_of_a_second(), 1), last - 1) }
+  if @moment() == 0 { 0 } else { min(max(@moment_in_tenths(), 1), last - 1) }
 }
 
 pub fn Reel.is_at_latest(self) -> Bool { @earlier is none }
 
 pub fn Reel.shown(self) -> read Still {
-  claim identical(result.trip, @recording.history[@tick()].trip)
-  claim result.pull == @recording.history[@tick()].pull
+  claim identical(result.trip, @recording.history[@moment()].trip)
+  claim result.pull == @recording.history[@moment()].pull
 
   if @earlier is some(past) { past.still } else { @recording.latest }
 }
@@ -60,7 +61,7 @@ fn Reel.repacked(self) -> read Bags? {
 
 // The bags that the page lists.
 pub fn Reel.bags(self) -> Bags {
-  claim @repacked() is not none or result == @recording.history[@tick()].bags
+  claim @repacked() is not none or result == @recording.history[@moment()].bags
 
   @repacked() else @shown().bags
 }
@@ -81,33 +82,33 @@ pub fn Reel.trip_with(self, chosen: Pull) -> Tow {
 pub fn Reel.repack(edit self, bags: Bags) {
   require @shown().trip.bin.is_at_rest()
 
-  // It leaves the record alone, so it can't make the trip practice.
-  claim @repacked() == bags and @tick() == old @tick() and identical(@shown(), old @shown())
+  // It leaves the recording alone, so it can't make the trip practice.
+  claim @repacked() == bags and @moment() == old @moment() and identical(@shown(), old @shown())
   claim identical(@recording, old @recording) and identical(@try_before, old @try_before)
 
   if edit @earlier is some(past) { past.repacked = bags } else { @repacked_at_latest = bags }
 }
 
-pub fn Reel.look_at(edit self, tick: Size) {
-  require tick <= @recording.length()
+pub fn Reel.look_at(edit self, moment: Size) {
+  require moment <= @recording.length()
 
-  claim @tick() == tick and identical(@shown(), @recording.history[tick])
+  claim @moment() == moment and identical(@shown(), @recording.history[moment])
   claim @is_at_latest() or @repacked() is none
   claim identical(self, Reel { ..old self, earlier: @earlier })
 
-  @earlier = if tick < @recording.length() {
-    Earlier { tick, still: @recording.at(tick) }
+  @earlier = if moment < @recording.length() {
+    Earlier { moment, still: @recording.at(moment) }
   } else {
     none
   }
 }
 
-// Shows the record's next tick, and returns the noises that it made. The echoes fade by `lapse`,
+// Shows the recording's next tick, and returns the noises that it made. The echoes fade by `lapse`,
 // and not as they first did, so that one that was followed by parked time is still seen.
 pub fn Reel.replay(edit self, lapse: Size) -> List<Noise> {
   require not @is_at_latest()
 
-  claim @tick() == old @tick() + 1
+  claim @moment() == old @moment() + 1
   claim @is_at_latest() or @repacked() is none
   claim identical(self, Reel { ..old self, earlier: @earlier })
 
@@ -115,17 +116,17 @@ pub fn Reel.replay(edit self, lapse: Size) -> List<Noise> {
   claim result.count(noise => noise is :clack(_))
     == @shown().trip.clacks() - old @shown().trip.clacks()
 
-  Earlier { tick, still, .. } = @earlier.take() else panic("it isn't at the latest moment")
+  Earlier { moment, still, .. } = @earlier.take() else panic("it isn't at the latest moment")
   var next = still
-  noises = next.advance(Cue { ..@recording.cues[tick], lapse })
-  if tick + 1 < @recording.length() { @earlier = Earlier { tick: tick + 1, still: next } }
+  noises = next.advance(Cue { ..@recording.cues[moment], lapse })
+  if moment + 1 < @recording.length() { @earlier = Earlier { moment: moment + 1, still: next } }
   noises
 }
 
 // Makes the moment that's shown the latest.
 pub fn Reel.discard_what_followed(edit self) {
-  claim @is_at_latest() and @tick() == old @tick() and @repacked() == old @repacked()
-  claim identical(@recording.history, (old @recording.history)[..@tick() + 1])
+  claim @is_at_latest() and @moment() == old @moment() and @repacked() == old @repacked()
+  claim identical(@recording.history, (old @recording.history)[..@moment() + 1])
   claim @recording.is_practice == (old @recording.is_practice or not old @is_at_latest())
   claim if old @is_at_latest() {
     identical(self, old self)
@@ -135,7 +136,7 @@ pub fn Reel.discard_what_followed(edit self) {
 
   past = @earlier.take() else return
   @try_before = Frozen.of(@recording)
-  @recording.cut(past.tick)
+  @recording.cut(past.moment)
   @repacked_at_latest = past.repacked
 }
 

@@ -20,7 +20,7 @@ test "an echo that faded while the bin was parked stays faded in a moment, but i
   var made = towed_for(700)
   while not made.shown().trip.bin.is_at_rest() { _ = made.tow(opening.pull, false, 1) }
 
-  (parked, fading) = (made.tick(), made.shown().echoes.size)
+  (parked, fading) = (made.moment(), made.shown().echoes.size)
   for lapse in [240, 1] { _ = made.tow(opening.pull, true, lapse) }
 
   made.look_at(parked + 1)
@@ -102,7 +102,7 @@ test "however it's repacked, rewound and towed on, the reel shows what an album 
     carry_out(edit made, edit album, deed)
     expect is_same_trip(made.trip_with(opening.pull), album.now)
     expect made.bags() == packed(album.now.bin.load.bags.map(bag => bag.weight))
-    expect (made.tick(), made.recording.length()) == (album.at, album.moments.size - 1)
+    expect (made.moment(), made.recording.length()) == (album.at, album.moments.size - 1)
     expect made.recording.is_practice == album.is_practice
   }
 }

@@ -32,7 +32,7 @@ table Figure | title: Str {
 fn Figure.of(self, trip: Tow) -> Text {
   match self {
     :outcome => words.outcome(trip)
-    :time => "{words.tenths(trip.tenths_of_a_second())} s"
+    :time => "{words.tenths(trip.time_in_tenths())} s"
     :clacks => "{trip.clacks()}"
     :woken => "{neighbors.count_awake(trip.gauge.rocks)}"
     :steepest => words.degrees(trip.gauge.steepest())

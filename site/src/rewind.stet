@@ -5,7 +5,7 @@ import ./slider { Slider }
 import ./words
 
 pub view Rewind() {
-  moment = "{words.tenths(game.reel.tenths_of_a_second())} s"
+  moment = "{words.tenths(game.reel.moment_in_tenths())} s"
   is_replaying = game.mode == :replaying
 
   <div class="rewind">

@@ -41,7 +41,7 @@ test "each moment of the first trip shows what it did then, in silence" {
   expect Speaker.play.calls.size == heard and tab.count(css(".summary table")) == 0
 }
 
-test "picking a moment lets go and freezes, and a pull that's set there leaves the record alone" {
+test "picking a moment lets go and freezes, and a pull set there leaves the recording alone" {
   set_time_limit(120s)
   tab = open_page()
   tab.click("Take the handle")

@@ -88,7 +88,7 @@ view Marks() {
   <div class="marks">
     if game.mode == :frozen {
       <p class="mark">
-        <b>"Frozen at {words.tenths(game.reel.tenths_of_a_second())} s"</b>
+        <b>"Frozen at {words.tenths(game.reel.moment_in_tenths())} s"</b>
         if game.ending is none { <span>"Replay, take the handle or start over"</span> }
       </p>
     } else if game.mode == :replaying {
@@ -105,7 +105,7 @@ view Tally() {
       <dt>"Houses woken"</dt>
       <dd id="woken">"{neighbors.count_awake(game.trip.gauge.rocks)} of {neighbors.houses}"</dd>
     </div>
-    <div><dt>"Time"</dt><dd id="time">"{words.tenths(game.trip.tenths_of_a_second())} s"</dd></div>
+    <div><dt>"Time"</dt><dd id="time">"{words.tenths(game.trip.time_in_tenths())} s"</dd></div>
   </dl>
 }
 

@@ -73,7 +73,7 @@ pub fn paint(pen: CanvasRenderingContext2D, width: F64, height: F64, reel: Reel)
       pen.global_alpha = 1
     }
 
-    chart.paint_trip(shown, settings.filter(setting => setting.tick < reel.tick()))
+    chart.paint_trip(shown, settings.filter(setting => setting.moment < reel.moment()))
     if reel.try_before is some(before) { chart.paint_try_before(before.value) }
     chart.paint_dot(shown.bin.along, 0.0, 4.0, "#ffffff")
     pen.restore()

@@ -17,7 +17,7 @@ pub fn won_by(trip: Tow) -> List<Dare> {
   spec rocks = trip.gauge.rocks
   claim result.has(:deliver) == has_arrived
   claim result.has(:tiptoe)
-    == (has_arrived and neighbors.count_awake(rocks) == 0 and trip.tenths_of_a_second() <= 280)
+    == (has_arrived and neighbors.count_awake(rocks) == 0 and trip.time_in_tenths() <= 280)
   claim result.has(:dance) == (has_arrived and rocks.any(rock => rock.place >= 50))
   claim result.has(:brink) == (has_arrived and rocks.any(rock => rock.peak.tilt >= 250))
   claim result.has(:chorus) == (has_arrived and neighbors.count_awake(rocks) == 10)
@@ -33,7 +33,7 @@ fn is_met(dare: Dare, trip: Tow) -> Bool {
   awake = neighbors.count_awake(trip.gauge.rocks)
   match dare {
     :deliver => true
-    :tiptoe => awake == 0 and trip.tenths_of_a_second() <= 280
+    :tiptoe => awake == 0 and trip.time_in_tenths() <= 280
     :dance => trip.gauge.longest() >= 50
     :brink => trip.gauge.steepest() >= 250
     :chorus => awake == neighbors.houses

@@ -59,8 +59,8 @@ pub fn Tow.clacks(self) -> Int {
   @left.clacks + @right.clacks
 }
 
-// The page shows the time, and judges the dares, to the nearest tenth.
-pub fn Tow.tenths_of_a_second(self) -> Size {
+// The trip's clock. The page shows it, and judges the dares, to the nearest tenth of a second.
+pub fn Tow.time_in_tenths(self) -> Size {
   (F64(@timed_ticks) * tick_seconds * 10.0).round().to_int_clamped(0, 1_000_000_000)
 }
 

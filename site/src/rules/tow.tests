@@ -30,7 +30,7 @@ test "a bin that's let go stops, settles and stops the clock" {
   expect tow.gauge.verdict() is :measured(_)
   for _ in 0..2400 { tow.tick(pull, false) }
   expect tow.bin.is_at_rest() and tow.gauge.verdict() == :level and tow.ending() is none
-  expect tow.tenths_of_a_second() < 100
+  expect tow.time_in_tenths() < 100
 }
 
 test "the clock runs on while a bin that's let go is still rolling" {
@@ -39,7 +39,7 @@ test "the clock runs on while a bin that's let go is still rolling" {
   for tick in 0..960 { tow.tick(pull, tick < 240) }
 
   // It's held for a second, and takes 2/7 s more to stop from a meter a second.
-  expect tow.tenths_of_a_second() == 13
+  expect tow.time_in_tenths() == 13
 }
 
 test "a handle that's lowered just as the bin stops gets all the way down" {
