@@ -23,7 +23,7 @@ main {
     "stage side" minmax(16.5rem, 1fr)
     "controls side" auto
     "rewind side" auto
-    "record side" auto
+    "chart side" auto
     / minmax(0, 1fr) 20rem;
   gap: 12px 20px;
   box-sizing: border-box;
@@ -56,7 +56,7 @@ aside { grid-area: side; display: grid; align-content: start; gap: 16px; overflo
       "stage" auto
       "controls" auto
       "rewind" auto
-      "record" auto
+      "chart" auto
       "side" auto
       / minmax(0, 1fr);
     min-height: 0;
@@ -66,5 +66,5 @@ aside { grid-area: side; display: grid; align-content: start; gap: 16px; overflo
 
 /* Where the title would push the picture off the screen, it comes after the controls. */
 @media (max-width: 600px) and (max-height: 600px), (max-width: 900px) and (max-height: 480px) {
-  main { grid-template-areas: "stage" "controls" "rewind" "header" "record" "side" }
+  main { grid-template-areas: "stage" "controls" "rewind" "header" "chart" "side" }
 }

@@ -1,4 +1,5 @@
 // Dragging the Bins Out: tow a bin down a bumpy lane at dawn, and see it waddle.
+import ./chart_panel { ChartPanel }
 import ./commotion
 import ./controls { Controls }
 import ./focus
@@ -6,7 +7,6 @@ import ./game
 import ./keys
 import ./packing { Packing }
 import ./picture/echoes { Echo }
-import ./record { Record }
 import ./recording { Recording }
 import ./results { Dares }
 import ./rewind { Rewind }
@@ -40,7 +40,7 @@ view Page() {
     <Stage/>
     <Controls/>
     <Rewind/>
-    <Record/>
+    <ChartPanel/>
     // When a bag goes with the focus, Stet gives that to the nearest element with a key handler. So
     // this empty one lets Tab go on from here, and not from the top of the page.
     <aside on.keydown={}>

@@ -96,7 +96,8 @@ test "a laptop needs no scrolling, and a phone has the picture, Moment and Repla
   tab = open_page()
   laptop = show_the_top(tab, 1280, 800)
   expect tab.bounding_box(css("html")).height == 800.0
-  expect tab.bounding_boxes(css(".stage, .rewind, .record, .dares")).all(it => encloses(laptop, it))
+  panels = tab.bounding_boxes(css(".stage, .rewind, .chart-panel, .dares"))
+  expect panels.size == 4 and panels.all(panel => encloses(laptop, panel))
   expect shows_stage_and_rewind(tab, show_the_top(tab, 390, 800))
 }
 

@@ -12,7 +12,7 @@ async function watchVerdictColors() {
   const knocked = await player.colorOf("Knocked"), growing = await player.colorOf("Growing")
   await player.slide("Handle height", 60)
   const key = ["growing", "fading", "left", "right", "pace", "handle"]
-    .map(name => player.style(`.record .${name}`, "::before").backgroundColor)
+    .map(name => player.style(`.chart-panel .${name}`, "::before").backgroundColor)
   return { knocked, growing, fading: await player.colorOf("Fading"), key }
 }
 
@@ -32,8 +32,8 @@ async function watchNeutralColors() {
   return {
     uneven: await player.colorOf("Uneven"),
     steady: await player.colorOf("Steady"),
-    key: player.style(".record .bar:last-child", "::before").backgroundColor,
-    name: player.text(".record .bar:last-child"),
+    key: player.style(".chart-panel .bar:last-child", "::before").backgroundColor,
+    name: player.text(".chart-panel .bar:last-child"),
   }
 }
 

@@ -1,4 +1,4 @@
-// The record of a trip: the lane from above, with both tracks, and a bar for each rock's tilt.
+// The chart of a trip: the lane from above, with both tracks, and a bar for each rock's tilt.
 // Under the lane is the pull that was set along it. The try before is drawn in thin, pale lines.
 import browser
 import math { tau }

@@ -1,5 +1,5 @@
-.record {
-  grid-area: record;
+.chart-panel {
+  grid-area: chart;
   margin: 0;
   padding: 8px 12px 0;
   border-radius: 14px;

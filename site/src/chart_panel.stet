@@ -10,8 +10,8 @@ fn pick_place(event: PointerEvent) {
   game.pick(game.reel.recording.step_at(along))
 }
 
-pub view Record() {
-  <figure class="record">
+pub view ChartPanel() {
+  <figure class="chart-panel">
     <figcaption>
       <span><b>"Tracks"</b><i class="left">"left wheel"</i><i class="right">"right wheel"</i></span>
       <span>
