@@ -2,18 +2,19 @@
 import ./chart_panel { ChartPanel }
 import ./commotion
 import ./controls { Controls }
+import ./dare_list { DareList }
 import ./focus
 import ./game
 import ./keys
 import ./packing { Packing }
 import ./picture/echoes { Echo }
 import ./recording { Recording }
-import ./results { Dares }
 import ./rewind { Rewind }
 import ./rules/tow { Tow }
 import ./sound { Speaker, WebAudio }
 import ./stage { Stage }
 import ./still { Still }
+import ./trophies
 
 with Speaker = WebAudio {}
 
@@ -24,7 +25,7 @@ claim never uses Tow.tick except [commotion.tick]
 claim never uses Echo.of except [commotion.tick]
 claim never uses commotion.tick except [Still.advance]
 claim never uses Recording.add except [game.tow_tick]
-claim never uses results.remember except [game.tow_tick]
+claim never uses trophies.remember except [game.tow_tick]
 claim never uses game.tow_tick except [game.tick]
 claim never uses Speaker except [game.tick]
 
@@ -45,7 +46,7 @@ view Page() {
     // this empty one lets Tab go on from here, and not from the top of the page.
     <aside on.keydown={}>
       <Packing/>
-      <Dares/>
+      <DareList/>
     </aside>
   </main>
 }

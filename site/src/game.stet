@@ -3,12 +3,12 @@ import extra/sortable
 import ./focus
 import ./picture/echoes { lifetime }
 import ./reel { Reel }
-import ./results
 import ./rules/load { Weight }
 import ./rules/metronome { Metronome, real_seconds }
 import ./rules/pull { Pull }
 import ./sound { Noise }
 import ./still { Bags, PackedBag, Still, faded }
+import ./trophies
 
 // The first pull is brisk and high enough that the first curb starts a waddle that grows.
 const first_pull = Pull { pace: 65, handle: 105 }
@@ -176,7 +176,7 @@ fn tow_tick() -> List<Noise> {
   noises = @reel.tow(@pull, @is_held, replace(edit @lapse, 0))
   if @ending is not none {
     @mode = :loose
-    results.remember(@reel.recording.dares_won())
+    trophies.remember(@reel.recording.dares_won())
   }
 
   noises

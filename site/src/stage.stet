@@ -3,8 +3,8 @@ import browser
 import ./easel
 import ./game
 import ./hand
-import ./results { Summary }
 import ./rules/neighbors
+import ./summary { Summary }
 import ./words
 
 pub view Stage() {

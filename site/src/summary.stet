@@ -1,24 +1,8 @@
-// How a trip ended, and the dares that have been won in this browser.
-import icons { Icon }
-import json { Json }
-import storage
+// The closing card, which sums up how a trip ended.
 import ./reel { Reel }
-import ./rules/dares { Dare }
 import ./rules/neighbors
 import ./rules/tow { Ending, Tow }
 import ./words
-
-data Trophies { won: List<Dare> = [] }
-Trophies is Json
-
-live trophies = storage.slot("trophies", Trophies {})
-
-pub fn remember(won: [Dare]) {
-  if won.is_empty() { return }
-  @trophies.change(
-    saved => saved.won = Dare.all.filter(dare => saved.won.has(dare) or won.has(dare))
-  )
-}
 
 table Figure | title: Str {
   outcome    | "Ended"
@@ -90,21 +74,4 @@ view BothTries(trip: Tow, before: Tow) {
       }
     </tbody>
   </table>
-}
-
-pub view Dares() {
-  <section class="dares" aria-labelledby="dares-title">
-    <h2 id="dares-title">"Dares"<small>"Each needs an upright finish"</small></h2>
-    <ul>
-      for dare in Dare.all {
-        is_won = @trophies.value.won.has(dare)
-        <li class.won={is_won}>
-          <span role="img" aria-label={if is_won { "Won" } else { "Not yet won" }}>
-            <Icon name={if is_won { icons.circle_check } else { icons.circle }}/>
-          </span>
-          <div><b>{dare.title}</b><small>{dare.task}</small></div>
-        </li>
-      }
-    </ul>
-  </section>
 }

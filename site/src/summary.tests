@@ -1,8 +1,7 @@
-import test_tabs { BrowserTab, becomes_true, css, wait }
+import test_tabs { css, wait }
 import ./helpers {
-  first_trip, make_the_first_trip, move_up, open_for_a_long_trip, open_on_a_laptop, open_page,
-  park_at_16_meters, pick, pick_latest, set_handle, set_pull, shrink_for_speed, take_out_top_bag,
-  tally, text_of, tow_to_the_end, wait_for_the_end,
+  first_trip, make_the_first_trip, move_up, open_on_a_laptop, open_page, park_at_16_meters, pick,
+  set_handle, set_pull, take_out_top_bag, tally, text_of, tow_to_the_end, wait_for_the_end,
 }
 import ./rules/load { first_load }
 import ./rules/pull { Pull }
@@ -41,30 +40,6 @@ test "a bin that's packed low and towed low wakes nobody, and wins Tiptoe" {
   expect tally(tab) == "76 | 0 of 10 | 24.6 s"
   expect text_of(tab, ".summary :is(h2, dd, p)")
     == "The bin is out | 6.1° | 16 rocks | Won: Bins out, Tiptoe"
-}
-
-test "saved dares that can't be read count as none, and the next one is saved" {
-  set_time_limit(240s)
-  tab = open_on_a_laptop()
-  tab.store(:local, "trophies", "not json")
-  tab.reload()
-  expect tab.count(css(".dares li")) == 5 and tab.count(css(".dares .won")) == 0
-  shrink_for_speed(tab)
-  set_pull(tab, 120, 60)
-  tow_to_the_end(tab)
-  expect tally(tab) == "58 | 3 of 10 | 18.8 s" and text_of(tab, ".summary .won") == "Won: Bins out"
-  expect tab.stored(:local, "trophies") == `{"won":["deliver"]}`
-  tab.reload()
-  expect text_of(tab, ".dares .won b") == "Bins out"
-}
-
-test "a new dare is added to those that were saved" {
-  set_time_limit(120s)
-  tab = open_page()
-  tab.store(:local, "trophies", `{"won":["dance"]}`)
-  set_pull(tab, 115, 60)
-  tow_to_the_end(tab)
-  expect text_of(tab, ".dares .won b") == "Bins out | Long dance"
 }
 
 test "repacking after a fall puts the bin back at the gate" {
@@ -118,34 +93,6 @@ test "a spill that's saved at the last moment wins nothing, and half a second la
   }
 
   expect tab.count(css(".won")) == 0
-}
-
-test "looking and replaying win nothing and spoil nothing, and practice takes no dare away" {
-  set_time_limit(240s)
-  tab = open_for_a_long_trip()
-  set_pull(tab, 120, 60)
-  tow_to_the_end(tab)
-  won = text_of(tab, ".summary .won")
-
-  // If the replay won "Bins out" again, it would be back in the list.
-  tab.store(:local, "trophies", `{"won":["dance"]}`)
-  pick(tab, 180)
-  tab.click("Replay")
-  wait_for_the_end(tab)
-  expect won == "Won: Bins out" and text_of(tab, ".summary .won") == won
-  expect text_of(tab, ".dares .won b") == "Long dance" and tab.count(css(".practice")) == 0
-
-  // Towing on from its latest moment doesn't make a practice trip ordinary again, but Tow again
-  // does.
-  pick(tab, 180)
-  tab.click("Take the handle")
-  wait(200ms)
-  pick(tab, 181)
-  pick_latest(tab)
-  tow_to_the_end(tab)
-  expect text_of(tab, ".practice, .dares .won b") == "Practice | Long dance"
-  tab.click("Tow again")
-  expect tab.count(css(".practice")) == 0
 }
 
 test "a trip that's started over is the try before, until one that moved replaces it, or a reload" {
