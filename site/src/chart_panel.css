@@ -1,10 +1,4 @@
-.chart-panel {
-  grid-area: chart;
-  margin: 0;
-  padding: 8px 12px 0;
-  border-radius: 14px;
-  background: var(--panel);
-}
+.chart-panel { margin: 0; padding: 8px 12px 0; border-radius: 14px; background: var(--panel) }
 canvas { display: block; width: 100%; height: 160px }
 .pickable { cursor: pointer }
 
@@ -33,5 +27,3 @@ i::before { content: ""; width: 14px; height: 3px; background: var(--soft) }
 .outline::before { width: 6px; height: 12px; border: 1px solid #efe9f5; background: none }
 .cross::before { content: "✕"; width: auto; height: auto; background: none; color: #efe9f5 }
 .dashed::before { height: 0; border-top: 2px dashed #efe9f5; background: none }
-
-@media (max-width: 900px) { canvas { height: 320px } }

@@ -1,4 +1,5 @@
 // Where things stand in windows of every size, and that none of them covers another.
+// site/layout.css lists the layouts.
 import test_tabs { BoundingBox, BrowserTab, becomes_true, css, wait }
 import ./helpers {
   bin_at_the_gate, let_go_of_a_lopsided_waddle, make_the_first_trip, open_for_a_long_trip,

@@ -1,28 +1,11 @@
-/* The picture shrinks to make way for the closing card, which stands beside it. */
+/* layout.css sizes the stage and the picture. What floats over the picture goes by its size. */
 .stage {
-  grid-area: stage;
-  position: relative;
-  display: grid;
-  grid-template: "picture card" 1fr / 1fr auto;
   overflow: hidden;
   border-radius: 14px;
   font-variant-numeric: tabular-nums;
   user-select: none;
 }
-
-/* A finger on the picture doesn't scroll, so it leaves some of the screen free for that. */
-@media (max-width: 900px), (max-height: 480px) { .stage { min-height: min(26rem, 75dvh) } }
-
-.picture { grid-area: picture; position: absolute; inset: 0; container-type: size }
-.closing { grid-area: card; display: grid }
-
-/* On an upright phone, the card stands under it. */
-@media (width < 568px) {
-  .stage {
-    grid-template: "picture" minmax(12rem, 1fr) "card" auto / minmax(0, 1fr);
-    min-height: min(26rem, 100dvh - 5rem);
-  }
-}
+.picture { container-type: size }
 
 #scene { position: absolute; inset: 0; width: 100%; height: 100%; cursor: grab; touch-action: none }
 #scene.gripped { cursor: grabbing }
@@ -66,7 +49,9 @@
 .invitation > * { display: block }
 .invitation strong { font-size: 1.15em; color: #ffdcb0 }
 
-/* A wide picture has no room under the bin, so the words keep to the right of it. */
+/* A wide picture has no room under the bin, so the words keep to the right of it. The bin is in the
+   middle, which leaves 50cqw. Of that, 12px is the words' margin, and 15cqh is for the bin: it's
+   0.6 m, since picture/camera.stet makes a meter there at most a quarter of the height. */
 @container (aspect-ratio > 0.95) {
   .invitation { box-sizing: border-box; max-width: calc(50cqw - 15cqh - 12px) }
 }
@@ -74,10 +59,6 @@
 .cutaway { left: 12px; bottom: 12px; padding: 4px 4px 6px; text-align: center }
 .cutaway canvas { display: block; width: 8.5rem; height: 7.5rem }
 .cutaway figcaption { margin: 0; font-size: 0.75rem; color: var(--soft) }
-
-@media (max-width: 600px), (max-height: 480px) {
-  .mark span { display: none }
-}
 
 /* A small picture, as on a phone that's upright or sideways. */
 @container (width <= 32rem) or (height <= 20rem) {

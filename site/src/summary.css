@@ -34,29 +34,3 @@ tbody th { padding: 0; text-align: left }
 /* In a narrow card, only the tries' names and how they ended take two lines. */
 tr + tr > * { white-space: nowrap }
 @container (width < 19rem) { table { font-size: 0.75rem } }
-
-/* Beside the picture, it takes nearly half of the stage, which the side panel narrows past 900. */
-@media (width >= 568px) { .summary { width: clamp(14.5rem, 50vw - 3.25rem, 22rem) } }
-@media (width > 900px) { .summary { width: clamp(14.5rem, 50vw - 13.75rem, 22rem) } }
-
-@media (max-width: 600px), (max-height: 480px) {
-  .summary, .summary.both { gap: 2px; padding: 6px 12px; font-size: 0.85rem }
-  .summary h2 { font-size: 1.1rem }
-  .summary table, .summary p { font-size: 0.75rem; line-height: 1.25 }
-}
-
-/* A picture this wide has room for the card inside it, to one side of the bin. */
-@media (min-width: 79rem) and (min-height: 481px) {
-  .summary {
-    position: absolute;
-    right: 12px;
-    bottom: 12px;
-    width: 16rem;
-    padding: 12px 16px;
-    border-radius: 12px;
-    background: rgb(27 24 48 / 0.92);
-    pointer-events: none;
-  }
-  .summary.left { right: auto; left: 12px }
-  .summary.both { width: 22rem; padding: 10px 16px }
-}
