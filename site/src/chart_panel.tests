@@ -7,7 +7,7 @@ import ./helpers {
 import ./picture/camera { Camera, at }
 import ./rules/bin { Bin }
 import ./rules/lane { Side }
-import ./rules/load { first_load }
+import ./rules/load { Load, first_load }
 import ./rules/pull { Pull }
 import ./rules/tow { Tow, trip }
 import ./rules/waddle { Lean }
@@ -114,7 +114,7 @@ test "the bar of a very steep rock ends inside the chart" {
   tab.click("Take the handle")
   wait(10s)
 
-  rocks = trip([:heavy], Pull { pace: 95, handle: 100 }).gauge.rocks
+  rocks = trip(Load.from_the_bottom([:heavy]), Pull { pace: 95, handle: 100 }).gauge.rocks
   peak = rocks.max_by(rock => rock.peak.tilt)?.peak else panic("the curb rocks it")
   x = (F64(peak.along) / 1000.0 + 1.0) * tab.bounding_box(css("#chart")).width / 66.0
   expect peak.tilt > 420

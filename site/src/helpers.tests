@@ -2,7 +2,7 @@
 import test_tabs { BrowserTab, TestColor, becomes_true, css, open_blank_tab, wait }
 import ./picture/camera { Camera, Point }
 import ./rules/bin { Bin }
-import ./rules/load { Load, first_load }
+import ./rules/load { first_load }
 import ./rules/pull { Pull }
 
 // Few frames and a modest window keep a trip quick. The bin's own ticks don't depend on either.
@@ -135,7 +135,7 @@ pub fn park_at_16_meters() -> BrowserTab {
 }
 
 // The handle's height is in meters.
-pub fn bin_at_the_gate(handle: F64) -> Bin { Bin { load: Load.of(first_load), handle } }
+pub fn bin_at_the_gate(handle: F64) -> Bin { Bin { load: first_load, handle } }
 
 // A rock as an onlooker saw it: the bin at its top, and the tilt there in tenths of a degree.
 // `earlier` is the tilt of the rock before it in the same waddle, and `earliest` of the one before

@@ -11,7 +11,7 @@ import ./picture/pose { Pose }
 import ./picture/scene { camera_on }
 import ./picture/wheelie
 import ./rules/bin { Bin }
-import ./rules/load { Weight, first_load }
+import ./rules/load { Load, first_load }
 import ./rules/pull { Pull }
 import ./rules/tow { trip }
 
@@ -196,11 +196,11 @@ fn box_round(towed: Bin, picture: BoundingBox) -> BoundingBox {
 
 test "however a trip ends, all of the bin is in the picture, whatever the picture's shape" {
   set_time_limit(120s)
-  loads: List<List<Weight>> = [[], first_load, [:light, :light, :heavy, :heavy]]
-  bags = each(loads)
+  top_heavy = Load.from_the_bottom([:light, :light, :heavy, :heavy])
+  packed = each(Load.from_the_bottom([]), first_load, top_heavy)
   for pace in 60..=120 by 15 {
     for handle in 60..=105 by 15 {
-      towed = trip(bags, Pull { pace, handle }).bin
+      towed = trip(packed, Pull { pace, handle }).bin
       for (width, height) in [(296.0, 192.0), (366.0, 310.0), (280.0, 700.0), (1388.0, 410.0)] {
         picture = BoundingBox { x: 0.0, y: 0.0, width, height }
         expect encloses(picture, box_round(towed, picture))

@@ -1,4 +1,4 @@
-import ./rules/load { Weight, first_load }
+import ./rules/load { Load, first_load }
 import ./rules/pull { Pull }
 import ./rules/tow { Spell, Spells, Tow }
 import ./still { Bags, PackedBag }
@@ -14,9 +14,9 @@ pub fn cues_of(spells: [Spell]) -> List<Cue> {
   }))
 }
 
-// The page's list for these bags, which are given from the bottom up.
-pub fn packed(weights: [Weight]) -> Bags {
-  List.filled_by(weights.size, id => PackedBag { id, weight: weights[id] }).reversed()
+// The page's list for this load.
+pub fn packed(stack: Load) -> Bags {
+  List.filled_by(stack.bags.size, id => PackedBag { id, weight: stack.bags[id].weight }).reversed()
 }
 
 // A trip that was never recorded, made as the page made one before it could rewind.
@@ -100,7 +100,7 @@ test "a place that the bin was parked at picks the step at which it first got th
   expect (made.moment_of(8), made.moment_of(9)) == (192, 194)
 }
 
-const top_heavy: List<Weight> = [:light, :heavy, :heavy]
+const top_heavy = Load.from_the_bottom([:light, :heavy, :heavy])
 
 // Tows into a waddle, lets go until the bin stands, and then tows on with other bags.
 fn repacked_on_the_way() -> (Recording, Size) {
@@ -118,10 +118,10 @@ fn repacked_on_the_way() -> (Recording, Size) {
 test "each moment has the bags that the bin came there with" {
   (made, parked) = repacked_on_the_way()
   for tick in [0, parked, parked + 1, parked + 300, made.length()] {
-    weights = if tick <= parked { first_load } else { top_heavy }
+    stack = if tick <= parked { first_load } else { top_heavy }
     found = made.at(tick)
-    expect found.bags == packed(weights)
-    expect found.trip.bin.load.bags.map(bag => bag.weight) == weights
+    expect found.bags == packed(stack)
+    expect found.trip.bin.load.bags.map(bag => bag.weight) == stack.bags.map(bag => bag.weight)
   }
 
   expect not made.is_practice and is_same_trip(made.at(made.length()).trip, made.latest.trip)

@@ -1,5 +1,5 @@
 import ./recording { is_same_trip, opening, packed }
-import ./rules/load { Weight, first_load }
+import ./rules/load { Load, Weight, first_load }
 import ./rules/tow { Tow }
 
 fn towed_for(ticks: Int) -> Reel {
@@ -74,8 +74,9 @@ fn carry_out(edit made: Reel, edit album: Album, deed: Deed) {
       tow_both(edit made, edit album, false)
     }
     :repack(weights) => if album.now.bin.is_at_rest() {
-      made.repack(packed(weights))
-      album.now.repack(weights)
+      stack = Load.from_the_bottom(weights)
+      made.repack(packed(stack))
+      album.now.repack(stack)
       if album.is_at_latest() { album.last = album.now }
     }
     :back(ticks) => turn_both(edit made, edit album, max(album.at - ticks, 0))
@@ -101,7 +102,7 @@ test "however it's repacked, rewound and towed on, the reel shows what an album 
   for deed in first + deeds {
     carry_out(edit made, edit album, deed)
     expect is_same_trip(made.trip_with(opening.pull), album.now)
-    expect made.bags() == packed(album.now.bin.load.bags.map(bag => bag.weight))
+    expect made.bags() == packed(album.now.bin.load)
     expect (made.moment(), made.recording.length()) == (album.at, album.moments.size - 1)
     expect made.recording.is_practice == album.is_practice
   }

@@ -2,15 +2,18 @@
 import ./commotion
 import ./picture/echoes { Echo, lifetime }
 import ./rules/bin { tick_seconds }
-import ./rules/load { Weight }
+import ./rules/load { Load, Weight }
 import ./rules/pull { Pull }
 import ./rules/tow { Tow }
 import ./sound { Noise }
 
 pub data PackedBag { key id: Int, weight: Weight }
 
-// The bags are listed from the top down, as the page shows them.
+// The page's list. It runs from the top down, as its rows do, so that a row's place is its index.
+// The physics has a `Load`, which runs the other way, and `load_of` turns the one into the other.
 pub type Bags = List<PackedBag>
+
+fn load_of(bags: Bags) -> Load { Load.from_the_bottom(bags.reversed().map(bag => bag.weight)) }
 
 // All that the page shows of a moment. `bags` and `pull` are those that the bin came there with.
 pub type Still {
@@ -32,10 +35,8 @@ pub spec fn is_listed(trip: Tow, bags: Bags) -> Bool {
 pub data Cue { pull: Pull, is_held: Bool, lapse: Size, repacked: Bags? = none }
 
 pub fn Still.at_gate(bags: Bags, chosen: Pull) -> Still {
-  Still { trip: Tow(from_the_bottom(bags), chosen), bags, pull: chosen }
+  Still { trip: Tow(load_of(bags), chosen), bags, pull: chosen }
 }
-
-fn from_the_bottom(bags: Bags) -> List<Weight> { bags.reversed().map(bag => bag.weight) }
 
 // Moves on by one tick, and returns the noises that it makes.
 pub fn Still.advance(edit self, cue: Cue) -> List<Noise> {
@@ -48,7 +49,7 @@ pub fn Still.advance(edit self, cue: Cue) -> List<Noise> {
   @pull = cue.pull
   if cue.repacked is some(bags) and @trip.bin.is_at_rest() {
     @bags = bags
-    @trip.repack(from_the_bottom(bags))
+    @trip.repack(load_of(bags))
   }
 
   // A parked bin's handle may have been moved since the tick before.
@@ -70,7 +71,7 @@ pub fn Still.advanced(self, cue: Cue) -> Still {
 
 pub fn towed(trip: Tow, repacked: Bags?, chosen: Pull, is_held: Bool) -> Tow {
   var next = copy trip
-  if repacked is some(bags) and trip.bin.is_at_rest() { next.repack(from_the_bottom(bags)) }
+  if repacked is some(bags) and trip.bin.is_at_rest() { next.repack(load_of(bags)) }
   next.rest_handle(chosen)
   next.tick(chosen, is_held)
   next
@@ -81,7 +82,7 @@ pub fn Still.trip_with(self, repacked: Bags?, chosen: Pull) -> Tow {
   proved require repacked is none or @trip.bin.is_at_rest()
 
   var seen = copy @trip
-  if repacked is some(bags) { seen.repack(from_the_bottom(bags)) }
+  if repacked is some(bags) { seen.repack(load_of(bags)) }
   seen.rest_handle(chosen)
   seen
 }

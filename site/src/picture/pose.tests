@@ -1,7 +1,7 @@
 import ../rules/load { Load }
 
 fn leaning(tilt: F64, height: F64) -> Bin {
-  Bin { load: Load.of([]), handle: height, along: 10.0, tilt }
+  Bin { load: Load.from_the_bottom([]), handle: height, along: 10.0, tilt }
 }
 
 // The height of the lowest point of a wheel's rim.

@@ -1,20 +1,15 @@
 import ./lane { Bump }
-import ./load { Load, Weight, first_load }
+import ./load { Load, first_load }
 import ./pull { Pull }
 
 // A bin that's up to speed on the clear asphalt beyond the lane's end.
-fn rolling(pull: Pull, weights: [Weight] = first_load) -> Bin {
-  Bin {
-    load: Load.of(weights),
-    handle: pull.handle_meters(),
-    speed: pull.meters_a_second(),
-    along: 100.0,
-  }
+fn rolling(pull: Pull, packed: Load = first_load) -> Bin {
+  Bin { load: packed, handle: pull.handle_meters(), speed: pull.meters_a_second(), along: 100.0 }
 }
 
 // The peak of the fifth rock, in degrees, after the bin is let go at a tilt of eight.
-fn fifth_rock(pull: Pull, weights: [Weight] = first_load, is_towed: Bool = true) -> F64 {
-  var bin = Bin { ..rolling(pull, weights), tilt: 8.0.to_radians() }, rocks = 1, peak = 0.0
+fn fifth_rock(pull: Pull, packed: Load = first_load, is_towed: Bool = true) -> F64 {
+  var bin = Bin { ..rolling(pull, packed), tilt: 8.0.to_radians() }, rocks = 1, peak = 0.0
   if not is_towed { bin.speed = 0.0 }
   while rocks <= 5 and not bin.is_falling() {
     bin.advance(pull, is_towed)
@@ -43,8 +38,8 @@ test "a low handle calms the rocking sooner than standing still, and more so at 
 
 test "a top-heavy bin is fed at a pace that lets a bottom-heavy one fade" {
   pull = Pull { pace: 45, handle: 105 }
-  expect fifth_rock(pull, [:heavy, :heavy, :light, :light]) < 8.0
-  expect fifth_rock(pull, [:light, :light, :heavy, :heavy]) > 8.0
+  expect fifth_rock(pull, Load.from_the_bottom([:heavy, :heavy, :light, :light])) < 8.0
+  expect fifth_rock(pull, Load.from_the_bottom([:light, :light, :heavy, :heavy])) > 8.0
 }
 
 test "without a knock, no pull starts a waddle" (pull: Pull) {
@@ -80,7 +75,7 @@ test "a bin that leans too far falls flat and stops, though it's still pulled" {
 
 test "a lucky knock doesn't bring back a bin that the page has called fallen" {
   pull = Pull { pace: 120, handle: 105 }
-  var bin = Bin { ..rolling(pull, [:heavy]), tilt: 0.86 }
+  var bin = Bin { ..rolling(pull, Load.from_the_bottom([:heavy])), tilt: 0.86 }
   bin.knock(Bump { obstacle: :curb, along: 0.0, side: :right })
   for _ in 0..480 {
     bin.advance(pull)

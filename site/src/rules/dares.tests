@@ -1,10 +1,13 @@
-import ./load { first_load }
+import ./load { Load, first_load }
 import ./pull { Pull }
 import ./tow { trip }
 
 test "every dare can be won" {
-  expect won_by(trip([:heavy, :heavy, :light, :light], Pull { pace: 90, handle: 60 }))
-    == [:deliver, :tiptoe]
+  expect won_by(trip(Load.from_the_bottom([:heavy, :heavy, :light, :light]), Pull {
+    pace: 90,
+    handle: 60,
+  })) == [:deliver, :tiptoe]
+
   expect won_by(trip(first_load, Pull { pace: 90, handle: 95 }))
     == [:deliver, :dance, :brink, :chorus]
 }
@@ -15,8 +18,10 @@ test "a near miss wins nothing more" {
   expect won_by(trip(first_load, Pull { pace: 90, handle: 60 })) == [:deliver]
 
   // This wakes eight houses, and comes back from 24.3°.
-  expect won_by(trip([:light, :heavy, :light, :heavy], Pull { pace: 50, handle: 105 }))
-    == [:deliver, :dance]
+  expect won_by(trip(Load.from_the_bottom([:light, :heavy, :light, :heavy]), Pull {
+    pace: 50,
+    handle: 105,
+  })) == [:deliver, :dance]
 }
 
 test "a trip that's unfinished, or ends in a fall, wins nothing" {

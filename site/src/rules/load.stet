@@ -17,10 +17,14 @@ pub table Weight | kilograms: Int | grip: F64 {
 // `offset` is how far the bag has slid to the left, and `speed` is how fast it's going that way.
 pub data Bag { weight: Weight, offset: F64 = 0.0, speed: F64 = 0.0 }
 
-// The bags are listed from the bottom up.
+// The bags run from the bottom up, so that a bag's index is its level, however many lie on it.
 pub data Load { bags: List<Bag> }
 
-pub fn Load.of(weights: [Weight]) -> Load { Load { bags: weights.map(weight => Bag { weight }) } }
+pub fn Load.from_the_bottom(weights: [Weight]) -> Load {
+  claim result.weights() == weights and result.is_centered()
+
+  Load { bags: weights.map(weight => Bag { weight }) }
+}
 
 pub spec fn Load.weights(self) -> [Weight] { @bags.map(bag => bag.weight) }
 

@@ -1,7 +1,7 @@
 // One trip down the lane. It ties the tracks, the clacks and the gauge to the bin that they record.
 import ./bin { Bin, tick_seconds }
 import ./lane { Side }
-import ./load { Load, Weight }
+import ./load { Load }
 import ./pull { Pull }
 import ./track { Spot, Track }
 import ./waddle { Gauge, Lean, Rock }
@@ -28,12 +28,11 @@ pub type Tow {
       and (reading?.side == :right) == (@right.history[tick] is none)
   }
 
-// The bags are listed from the bottom up.
-pub fn Tow.new(bags: [Weight], pull: Pull) -> Tow {
+pub fn Tow.new(packed: Load, pull: Pull) -> Tow {
   claim result.clacks() == 0 and result.gauge.readings == [none]
-  claim rests_as_chosen(result.bin, pull) and result.bin.load.weights() == bags
+  claim rests_as_chosen(result.bin, pull) and identical(result.bin.load, packed)
 
-  parked = Bin { load: Load.of(bags), handle: pull.handle_meters() }
+  parked = Bin { load: packed, handle: pull.handle_meters() }
   Tow {
     left: Track(spot_under(parked, :left)),
     right: Track(spot_under(parked, :right)),
@@ -82,16 +81,16 @@ pub fn Tow.rest_handle(edit self, pull: Pull) {
   @bin.rest_handle(pull)
 }
 
-// Gives the bin new bags, which are listed from the bottom up.
-pub fn Tow.repack(edit self, bags: [Weight]) {
+pub fn Tow.repack(edit self, packed: Load) {
   // No bag is added, taken out or reordered while the bin is moving.
   proved require @bin.speed == 0.0 and @bin.tilt == 0.0 and @bin.spin == 0.0 and @bin.lid.is_shut()
+  proved require packed.is_centered()
 
   // Only the load changes, so the bin's place, the tracks, the rocks and the clock don't.
   claim identical(self, Tow { ..old self, bin: Bin { ..old @bin, load: @bin.load } })
-  claim @bin.load.weights() == bags and @bin.load.is_centered()
+  claim identical(@bin.load, packed) and @bin.load.is_centered()
 
-  @bin.load = Load.of(bags)
+  @bin.load = packed
 }
 
 // Moves the trip on by one tick. `is_held` says whether the player has hold of the handle.

@@ -1,10 +1,10 @@
 import math
-import ./load { Weight, first_load }
+import ./load { Load, Weight, first_load }
 import ./pull { Pull }
 
 // A whole trip that's made with one pull.
-pub fn trip(bags: [Weight], pull: Pull) -> Tow {
-  var tow = Tow(bags, pull)
+pub fn trip(packed: Load, pull: Pull) -> Tow {
+  var tow = Tow(packed, pull)
   while tow.ending() is none { tow.tick(pull, true) }
   tow
 }
@@ -57,8 +57,8 @@ test "however it's towed, the trip ends, and the records agree with an onlooker'
   second: Pull,
 ) {
   set_time_limit(120s)
-  var tow = Tow(bags[..min(bags.size, load.max_bags)], first), peaks = List<F64>(), peak = 0.0
-  var ticks = 0
+  var tow = Tow(Load.from_the_bottom(bags[..min(bags.size, load.max_bags)]), first)
+  var peaks = List<F64>(), peak = 0.0, ticks = 0
   while tow.ending() is none {
     before = copy tow.bin.tilt
     tow.tick(if ticks % 1000 < 500 { first } else { second }, true)
