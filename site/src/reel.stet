@@ -7,8 +7,12 @@ import ./still { Bags, Cue, Still, is_listed }
 
 data Earlier { moment: Size, still: Still, repacked: Bags? = none }
 
-// `earlier` is none while the latest moment is shown. A repack waits beside its moment, and joins
-// the recording only with the next tick that's towed from there.
+// `earlier` is none while the latest moment is shown.
+//
+// A repack waits beside its moment, and joins the recording only with the next tick that's towed
+// from there. Two can wait at once, and they don't last equally long. `repacked_at_latest` is kept
+// while you look back. One at an earlier moment is forgotten as you leave that moment, so it's part
+// of `Earlier`, and goes with it. `repacked()` gives the one for the moment that's shown.
 pub type Reel {
   pub readonly recording: Recording,
   pub readonly try_before: Frozen<Recording>? = none,

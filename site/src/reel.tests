@@ -30,6 +30,21 @@ test "an echo that faded while the bin was parked stays faded in a moment, but i
   expect made.shown().echoes.size == fading
 }
 
+test "a repack at the latest moment outlasts looking back, and one at an earlier moment doesn't" {
+  var made = towed_for(48)
+  while not made.shown().trip.bin.is_at_rest() { _ = made.tow(opening.pull, false, 1) }
+
+  (late, early) = (packed(Load.from_the_bottom([:heavy])), packed(Load.from_the_bottom([:light])))
+  made.repack(late)
+  made.look_at(0)
+  made.repack(early)
+  expect made.bags() == early
+  made.look_at(made.recording.length())
+  expect made.bags() == late
+  made.look_at(0)
+  expect made.bags() == packed(first_load)
+}
+
 type Weights = List<Weight> where it.size <= 4
 
 // `back` and `replay` count ticks. `back_to_stop` goes to the last earlier moment that was parked.
