@@ -30,12 +30,15 @@ test "a finished trip is summed up, and its dares outlast a fall and a reload" {
   expect text_of(tab, ".dares .won b") == "Bins out | On the brink | Dawn chorus"
 }
 
+// This is README.md's first trip, step by step.
 test "a bin that's packed low and towed low wakes nobody, and wins Tiptoe" {
   set_time_limit(240s)
   tab = open_on_a_laptop()
   move_up(tab, 3)
   expect text_of(tab, ".bag span") == "Light bag | Light bag | Heavy bag | Heavy bag"
-  set_pull(tab, 90, 60)
+  for _ in 0..5 { tab.press("right") }
+  for _ in 0..9 { tab.press("down") }
+  expect text_of(tab, "#pace, #height") == "9.0 km/h | 60 cm"
   tow_to_the_end(tab)
   expect tally(tab) == "76 | 0 of 10 | 24.6 s"
   expect text_of(tab, ".summary :is(h2, dd, p)")
